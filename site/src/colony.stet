@@ -1,0 +1,111 @@
+// Where every ant is, and what it holds. Other files can only propose a move or a grip, so the
+// claims on Colony hold whatever they do.
+import ./point { Point }
+import ./pond { Pond, Spot, twig_radius }
+
+pub const ant_count = 400
+pub const leg_count = 6
+
+// How far a leg reaches from the middle of its ant.
+pub const leg_length = 13.0
+
+pub type AntId = Int where 0 <= it < ant_count
+
+// What a grip is on. Two ants hook claw to claw, so a grip between them takes a leg of each.
+pub type Hold = ant(AntId) | twig(Spot)
+
+// A grip was made at the time `made_at`, when its two ends were `first_length` apart.
+pub data Grip { ant: AntId, hold: Hold, first_length: F64 = 0.0, made_at: F64 = 0.0 }
+
+pub fn Grip.takes_leg_of(self, ant: Int) -> Bool {
+  @ant == ant or (@hold is :ant(other) and other == ant)
+}
+
+// The farthest that an ant can be from the middle of an ant or a twig, and still hold it.
+pub fn Hold.reach(self) -> F64 {
+  match self {
+    :ant(_) => 2.0 * leg_length
+    :twig(_) => leg_length + twig_radius
+  }
+}
+
+pub fn Hold.place(self, places: [Point], pond: Pond) -> Point {
+  match self {
+    :ant(other) => places[other]
+    :twig(spot) => pond.place_of(spot)
+  }
+}
+
+fn Grip.is_in_reach(self, places: [Point], pond: Pond) -> Bool {
+  places[@ant].is_within(@hold.reach(), @hold.place(places, pond))
+}
+
+pub type Colony {
+  pub readonly pond: Pond,
+  pub readonly places: List<Point>,
+  pub readonly grips: List<Grip>,
+}
+  // The number of ants never changes.
+  claim @places.size == ant_count
+  // No ant has more than six grips, counting those that other ants have on it.
+  claim every ant in 0..ant_count { @grips.count(grip => grip.takes_leg_of(ant)) <= 6 }
+  // An ant holds only what its legs reach, and never holds itself.
+  claim every grip in @grips { grip.is_in_reach(@places, @pond) }
+  claim every grip in @grips { grip.hold != :ant(grip.ant) }
+  // No ant is lost from the picture, or sinks.
+  claim every place in @places { @pond.is_safe(place) }
+
+// The harm that the rule about reach is there to prevent. It doesn't rely on how reach is measured.
+pub proof fn no_leg_is_overstretched(pond: Pond, one: Point, other: Point) {
+  require pond.is_safe(one), pond.is_safe(other)
+  require one.is_within(Hold.ant(0).reach(), other)
+  claim (other.x - one.x).abs() <= 26.001 and (other.y - one.y).abs() <= 26.001
+
+  prove -1000.0 <= one.x <= 1000.0 and -1000.0 <= other.x <= 1000.0
+}
+
+pub fn Colony.new(pond: Pond, places: [Point]) -> Colony {
+  require places.size == ant_count
+
+  Colony { pond, places: places.map(place => pond.nearest_safe_place(place)), grips: [] }
+}
+
+pub fn Colony.grip_count(self, ant: Int) -> Int { @grips.count(grip => grip.takes_leg_of(ant)) }
+
+fn Colony.has_legs_for(self, grip: Grip) -> Bool {
+  @grip_count(grip.ant) < leg_count and match grip.hold {
+    :ant(other) => other != grip.ant and @grip_count(other) < leg_count
+    :twig(_) => true
+  }
+}
+
+// Makes a grip if there are legs to spare and they reach, and returns whether it did.
+pub fn Colony.take_hold(edit self, grip: Grip) -> ignorable Bool {
+  claim result == old (@has_legs_for(grip) and grip.is_in_reach(@places, @pond))
+  claim identical(@grips, if result { old @grips + [grip] } else { old @grips })
+  claim identical(self, Colony { ..old self, grips: @grips })
+
+  if not grip.is_in_reach(@places, @pond) or not @has_legs_for(grip) { return false }
+  @grips.push(grip)
+  true
+}
+
+pub fn Colony.let_go(edit self, is_released: fn(Grip) -> Bool) {
+  claim identical(self, Colony { ..old self, grips: @grips })
+
+  @grips.retain(grip => not is_released(grip))
+}
+
+// Moves the twigs and the ants, as far as is safe. A grip that no longer reaches is let go.
+pub fn Colony.move(edit self, pond: Pond, places: [Point]) {
+  require places.size == ant_count
+  claim every ant in 0..ant_count {
+    if pond.is_safe(places[ant]) { @places[ant] == places[ant] }
+  }
+
+  claim identical(@grips, (old @grips).filter(grip => grip.is_in_reach(@places, pond)))
+
+  safe_places = places.map(place => pond.nearest_safe_place(place))
+  grips = @grips.filter(grip => grip.is_in_reach(safe_places, pond))
+  self = Colony { pond, places: safe_places, grips }
+}

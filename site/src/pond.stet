@@ -1,0 +1,74 @@
+// The place where the ants live: two twigs above a puddle. An ant is about 17 units long. The
+// middle of the gap is at x = 0, and y counts down from the top of the picture.
+import ./point { Point }
+
+pub const height = 720.0
+pub const water_level = 600.0
+pub const twig_radius = 10.0
+
+// No ant goes above the top, or below the deepest dip that a heap of them makes in the water.
+pub const top = 10.0
+pub const deepest = water_level + 30.0
+
+const tip_level = 235.0
+
+// A twig drops by this much for each unit that it runs back from its tip.
+const twig_slope = 0.1
+
+pub type HalfWidth = F64 where 260.0 <= it <= 1000.0
+pub type Gap = F64 where 0.0 <= it <= 2000.0
+
+pub table Side | direction: F64 {
+  left         | -1.0
+  right        | 1.0
+}
+
+// A place on a twig's center line. It's measured from the tip, so it moves with the twig.
+pub data Spot { side: Side, from_tip: F64 }
+
+// The pond is as wide as the window, and the gap is between the twigs' tips.
+pub data Pond { half_width: HalfWidth = 600.0, gap: Gap = 400.0 }
+
+pub fn Pond.place_of(self, spot: Spot) -> Point {
+  Point {
+    x: spot.side.direction * (@gap / 2.0 + spot.from_tip),
+    y: tip_level + twig_slope * spot.from_tip,
+  }
+}
+
+pub fn Pond.nearest_spot(self, place: Point) -> Spot {
+  side = if place.x < 0.0 { Side.left } else { Side.right }
+  along = place.x.abs() - @gap / 2.0 + twig_slope * (place.y - tip_level)
+  Spot { side, from_tip: max(along / (1.0 + twig_slope * twig_slope), 0.0) }
+}
+
+pub fn Pond.nearest_twig_place(self, place: Point) -> Point { @place_of(@nearest_spot(place)) }
+
+// Whether an ant here is in the picture, and afloat if it's in the water.
+pub fn Pond.is_safe(self, place: Point) -> Bool {
+  -@half_width <= place.x <= @half_width and top <= place.y <= deepest
+}
+
+pub fn Pond.nearest_safe_place(self, place: Point) -> Point {
+  claim @is_safe(result)
+  claim if @is_safe(place) { result == place }
+
+  Point {
+    x: held_between(place.x, -@half_width, @half_width),
+    y: held_between(place.y, top, deepest),
+  }
+}
+
+// Unlike `clamp`, this gives a number even for a NaN.
+fn held_between(value: F64, low: F64, high: F64) -> F64 {
+  if value > high { high } else if value >= low { value } else { low }
+}
+
+test "the nearest spot on a twig is its tip, or else straight across" {
+  pond = Pond { gap: 400.0 }
+  expect pond.nearest_twig_place(Point { x: -50.0, y: 300.0 }) == Point { x: -200.0, y: 235.0 }
+
+  // This is 20 above and 2 to the right of (300, 245), which is at right angles to the twig.
+  across = pond.nearest_twig_place(Point { x: 302.0, y: 225.0 })
+  expect across.is_within(0.001, Point { x: 300.0, y: 245.0 })
+}
