@@ -14,8 +14,8 @@ pub type AntId = Int where 0 <= it < ant_count
 // What a grip is on. Two ants hook claw to claw, so a grip between them takes a leg of each.
 pub type Hold = ant(AntId) | twig(Spot)
 
-// A grip was made at the time `made_at`, when its two ends were `first_length` apart.
-pub data Grip { ant: AntId, hold: Hold, first_length: F64 = 0.0, made_at: F64 = 0.0 }
+// The two ends of a grip were `first_length` apart when it was made.
+pub data Grip { ant: AntId, hold: Hold, first_length: F64 = 0.0 }
 
 pub fn Grip.takes_leg_of(self, ant: Int) -> Bool {
   @ant == ant or (@hold is :ant(other) and other == ant)

@@ -1,0 +1,114 @@
+// The forces on the ants, and where those take them.
+import ./ant { Ant }
+import ./colony { Colony, Grip }
+import ./gripping
+import ./neighbors { Pair }
+import ./survey { Survey }
+import ./point { Point }
+import ./pond { Pond, twig_radius, water_level }
+
+const gravity = 280.0
+const air_drag = 0.5
+const firmness = 16_000.0
+const leg_damping = 14.0
+const buoyancy = 500.0
+const water_drag = 30.0
+
+const full_load = 500_000.0
+const strain_memory = 0.4
+
+pub const top_speed = 800.0
+
+// The springs are too stiff to follow in one step a tick.
+const steps_per_tick = 4
+
+data Body { place: Point, velocity: Point, radius: F64, load: F64 = 0.0 }
+
+// Updates each ant's velocity, and returns the places that the ants would move to.
+pub fn advance(edit ants: List<Ant>, colony: Colony, survey: Survey, seconds: F64) -> List<Point> {
+  var bodies = List.filled_by(ants.size, index => Body {
+    place: colony.places[index],
+    velocity: ants[index].velocity,
+    radius: ants[index].radius,
+  })
+
+  close_pairs = survey.pairs.filter(pair => pair.distance < 18.0)
+  step = seconds / F64(steps_per_tick)
+  for _ in 0..steps_per_tick {
+    for grip in colony.grips { pull_together(edit bodies, grip, colony.pond, step) }
+    for pair in close_pairs { push_apart(edit bodies, pair, step) }
+    for edit body in bodies { body.drift(colony.pond, step) }
+  }
+
+  for index, body in bodies { ants[index].velocity = body.velocity }
+  feel_strain(edit ants, bodies, survey, seconds)
+  bodies.map(body => body.place)
+}
+
+// An ant feels how much more it's pulled than pushed. It feels that in the ants around it too,
+// which evens out the little tugs of war that go on even in a clump at rest.
+fn feel_strain(edit ants: List<Ant>, bodies: [Body], survey: Survey, seconds: F64) {
+  for index, around in survey.around {
+    var total = bodies[index].load
+    for other in around.near { total += bodies[other].load }
+    load = total / F64((around.near.size + 1) * steps_per_tick)
+    ants[index].strain += (load / full_load - ants[index].strain)
+      * min(seconds / strain_memory, 1.0)
+  }
+}
+
+fn pull_together(edit bodies: List<Body>, grip: Grip, pond: Pond, step: F64) {
+  (end, end_velocity) = match grip.hold {
+    :ant(other) => (bodies[other].place, bodies[other].velocity)
+    :twig(spot) => (pond.place_of(spot), Point {})
+  }
+
+  offset = end - bodies[grip.ant].place
+  length = max(offset.length(), 0.01)
+  parting = (end_velocity - bodies[grip.ant].velocity).dot(offset) / length
+  force = min(gripping.tension(grip, length), gripping.overload) + leg_damping * parting
+  kick = offset * (force * step / length)
+  bodies[grip.ant].velocity += kick
+  bodies[grip.ant].load += force * length
+  if grip.hold is :ant(other) {
+    bodies[other].velocity -= kick
+    bodies[other].load += force * length
+  }
+}
+
+fn push_apart(edit bodies: List<Body>, pair: Pair, step: F64) {
+  offset = bodies[pair.other].place - bodies[pair.one].place
+  length = max(offset.length(), 0.01)
+  overlap = bodies[pair.one].radius + bodies[pair.other].radius - length
+  if overlap <= 0.0 { return }
+  kick = offset * (firmness * overlap * step / length)
+  bodies[pair.one].velocity -= kick
+  bodies[pair.other].velocity += kick
+  bodies[pair.one].load -= firmness * overlap * length
+  bodies[pair.other].load -= firmness * overlap * length
+}
+
+fn Body.drift(edit self, pond: Pond, step: F64) {
+  force = Point { y: gravity } - @velocity * air_drag + @twig_force(pond) + @water_force()
+  @velocity = (@velocity + force * step).limited_to(top_speed)
+  wanted = @place + @velocity * step
+  @place = pond.nearest_safe_place(wanted)
+  if @place.x != wanted.x { @velocity.x = 0.0 }
+  if @place.y != wanted.y { @velocity.y = 0.0 }
+}
+
+fn Body.twig_force(self, pond: Pond) -> Point {
+  offset = @place - pond.nearest_twig_place(@place)
+  length = max(offset.length(), 0.01)
+  offset * (firmness * max(@radius + twig_radius - length, 0.0) / length)
+}
+
+// Ants repel water, so it bears them like a soft floor.
+fn Body.water_force(self) -> Point {
+  depth = @place.y + @radius - water_level
+  if depth <= 0.0 { return Point {} }
+  Point {
+    x: -0.05 * water_drag * @velocity.x,
+    y: -buoyancy * depth - 3.0 * water_drag * @velocity.y,
+  }
+}
