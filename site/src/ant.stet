@@ -1,10 +1,36 @@
 // The part of an ant that no rule constrains. Its place and its grips are in the Colony.
 import ./point { Point }
 
+// A linked ant is part of the material. A free one holds nothing, and crawls over the others. When
+// it gets where it was going, it settles: it steps to the nearest room, and links up there.
+pub type Role = linked | free | settling
+
 pub data Ant {
   // Ants come in several sizes, which keeps them from packing into a brittle crystal.
   radius: F64,
+  // This is the angle that it faces.
+  heading: F64,
   velocity: Point = Point {},
   // This is its share of the load, from 0 to about 1, averaged over the last moments.
   strain: F64 = 0.0,
+  // This is the line along which it's pulled, in the form that `Point.line` gives.
+  line_of_pull: Point = Point {},
+  role: Role = :linked,
+  seconds_in_role: F64 = 1.0,
+  has_footing: Bool = false,
 }
+
+pub fn Ant.take_role(edit self, role: Role) {
+  @role = role
+  @seconds_in_role = 0.0
+  @strain = 0.0
+  @line_of_pull = Point {}
+}
+
+// Turns by up to this many radians.
+pub fn Ant.turn_toward(edit self, way: Point, most: F64) {
+  @heading += most * (way.angle() - @heading).sin()
+}
+
+// An ant that has just linked up eases in between its neighbors, so that they aren't flung apart.
+pub fn Ant.bulk(self) -> F64 { @radius * min(0.3 + @seconds_in_role / 0.6, 1.0) }

@@ -14,8 +14,8 @@ pub type AntId = Int where 0 <= it < ant_count
 // What a grip is on. Two ants hook claw to claw, so a grip between them takes a leg of each.
 pub type Hold = ant(AntId) | twig(Spot)
 
-// The two ends of a grip were `first_length` apart when it was made.
-pub data Grip { ant: AntId, hold: Hold, first_length: F64 = 0.0 }
+// A grip is at ease when its two ends are `rest_length` apart.
+pub data Grip { ant: AntId, hold: Hold, rest_length: F64 = 0.0 }
 
 pub fn Grip.takes_leg_of(self, ant: Int) -> Bool {
   @ant == ant or (@hold is :ant(other) and other == ant)
@@ -71,6 +71,10 @@ pub fn Colony.new(pond: Pond, places: [Point]) -> Colony {
 }
 
 pub fn Colony.grip_count(self, ant: Int) -> Int { @grips.count(grip => grip.takes_leg_of(ant)) }
+
+pub fn Colony.length_of(self, grip: Grip) -> F64 {
+  @places[grip.ant].distance_to(grip.hold.place(@places, @pond))
+}
 
 fn Colony.has_legs_for(self, grip: Grip) -> Bool {
   @grip_count(grip.ant) < leg_count and match grip.hold {

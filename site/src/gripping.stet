@@ -2,68 +2,110 @@
 // traded for a new one that has no memory of the old shape, so the clump also flows.
 import random { Rng }
 
+import ./ant { Ant }
 import ./colony { AntId, Colony, Grip, Hold }
+import ./point { Point }
 import ./survey { Survey }
 
 // Forces are per ant, so they're in the same units as gravity.
 const stiffness = 4000.0
 const hauling = 2500.0
-const snug_length = 11.0
 pub const overload = 50_000.0
 
-// These are how many times a second each thing happens.
-const shifts = 0.7
-const reaches = 14.0
+// An ant takes a new hold only well within its reach, so that the hold has room to stretch.
+const ant_grab_range = 22.0
+const twig_grab_range = 20.0
 
-// How hard a grip pulls at a given length. A leg resists any change from the length at which it
-// took hold, and it also hauls gently on anything that isn't close.
+// An ant with a leg to spare feels about for a hold this many times a second.
+const reaches_per_second = 14.0
+
+// How hard a grip pulls at a given length. A leg resists any change from its rest length, and it
+// also hauls on anything that isn't snug against its body.
 pub fn tension(grip: Grip, length: F64) -> F64 {
-  slack = if grip.hold is :twig(_) { 15.0 } else { snug_length }
-  stiffness * (length - grip.first_length) + hauling * max(length - slack, 0.0)
+  snug_length = if grip.hold is :twig(_) { 15.0 } else { 11.0 }
+  stiffness * (length - grip.rest_length) + hauling * max(length - snug_length, 0.0)
 }
 
-pub fn load(grip: Grip, colony: Colony) -> F64 {
-  length = colony.places[grip.ant].distance_to(grip.hold.place(colony.places, colony.pond))
-  tension(grip, length)
-}
-
-pub fn release(edit colony: Colony, edit rng: Rng, seconds: F64) {
-  released =
-    colony.grips.filter(grip => load(grip, colony) > overload or rng.chance(shifts * seconds))
+pub fn release(ants: [Ant], edit colony: Colony, edit rng: Rng, seconds: F64) {
+  released = colony.grips.filter(
+    grip => is_overloaded(grip, colony)
+      or rng.chance(trades_per_second(grip, ants[grip.ant]) * seconds)
+  )
   colony.let_go(grip => released.has(grip))
 }
 
-pub fn relink(edit colony: Colony, edit survey: Survey, edit rng: Rng, seconds: F64) {
-  for ant in 0..colony.places.size {
-    if survey.around[ant].has_spare_leg() and rng.chance(reaches * seconds) {
-      grip_nearest(ant, edit colony, edit survey)
+fn is_overloaded(grip: Grip, colony: Colony) -> Bool {
+  tension(grip, colony.length_of(grip)) > overload
+}
+
+// Bark is a better hold than an ant. An ant that's sat on wriggles, which makes a heap slump.
+fn trades_per_second(grip: Grip, ant: Ant) -> F64 {
+  if grip.hold is :twig(_) { 0.05 } else { 0.7 + 2.5 * (-ant.strain / 0.04).clamp(0.0, 1.0) }
+}
+
+pub fn relink(ants: [Ant], edit colony: Colony, edit survey: Survey, edit rng: Rng, seconds: F64) {
+  for index, ant in ants {
+    if ant.role != :linked { continue }
+    is_slipping = survey.around[index].holds.size < 2
+    if is_slipping { borrow_a_leg(index, edit colony, edit survey) }
+    if is_slipping or rng.chance(reaches_per_second * seconds) {
+      grip_nearest(index, ants, edit colony, edit survey)
     }
   }
 }
 
-pub fn grip_nearest(ant: AntId, edit colony: Colony, edit survey: Survey) {
+// If an ant is about to fall and its nearest neighbor has no leg to spare, that one frees a leg.
+fn borrow_a_leg(ant: AntId, edit colony: Colony, edit survey: Survey) {
+  helper = nearest_stranger(ant, colony, survey, _ => true) else return
+  if survey.around[helper].has_spare_leg() { return }
+  grips = colony.grips.filter(grip => grip.takes_leg_of(helper) and grip.hold is :ant(_))
+  longest = grips.max_by(grip => colony.length_of(grip).ordered_bits()) else return
+  colony.let_go(grip => grip == longest)
+  survey.forget(longest)
+}
+
+pub fn grip_nearest(ant: AntId, ants: [Ant], edit colony: Colony, edit survey: Survey) {
+  if not survey.around[ant].has_spare_leg() { return }
   hold = nearest_hold(ant, colony, survey) else return
-  first_length = colony.places[ant].distance_to(hold.place(colony.places, colony.pond))
-  grip = Grip { ant, hold, first_length }
+  offset = hold.place(colony.places, colony.pond) - colony.places[ant]
+  grip = Grip { ant, hold, rest_length: offset.length() - heave(ants[ant], offset) }
   if colony.take_hold(grip) { survey.note(grip) }
 }
 
+// How much an ant draws in a leg that has just taken hold. A strained ant heaves along the line on
+// which it's pulled, and gives way across it. Without that, a bridge would slowly drip into the
+// puddle. With it, a sagging strand draws itself up, and its thin places draw hardest.
+fn heave(ant: Ant, offset: Point) -> F64 {
+  effort = (5.0 * ant.strain + (ant.strain / 0.1).clamp(-1.0, 1.0)).clamp(-2.0, 4.5)
+  effort * offset.line().dot((ant.line_of_pull / 0.06).limited_to(1.0))
+}
+
+// An ant that's on a twig keeps two feet on it.
 fn nearest_hold(ant: AntId, colony: Colony, survey: Survey) -> Hold? {
   place = colony.places[ant]
-  holds = survey.around[ant].holds
   spot = colony.pond.nearest_spot(place)
-  if holds.count(hold => hold is :twig(_)) < 2
-      and place.is_within(20.0, colony.pond.place_of(spot)) {
+  feet_on_twig = survey.around[ant].holds.count(hold => hold is :twig(_))
+  if feet_on_twig < 2 and place.is_within(twig_grab_range, colony.pond.place_of(spot)) {
     return :twig(spot)
   }
 
-  var nearest: Hold? = none, distance = 22.0
-  for other in survey.around[ant].near {
-    if survey.around[other].has_spare_leg()
-        and place.is_within(distance, colony.places[other])
-        and not holds.has(:ant(other)) {
-      nearest = :ant(other)
-      distance = place.distance_to(colony.places[other])
+  :ant(try nearest_stranger(ant, colony, survey, other => survey.around[other].has_spare_leg()))
+}
+
+// The nearest suitable neighbor that an ant isn't linked to yet.
+fn nearest_stranger(
+  ant: AntId,
+  colony: Colony,
+  survey: Survey,
+  is_suitable: fn(AntId) -> Bool,
+) -> AntId? {
+  around = survey.around[ant]
+  var nearest: AntId? = none, least_distance = ant_grab_range
+  for other in around.near {
+    distance = colony.places[ant].distance_to(colony.places[other])
+    if distance < least_distance and is_suitable(other) and not around.holds.has(:ant(other)) {
+      nearest = other
+      least_distance = distance
     }
   }
 

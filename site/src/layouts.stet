@@ -41,7 +41,7 @@ fn Layout.rank(self, point: Point, pond: Pond) -> F64 {
     :strand => {
       heap = pond.place_of(Spot { side: :right, from_tip: 55.0 }) - Point { y: 8.0 }
       from_heap = Point { x: 0.7 * (point.x.abs() - heap.x), y: point.y - heap.y }.length()
-      min(from_heap, 3.2 * from_curve(point, pond, 70.0))
+      min(from_heap, 4.6 * from_curve(point, pond, 0.22 * pond.gap))
     }
     :bridge => from_curve(point, pond, 20.0)
     :ball => point.distance_to(Point { y: 150.0 })

@@ -7,7 +7,7 @@ import ./survey { Survey }
 import ./point { Point }
 import ./pond { Pond, twig_radius, water_level }
 
-const gravity = 280.0
+const gravity = 250.0
 const air_drag = 0.5
 const firmness = 16_000.0
 const leg_damping = 14.0
@@ -22,14 +22,22 @@ pub const top_speed = 800.0
 // The springs are too stiff to follow in one step a tick.
 const steps_per_tick = 4
 
-data Body { place: Point, velocity: Point, radius: F64, load: F64 = 0.0 }
+data Body {
+  place: Point,
+  velocity: Point,
+  radius: F64,
+  is_walking: Bool,
+  load: F64 = 0.0,
+  line_of_pull: Point = Point {},
+}
 
 // Updates each ant's velocity, and returns the places that the ants would move to.
 pub fn advance(edit ants: List<Ant>, colony: Colony, survey: Survey, seconds: F64) -> List<Point> {
   var bodies = List.filled_by(ants.size, index => Body {
     place: colony.places[index],
     velocity: ants[index].velocity,
-    radius: ants[index].radius,
+    radius: ants[index].bulk(),
+    is_walking: ants[index].role != :linked and ants[index].has_footing,
   })
 
   close_pairs = survey.pairs.filter(pair => pair.distance < 18.0)
@@ -49,12 +57,24 @@ pub fn advance(edit ants: List<Ant>, colony: Colony, survey: Survey, seconds: F6
 // which evens out the little tugs of war that go on even in a clump at rest.
 fn feel_strain(edit ants: List<Ant>, bodies: [Body], survey: Survey, seconds: F64) {
   for index, around in survey.around {
-    var total = bodies[index].load
-    for other in around.near { total += bodies[other].load }
-    load = total / F64((around.near.size + 1) * steps_per_tick)
-    ants[index].strain += (load / full_load - ants[index].strain)
-      * min(seconds / strain_memory, 1.0)
+    if ants[index].role != :linked { continue }
+    var load = bodies[index].load, line = bodies[index].line_of_pull
+    for other in around.near {
+      load += bodies[other].load
+      line += bodies[other].line_of_pull
+    }
+
+    scale = full_load * F64((around.near.size + 1) * steps_per_tick)
+    edit ant = ants[index]
+    ant.strain += (load / scale - ant.strain) * (seconds / strain_memory)
+    ant.line_of_pull += (line / scale - ant.line_of_pull) * (seconds / strain_memory)
   }
+}
+
+fn Body.bear(edit self, offset: Point, force: F64, length: F64, step: F64) {
+  @velocity += offset * (force * step / length)
+  @load += force * length
+  @line_of_pull += offset.line() * (force * length)
 }
 
 fn pull_together(edit bodies: List<Body>, grip: Grip, pond: Pond, step: F64) {
@@ -67,13 +87,8 @@ fn pull_together(edit bodies: List<Body>, grip: Grip, pond: Pond, step: F64) {
   length = max(offset.length(), 0.01)
   parting = (end_velocity - bodies[grip.ant].velocity).dot(offset) / length
   force = min(gripping.tension(grip, length), gripping.overload) + leg_damping * parting
-  kick = offset * (force * step / length)
-  bodies[grip.ant].velocity += kick
-  bodies[grip.ant].load += force * length
-  if grip.hold is :ant(other) {
-    bodies[other].velocity -= kick
-    bodies[other].load += force * length
-  }
+  bodies[grip.ant].bear(offset, force, length, step)
+  if grip.hold is :ant(other) { bodies[other].bear(-offset, force, length, step) }
 }
 
 fn push_apart(edit bodies: List<Body>, pair: Pair, step: F64) {
@@ -81,16 +96,17 @@ fn push_apart(edit bodies: List<Body>, pair: Pair, step: F64) {
   length = max(offset.length(), 0.01)
   overlap = bodies[pair.one].radius + bodies[pair.other].radius - length
   if overlap <= 0.0 { return }
-  kick = offset * (firmness * overlap * step / length)
-  bodies[pair.one].velocity -= kick
-  bodies[pair.other].velocity += kick
-  bodies[pair.one].load -= firmness * overlap * length
-  bodies[pair.other].load -= firmness * overlap * length
+  bodies[pair.one].bear(offset, -firmness * overlap, length, step)
+  bodies[pair.other].bear(-offset, -firmness * overlap, length, step)
 }
 
 fn Body.drift(edit self, pond: Pond, step: F64) {
-  force = Point { y: gravity } - @velocity * air_drag + @twig_force(pond) + @water_force()
-  @velocity = (@velocity + force * step).limited_to(top_speed)
+  if not @is_walking {
+    force = Point { y: gravity } - @velocity * air_drag + @twig_force(pond) + @water_force()
+    @velocity += force * step
+  }
+
+  @velocity = @velocity.limited_to(top_speed)
   wanted = @place + @velocity * step
   @place = pond.nearest_safe_place(wanted)
   if @place.x != wanted.x { @velocity.x = 0.0 }
@@ -108,7 +124,7 @@ fn Body.water_force(self) -> Point {
   depth = @place.y + @radius - water_level
   if depth <= 0.0 { return Point {} }
   Point {
-    x: -0.05 * water_drag * @velocity.x,
+    x: -0.05 * water_drag * @velocity.x - 0.04 * @place.x,
     y: -buoyancy * depth - 3.0 * water_drag * @velocity.y,
   }
 }

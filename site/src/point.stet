@@ -20,6 +20,18 @@ pub fn Point.is_within(self, range: F64, other: Point) -> Bool {
   @squared_distance_to(other) <= range * range
 }
 
+// The same direction, with a length of 1. Zero has no direction, and stays zero.
+pub fn Point.unit(self) -> Point {
+  length = @length()
+  if length > 0.0 { self / length } else { self }
+}
+
+// A direction with its angle doubled. That's the same for both ways along a line, so lines can be
+// averaged. Two of them have a dot product of 1 if they're parallel, and -1 if they're square.
+pub fn Point.line(self) -> Point {
+  Point { x: @x * @x - @y * @y, y: 2.0 * @x * @y } / max(@dot(self), 1e-9)
+}
+
 pub fn Point.limited_to(self, most: F64) -> Point {
   length = @length()
   if length > most { self * (most / length) } else { self }

@@ -1,0 +1,115 @@
+// Idle ants leave the material, crawl to where it's strained, and link up again there.
+import random { Rng }
+
+import ./ant { Ant }
+import ./colony { AntId, Colony, ant_count }
+import ./footing
+import ./point { Point }
+import ./pond { is_wet }
+import ./senses { most_strained }
+import ./survey { Surroundings, Survey }
+
+const walking_speed = 62.0
+
+// An ant that can be spared leaves this many times a second, and less often the more have left.
+const leavings_per_second = 0.6
+const most_free_ants = 70.0
+
+// An ant inside the clump has about 18 others within reach, and one on its surface has fewer.
+const surface_crowd = 13
+
+// These are in seconds. After that long, an ant makes do with where it is.
+const longest_search = 12.0
+const longest_settling = 1.5
+
+const arrival_range = 12.0
+const elbow_room = 8.5
+
+pub fn free_idle_ants(
+  edit ants: List<Ant>,
+  edit colony: Colony,
+  survey: Survey,
+  edit rng: Rng,
+  seconds: F64,
+) {
+  eagerness = 1.0 - F64(ants.count(ant => ant.role != :linked)) / most_free_ants
+  for index, around in survey.around {
+    if ants[index].role != :linked or ants[index].seconds_in_role < 1.0 { continue }
+    is_restless = rng.chance(leavings_per_second * eagerness * seconds)
+    if around.holds.is_empty() or (is_restless and can_be_spared(index, ants, colony, around)) {
+      colony.let_go(grip => grip.takes_leg_of(index))
+      ants[index].take_role(:free)
+    }
+  }
+}
+
+// An ant stays if it anchors others to a twig, is a link in a thin chain, is buried, or floats the
+// raft. Any other can go if it bears much less than the most strained ant that it senses.
+fn can_be_spared(ant: AntId, ants: [Ant], colony: Colony, around: Surroundings) -> Bool {
+  place = colony.places[ant]
+  if around.holds.any(hold => hold is :twig(_)) { return around.near.size <= 2 }
+  if not (4 <= around.near.size <= surface_crowd) or is_wet(place) { return false }
+  worst = most_strained(colony.places, ants.map(other => other.strain), place) else return true
+  ants[ant].strain < 0.4 * ants[worst].strain
+}
+
+// Sets the heading and the velocity of each ant that isn't linked, unless it's falling.
+pub fn steer(edit ants: List<Ant>, colony: Colony, survey: Survey, edit rng: Rng, seconds: F64) {
+  strains = ants.map(ant => ant.strain)
+  for index in 0..ant_count {
+    if ants[index].role == :linked { continue }
+    found = footing.find(index, ants, colony, survey)
+    edit ant = ants[index]
+    ant.has_footing = found is not none
+    ground = found else continue
+    place = colony.places[index]
+    crowd = survey.around[index].near.map(other => colony.places[other])
+    if ant.role == :settling {
+      settle(edit ant, place, crowd)
+    } else if most_strained(colony.places, strains, place) is some(target) {
+      head_for(edit ant, place, colony.places[target])
+    } else {
+      ant.heading += 1.2 * rng.normal() * seconds.sqrt()
+      wander(edit ant, place, crowd)
+    }
+
+    ant.velocity = ground.carry(Point.at_angle(ant.heading) * walking_speed)
+  }
+}
+
+fn head_for(edit ant: Ant, place: Point, target: Point) {
+  ant.heading = (target - place).angle()
+  if place.is_within(arrival_range, target) or ant.seconds_in_role > longest_search {
+    ant.take_role(:settling)
+  }
+}
+
+// With no strain to go to, a lone ant makes for the middle, where it's likeliest to find company.
+// One on a heap roams downhill, and stops at the water's edge, which is how a raft spreads.
+fn wander(edit ant: Ant, place: Point, crowd: [Point]) {
+  if ant.seconds_in_role > longest_search {
+    ant.take_role(:settling)
+  } else if crowd.is_empty() {
+    ant.turn_toward(Point { x: -place.x }, 0.05)
+  } else if is_wet(place) and has_room(place, crowd) {
+    ant.take_role(:linked)
+  } else {
+    ant.turn_toward(Point { y: 1.0 }, 0.02)
+  }
+}
+
+// It makes for the surface, and the upper one by choice, so that a sagging strand is built up.
+fn settle(edit ant: Ant, place: Point, crowd: [Point]) {
+  if has_room(place, crowd) or ant.seconds_in_role > longest_settling {
+    ant.take_role(:linked)
+    return
+  }
+
+  var way_out = Point { y: -30.0 }
+  for other in crowd { way_out += place - other }
+  ant.heading = (way_out.unit() + Point.at_angle(ant.heading) * 3.0).angle()
+}
+
+fn has_room(place: Point, crowd: [Point]) -> Bool {
+  not crowd.any(other => place.is_within(elbow_room, other))
+}
