@@ -1,4 +1,6 @@
 // The part of an ant that no rule constrains. Its place and its grips are in the Colony.
+import math { pi, tau }
+
 import ./point { Point }
 
 // A linked ant is part of the material. A free one holds nothing, and crawls over the others. When
@@ -8,8 +10,11 @@ pub type Role = linked | free | settling
 pub data Ant {
   // Ants come in several sizes, which keeps them from packing into a brittle crystal.
   radius: F64,
-  // This is the angle that it faces.
-  heading: F64,
+  // This is the angle at which it means to go.
+  heading: F64 = 0.0,
+  // These two are only for show: the angle that its body has turned to, and the phase of its gait.
+  facing: F64 = 0.0,
+  stride: F64 = 0.0,
   velocity: Point = Point {},
   // This is its share of the load, from 0 to about 1, averaged over the last moments.
   strain: F64 = 0.0,
@@ -27,10 +32,27 @@ pub fn Ant.take_role(edit self, role: Role) {
   @line_of_pull = Point {}
 }
 
+// A linked ant lies along the line on which it's pulled, and waves its spare legs slowly.
+pub fn Ant.pass_time(edit self, seconds: F64) {
+  @seconds_in_role += seconds
+  if @role == :linked {
+    askew = (@line_of_pull.angle() - 2.0 * @facing).sin()
+    @facing += seconds * (4.0 * @strain.clamp(0.0, 1.0) * askew + 0.25 * (0.3 * @stride).sin())
+    @stride += seconds * 0.8 * @radius
+    @heading = @facing
+  } else {
+    @facing += seconds * 12.0 * ((@heading - @facing + pi).floor_mod(tau) - pi)
+    @stride += seconds * 26.0
+  }
+}
+
 // Turns by up to this many radians.
 pub fn Ant.turn_toward(edit self, way: Point, most: F64) {
   @heading += most * (way.angle() - @heading).sin()
 }
+
+// This is 1 for an average ant.
+pub fn Ant.size(self) -> F64 { @radius / 5.5 }
 
 // An ant that has just linked up eases in between its neighbors, so that they aren't flung apart.
 pub fn Ant.bulk(self) -> F64 { @radius * min(0.3 + @seconds_in_role / 0.6, 1.0) }

@@ -1,13 +1,10 @@
-import ./colony
-
-var name = ""
-
-live greeting = if @name.is_blank() { "Hello!" } else { "Hello, {@name.trim()}!" }
+import ./stage { Stage }
 
 view Page() {
-  <main class="flow narrow">
-    <h1>{@greeting}</h1>
-    <label>"Your name" <input value={edit @name}/></label>
-    <button disabled={@name.is_empty()} on.click={@name = ""}>"Clear"</button>
+  <main class="toy light">
+    <div class="stage">
+      <Stage/>
+      <header><h1>"A Handful of Ants"</h1></header>
+    </div>
   </main>
 }

@@ -73,7 +73,7 @@ pub fn steer(edit ants: List<Ant>, colony: Colony, survey: Survey, edit rng: Rng
       wander(edit ant, place, crowd)
     }
 
-    ant.velocity = ground.carry(Point.at_angle(ant.heading) * walking_speed)
+    ant.velocity = ground.carry(Point.at_angle(ant.heading) * (walking_speed * ant.size()))
   }
 }
 

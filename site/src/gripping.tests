@@ -4,7 +4,7 @@ import ./colony { ant_count }
 import ./point { Point }
 import ./pond { Pond }
 
-fn ants() -> List<Ant> { List.filled(ant_count, Ant { radius: 5.0, heading: 0.0 }) }
+fn ants() -> List<Ant> { List.filled(ant_count, Ant { radius: 5.0 }) }
 
 // The first ants are in a row at these places, and the rest are far away.
 fn row(xs: [F64]) -> Colony {

@@ -2,7 +2,7 @@
 // middle of the gap is at x = 0, and y counts down from the top of the picture.
 import ./point { Point }
 
-pub const height = 720.0
+pub const height = 670.0
 pub const water_level = 600.0
 pub const twig_radius = 10.0
 
@@ -15,7 +15,7 @@ const tip_level = 235.0
 // A twig drops by this much for each unit that it runs back from its tip.
 const twig_slope = 0.1
 
-pub type HalfWidth = F64 where 260.0 <= it <= 1000.0
+pub type HalfWidth = F64 where 290.0 <= it <= 1000.0
 pub type Gap = F64 where 0.0 <= it <= 2000.0
 
 pub table Side | direction: F64 {

@@ -19,7 +19,8 @@ pub fn World.new(layout: Layout, pond: Pond, seed: Int) -> World {
   var rng = random.new(seed)
   ants = List.filled_by(ant_count, _ => Ant {
     radius: 4.6 + 1.8 * rng.float(),
-    heading: tau * rng.float(),
+    facing: tau * rng.float(),
+    stride: 100.0 * rng.float(),
   })
 
   var colony = Colony(pond, layout.places(pond))
@@ -39,5 +40,5 @@ pub fn World.tick(edit self) {
   places = motion.advance(edit @ants, @colony, survey, tick_seconds)
   @colony.move(copy @colony.pond, places)
   crawling.free_idle_ants(edit @ants, edit @colony, survey, edit @rng, tick_seconds)
-  for edit ant in @ants { ant.seconds_in_role += tick_seconds }
+  for edit ant in @ants { ant.pass_time(tick_seconds) }
 }

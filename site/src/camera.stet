@@ -1,0 +1,33 @@
+// Fits the pond to a canvas of any shape.
+import ./point { Point }
+import ./pond { HalfWidth }
+
+const narrowest = 600.0
+
+// The canvas's size is in CSS pixels, each of which is `density` pixels on the screen.
+pub data Camera { width: F64 = 1200.0, height: F64 = 670.0, density: F64 = 1.0 }
+
+// This is in CSS pixels for each unit of the pond.
+pub fn Camera.scale(self) -> F64 { max(min(@height / pond.height, @width / narrowest), 0.01) }
+
+// The puddle stays at the bottom, so a tall canvas gets more sky.
+pub fn Camera.place_at(self, x: F64, y: F64) -> Point {
+  Point { x: (x - @width / 2.0) / @scale(), y: pond.height - (@height - y) / @scale() }
+}
+
+pub fn Camera.top_left(self) -> Point { @place_at(0.0, 0.0) }
+
+// The ants are kept a little way in from the canvas's edges.
+pub fn Camera.half_width(self) -> HalfWidth {
+  HalfWidth.of((-@top_left().x - 10.0).clamp(290.0, 1000.0)) else 290.0
+}
+
+test "a wide canvas shows the pond's whole height, and a tall one its least width" {
+  wide = Camera { width: 2420.0, height: 1340.0 }
+  expect wide.place_at(1210.0, 0.0) == Point {} and wide.half_width() == 595.0
+  tall = Camera { width: 300.0, height: 500.0 }
+  expect tall.place_at(300.0, 500.0) == Point { x: 300.0, y: 670.0 } and tall.half_width() == 290.0
+  expect tall.top_left().y == -330.0
+}
+
+expect Camera { width: 0.0, height: 0.0 }.half_width() == 290.0

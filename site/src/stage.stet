@@ -1,0 +1,44 @@
+// The canvases, and what the pointer does on them.
+import browser
+
+import ./camera { Camera }
+import ./paint/backdrop
+import ./paint/bodies
+import ./paint/strokes
+import ./paint/scene
+import ./toy
+
+pub view Stage() {
+  <canvas id="bodies" hidden></canvas>
+  <canvas id="backdrop" aria-hidden="true"></canvas>
+  <canvas id="ants" role="img" aria-label="The ants" on.mount={await animate(element)}></canvas>
+}
+
+fn animate(canvas: HTMLCanvasElement) {
+  var last_frame = await Window.next_frame()
+  loop {
+    camera = measure(canvas)
+    toy.fit(camera)
+    paint_backdrop(camera)
+    sheet = bodies.Sheet(document.element("canvas#bodies"), camera)
+    while measure(canvas) == camera {
+      if strokes.start(canvas, camera) is some(pen) { scene.paint(pen, sheet, toy.world, camera) }
+      now = await Window.next_frame()
+      toy.advance((now - last_frame) / 1000.0)
+      last_frame = now
+    }
+  }
+}
+
+fn measure(canvas: HTMLCanvasElement) -> Camera {
+  Camera {
+    width: F64(canvas.client_width),
+    height: F64(canvas.client_height),
+    density: min(window.device_pixel_ratio, 2.0),
+  }
+}
+
+fn paint_backdrop(camera: Camera) {
+  canvas = document.element("canvas#backdrop")
+  backdrop.paint(strokes.start(canvas, camera) else return, camera)
+}
