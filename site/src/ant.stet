@@ -20,9 +20,13 @@ pub data Ant {
   strain: F64 = 0.0,
   // This is the line along which it's pulled, in the form that `Point.line` gives.
   line_of_pull: Point = Point {},
+  // These run from 0 to 1, and stirring.stet explains them.
+  stir: F64 = 0.0,
+  runniness: F64 = 0.0,
   role: Role = :linked,
   seconds_in_role: F64 = 1.0,
   has_footing: Bool = false,
+  is_held: Bool = false,
 }
 
 pub fn Ant.take_role(edit self, role: Role) {

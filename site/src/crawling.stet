@@ -34,7 +34,8 @@ pub fn free_idle_ants(
 ) {
   eagerness = 1.0 - F64(ants.count(ant => ant.role != :linked)) / most_free_ants
   for index, around in survey.around {
-    if ants[index].role != :linked or ants[index].seconds_in_role < 1.0 { continue }
+    ant = ants[index]
+    if ant.role != :linked or ant.is_held or ant.seconds_in_role < 1.0 { continue }
     is_restless = rng.chance(leavings_per_second * eagerness * seconds)
     if around.holds.is_empty() or (is_restless and can_be_spared(index, ants, colony, around)) {
       colony.let_go(grip => grip.takes_leg_of(index))

@@ -10,13 +10,13 @@ import ./survey { Survey }
 // Forces are per ant, so they're in the same units as gravity.
 const stiffness = 4000.0
 const hauling = 2500.0
-pub const overload = 50_000.0
+pub const overload = 70_000.0
 
 // An ant takes a new hold only well within its reach, so that the hold has room to stretch.
 const ant_grab_range = 22.0
 const twig_grab_range = 20.0
 
-// An ant with a leg to spare feels about for a hold this many times a second.
+// A calm ant with a leg to spare feels about for a hold this many times a second.
 const reaches_per_second = 14.0
 
 // How hard a grip pulls at a given length. A leg resists any change from its rest length, and it
@@ -40,7 +40,9 @@ fn is_overloaded(grip: Grip, colony: Colony) -> Bool {
 
 // Bark is a better hold than an ant. An ant that's sat on wriggles, which makes a heap slump.
 fn trades_per_second(grip: Grip, ant: Ant) -> F64 {
-  if grip.hold is :twig(_) { 0.05 } else { 0.7 + 2.5 * (-ant.strain / 0.04).clamp(0.0, 1.0) }
+  if grip.hold is :twig(_) { return 0.05 }
+  squeeze = (-ant.strain / 0.04).clamp(0.0, 1.0)
+  0.7 + 2.5 * squeeze + 12.0 * ant.runniness
 }
 
 pub fn relink(ants: [Ant], edit colony: Colony, edit survey: Survey, edit rng: Rng, seconds: F64) {
@@ -48,7 +50,7 @@ pub fn relink(ants: [Ant], edit colony: Colony, edit survey: Survey, edit rng: R
     if ant.role != :linked { continue }
     is_slipping = survey.around[index].holds.size < 2
     if is_slipping { borrow_a_leg(index, edit colony, edit survey) }
-    if is_slipping or rng.chance(reaches_per_second * seconds) {
+    if is_slipping or rng.chance(reaches_per_second * (1.0 + 3.0 * ant.stir) * seconds) {
       grip_nearest(index, ants, edit colony, edit survey)
     }
   }
@@ -76,8 +78,10 @@ pub fn grip_nearest(ant: AntId, ants: [Ant], edit colony: Colony, edit survey: S
 // which it's pulled, and gives way across it. Without that, a bridge would slowly drip into the
 // puddle. With it, a sagging strand draws itself up, and its thin places draw hardest.
 fn heave(ant: Ant, offset: Point) -> F64 {
-  effort = (5.0 * ant.strain + (ant.strain / 0.1).clamp(-1.0, 1.0)).clamp(-2.0, 4.5)
-  effort * offset.line().dot((ant.line_of_pull / 0.06).limited_to(1.0))
+  effort = (5.0 * ant.strain + (ant.strain / 0.1).clamp(-1.0, 1.0)).clamp(-2.0, 3.75)
+  resolve = 1.0 - 0.3 * ant.stir - ant.runniness
+  alignment = offset.line().dot((ant.line_of_pull / 0.06).limited_to(1.0))
+  effort * resolve * alignment
 }
 
 // An ant that's on a twig keeps two feet on it.

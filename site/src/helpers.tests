@@ -19,3 +19,13 @@ pub fn column_at(x: F64, world: World) -> List<Point> {
 }
 
 pub fn mean_y(places: [Point]) -> F64 { places.sum(place => place.y) / F64(places.size) }
+
+// Pinches with pointer 1, and moves it at a steady speed. It's still down afterward.
+pub fn drag(edit world: World, from: Point, to: Point, seconds: F64) {
+  world.pinch(1, from)
+  ticks = (seconds / tick_seconds).round().to_int_clamped()
+  for tick in 1..=ticks {
+    world.aim(1, from + (to - from) * (F64(tick) / F64(ticks)))
+    world.tick()
+  }
+}

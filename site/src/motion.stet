@@ -3,9 +3,10 @@ import ./ant { Ant }
 import ./colony { Colony, Grip }
 import ./gripping
 import ./neighbors { Pair }
-import ./survey { Survey }
+import ./pinch { Pinch }
 import ./point { Point }
 import ./pond { Pond, twig_radius, water_level }
+import ./survey { Survey }
 
 const gravity = 250.0
 const air_drag = 0.5
@@ -13,11 +14,13 @@ const firmness = 16_000.0
 const leg_damping = 14.0
 const buoyancy = 500.0
 const water_drag = 30.0
+const finger_stiffness = 2000.0
+const finger_damping = 40.0
 
 const full_load = 500_000.0
 const strain_memory = 0.4
 
-pub const top_speed = 800.0
+const top_speed = 1200.0
 
 // The springs are too stiff to follow in one step a tick.
 const steps_per_tick = 4
@@ -27,17 +30,25 @@ data Body {
   velocity: Point,
   radius: F64,
   is_walking: Bool,
+  is_held: Bool,
   load: F64 = 0.0,
   line_of_pull: Point = Point {},
 }
 
 // Updates each ant's velocity, and returns the places that the ants would move to.
-pub fn advance(edit ants: List<Ant>, colony: Colony, survey: Survey, seconds: F64) -> List<Point> {
+pub fn advance(
+  edit ants: List<Ant>,
+  colony: Colony,
+  survey: Survey,
+  pinches: [Pinch],
+  seconds: F64,
+) -> List<Point> {
   var bodies = List.filled_by(ants.size, index => Body {
     place: colony.places[index],
     velocity: ants[index].velocity,
     radius: ants[index].bulk(),
     is_walking: ants[index].role != :linked and ants[index].has_footing,
+    is_held: ants[index].is_held,
   })
 
   close_pairs = survey.pairs.filter(pair => pair.distance < 18.0)
@@ -45,6 +56,7 @@ pub fn advance(edit ants: List<Ant>, colony: Colony, survey: Survey, seconds: F6
   for _ in 0..steps_per_tick {
     for grip in colony.grips { pull_together(edit bodies, grip, colony.pond, step) }
     for pair in close_pairs { push_apart(edit bodies, pair, step) }
+    for pinch in pinches { carry(edit bodies, pinch, step) }
     for edit body in bodies { body.drift(colony.pond, step) }
   }
 
@@ -100,6 +112,16 @@ fn push_apart(edit bodies: List<Body>, pair: Pair, step: F64) {
   bodies[pair.other].bear(-offset, -firmness * overlap, length, step)
 }
 
+// Fingers are soft, so they lead an ant as a spring would, and can't squash it.
+fn carry(edit bodies: List<Body>, pinch: Pinch, step: F64) {
+  for held in pinch.held {
+    edit body = bodies[held.ant]
+    lag = pinch.place + held.offset - body.place
+    force = lag * finger_stiffness + (pinch.velocity - body.velocity) * finger_damping
+    body.velocity += force.limited_to(gripping.overload) * step
+  }
+}
+
 fn Body.drift(edit self, pond: Pond, step: F64) {
   if not @is_walking {
     force = Point { y: gravity } - @velocity * air_drag + @twig_force(pond) + @water_force()
@@ -113,10 +135,12 @@ fn Body.drift(edit self, pond: Pond, step: F64) {
   if @place.y != wanted.y { @velocity.y = 0.0 }
 }
 
+// A twig bears only so much, and an ant that's carried passes in front of it.
 fn Body.twig_force(self, pond: Pond) -> Point {
+  if @is_held { return Point {} }
   offset = @place - pond.nearest_twig_place(@place)
   length = max(offset.length(), 0.01)
-  offset * (firmness * max(@radius + twig_radius - length, 0.0) / length)
+  offset * (firmness * (@radius + twig_radius - length).clamp(0.0, 3.0) / length)
 }
 
 // Ants repel water, so it bears them like a soft floor.

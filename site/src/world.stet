@@ -8,12 +8,23 @@ import ./crawling
 import ./gripping
 import ./layouts { Layout }
 import ./motion
+import ./pinch { Held, Pinch, within_bounds }
+import ./point { Point }
 import ./pond { Pond }
+import ./stirring
 import ./survey { Survey }
 
 pub const tick_seconds = 1.0 / 60.0
 
-pub type World { pub readonly colony: Colony, pub readonly ants: List<Ant>, rng: Rng }
+const tap_radius = 95.0
+const tap_speed = 520.0
+
+pub type World {
+  pub readonly colony: Colony,
+  pub readonly ants: List<Ant>,
+  pub readonly pinches: List<Pinch> = [],
+  rng: Rng,
+}
 
 pub fn World.new(layout: Layout, pond: Pond, seed: Int) -> World {
   var rng = random.new(seed)
@@ -33,12 +44,56 @@ pub fn World.new(layout: Layout, pond: Pond, seed: Int) -> World {
 }
 
 pub fn World.tick(edit self) {
+  for index in 0..@pinches.size {
+    @pinches[index].follow_aim(@colony.pond, tick_seconds)
+    @gather(index)
+  }
+
   gripping.release(@ants, edit @colony, edit @rng, tick_seconds)
   var survey = Survey(@ants, @colony)
+  stirring.spread(edit @ants, @pinches, survey)
   gripping.relink(@ants, edit @colony, edit survey, edit @rng, tick_seconds)
   crawling.steer(edit @ants, @colony, survey, edit @rng, tick_seconds)
-  places = motion.advance(edit @ants, @colony, survey, tick_seconds)
+  places = motion.advance(edit @ants, @colony, survey, @pinches, tick_seconds)
   @colony.move(copy @colony.pond, places)
   crawling.free_idle_ants(edit @ants, edit @colony, survey, edit @rng, tick_seconds)
   for edit ant in @ants { ant.pass_time(tick_seconds) }
+}
+
+pub fn World.pinch(edit self, id: Int, place: Point) {
+  @release(id)
+  @pinches.push(Pinch { id, aim: place, place: within_bounds(place, @colony.pond) })
+  @gather(@pinches.size - 1)
+}
+
+// A pinch picks up the ants that it touches until it's full, so it can also be swept through them.
+fn World.gather(edit self, index: Int) {
+  edit fingers = @pinches[index]
+  for ant, place in @colony.places {
+    if @ants[ant].is_held or not fingers.has_room_for(place) { continue }
+    fingers.held.push(Held { ant, offset: place - fingers.place })
+    if @ants[ant].role != :linked { @ants[ant].take_role(:linked) }
+    @ants[ant].is_held = true
+  }
+}
+
+pub fn World.aim(edit self, id: Int, place: Point) {
+  for edit fingers in @pinches {
+    if fingers.id == id { fingers.aim = place }
+  }
+}
+
+pub fn World.release(edit self, id: Int) {
+  @pinches.retain(fingers => fingers.id != id)
+  for index in 0..ant_count {
+    @ants[index].is_held = @pinches.any(fingers => fingers.holds(index))
+  }
+}
+
+// Knocks the ants near a place downward, and the nearest hardest.
+pub fn World.tap(edit self, place: Point) {
+  for ant, there in @colony.places {
+    nearness = 1.0 - place.squared_distance_to(there) / (tap_radius * tap_radius)
+    if nearness > 0.0 { @ants[ant].velocity.y += tap_speed * nearness }
+  }
 }
