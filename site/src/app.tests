@@ -32,3 +32,41 @@ test "the page opens on a strand that hangs between two twigs, above the puddle"
   water = tab.color_at(css(canvas), 610.0, 650.0)
   expect water.b > water.r and water.a > 100
 }
+
+fn point_at(tab: BrowserTab, x: F64, y: F64) { tab.point_at(css(canvas), 610.0 + x, y) }
+
+test "dragging the strand carries it along, and it falls back when it's let go" {
+  tab = open_toy()
+  point_at(tab, 0.0, 325.0)
+  tab.pointer_down()
+  point_at(tab, 0.0, 120.0)
+  wait(1s)
+  expect has_ants(tab, 0.0, 100, 140) and not has_ants(tab, 0.0, 300, 350)
+  tab.pointer_up()
+  wait(2s)
+  expect not has_ants(tab, 0.0, 100, 140)
+}
+
+test "a click knocks the strand down, and a long press doesn't" {
+  tab = open_toy()
+  is_long = each(false, true)
+  point_at(tab, 0.0, 325.0)
+  tab.pointer_down()
+  wait(if is_long { 400ms } else { 50ms })
+  tab.pointer_up()
+  wait(150ms)
+  expect has_ants(tab, 0.0, 365, 410) == not is_long
+}
+
+test "two fingers each carry their own ants, and drop them if the touch is interrupted" {
+  tab = open_toy()
+  tab.finger_down(css(canvas), 360.0, 205.0, finger: 1)
+  tab.finger_down(css(canvas), 860.0, 205.0, finger: 2)
+  tab.finger_move(css(canvas), 460.0, 70.0, finger: 1)
+  tab.finger_move(css(canvas), 760.0, 70.0, finger: 2)
+  wait(700ms)
+  expect has_ants(tab, -150.0, 55, 90) and has_ants(tab, 150.0, 55, 90)
+  tab.cancel_touch()
+  wait(2s)
+  expect not has_ants(tab, -150.0, 55, 90) and not has_ants(tab, 150.0, 55, 90)
+}

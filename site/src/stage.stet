@@ -2,6 +2,7 @@
 import browser
 
 import ./camera { Camera }
+import ./hands
 import ./paint/backdrop
 import ./paint/bodies
 import ./paint/strokes
@@ -11,7 +12,16 @@ import ./toy
 pub view Stage() {
   <canvas id="bodies" hidden></canvas>
   <canvas id="backdrop" aria-hidden="true"></canvas>
-  <canvas id="ants" role="img" aria-label="The ants" on.mount={await animate(element)}></canvas>
+  <canvas
+    id="ants"
+    role="img"
+    aria-label="The ants"
+    on.mount={await animate(element)}
+    on.pointerdown={hands.press(event)}
+    on.pointermove={hands.move(event)}
+    on.pointerup={hands.lift(event)}
+    on.pointercancel={hands.cancel(event)}
+  ></canvas>
 }
 
 fn animate(canvas: HTMLCanvasElement) {

@@ -1,5 +1,6 @@
 // The page's state, and the loop that keeps it moving.
 import ./camera { Camera }
+import ./point { Point }
 import ./pond { Pond }
 import ./world { World, tick_seconds }
 
@@ -21,4 +22,13 @@ pub fn advance(seconds: F64) {
     @world.tick()
     @seconds_owed -= tick_seconds
   }
+}
+
+pub fn pinch(id: Int, place: Point) { @world.pinch(id, place) }
+pub fn aim(id: Int, place: Point) { @world.aim(id, place) }
+pub fn release(id: Int) { @world.release(id) }
+pub fn tap(place: Point) { @world.tap(place) }
+
+pub fn release_all() {
+  for id in @world.pinches.map(fingers => fingers.id) { @world.release(id) }
 }

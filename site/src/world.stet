@@ -16,13 +16,19 @@ import ./survey { Survey }
 
 pub const tick_seconds = 1.0 / 60.0
 
-const tap_radius = 95.0
+pub const tap_radius = 95.0
 const tap_speed = 520.0
+
+// A tap is remembered for this long, so that it can be shown.
+pub const tap_seconds = 0.4
+
+pub data Tap { place: Point, age: F64 = 0.0 }
 
 pub type World {
   pub readonly colony: Colony,
   pub readonly ants: List<Ant>,
   pub readonly pinches: List<Pinch> = [],
+  pub readonly taps: List<Tap> = [],
   rng: Rng,
 }
 
@@ -58,6 +64,8 @@ pub fn World.tick(edit self) {
   @colony.move(copy @colony.pond, places)
   crawling.free_idle_ants(edit @ants, edit @colony, survey, edit @rng, tick_seconds)
   for edit ant in @ants { ant.pass_time(tick_seconds) }
+  for edit tap in @taps { tap.age += tick_seconds }
+  @taps.retain(tap => tap.age < tap_seconds)
 }
 
 pub fn World.pinch(edit self, id: Int, place: Point) {
@@ -92,6 +100,7 @@ pub fn World.release(edit self, id: Int) {
 
 // Knocks the ants near a place downward, and the nearest hardest.
 pub fn World.tap(edit self, place: Point) {
+  @taps.push(Tap { place })
   for ant, there in @colony.places {
     nearness = 1.0 - place.squared_distance_to(there) / (tap_radius * tap_radius)
     if nearness > 0.0 { @ants[ant].velocity.y += tap_speed * nearness }

@@ -7,6 +7,7 @@ import ../legs { Leg }
 import ../pond { water_level }
 import ../world { World }
 import ./bodies { Coat, Sheet }
+import ./marks
 import ./strokes { Pen, line, move, stroke }
 import ./twigs
 
@@ -32,6 +33,7 @@ pub fn paint(pen: Pen, sheet: Sheet, world: World, camera: Camera) {
   left = camera.top_left().x
   pen.fill_style = "rgb(40 100 104 / 0.7)"
   pen.fill_rect(left, water_level, -2.0 * left, pond.height - water_level)
+  marks.paint(pen, world)
 }
 
 fn trace_legs(pen: Pen, own_legs: [Leg]) {

@@ -1,0 +1,49 @@
+// Turns the mouse and the fingers into pinches and taps.
+import ./point { Point }
+import ./toy
+
+// A press is a tap if it's over this soon, in milliseconds, and has strayed no more pixels than
+// this.
+const longest_tap = 250.0
+const widest_tap = 8.0
+
+data Press { pixel: Point, time: F64 }
+
+// These are the pointers that are down, and might yet be taps.
+var presses = Map<Int, Press>()
+
+fn place_of(event: PointerEvent) -> Point { toy.camera.place_at(event.x, event.y) }
+
+pub fn press(event: PointerEvent) {
+  if event.button != 0 { return }
+  @presses[event.id] = Press { pixel: Point { x: event.x, y: event.y }, time: event.time_stamp }
+  toy.pinch(event.id, place_of(event))
+}
+
+pub fn move(event: PointerEvent) {
+  toy.aim(event.id, place_of(event))
+  start = @presses.get(event.id) else return
+  if not start.pixel.is_within(widest_tap, Point { x: event.x, y: event.y }) {
+    @presses.swap_remove(event.id)
+  }
+}
+
+pub fn lift(event: PointerEvent) {
+  toy.release(event.id)
+  start = @presses.swap_remove(event.id) else return
+  if event.time_stamp - start.time <= longest_tap { toy.tap(place_of(event)) }
+}
+
+pub fn cancel(event: PointerEvent) {
+  toy.release(event.id)
+  @presses.swap_remove(event.id)
+}
+
+// A button that's let go in another window may never be reported.
+task let_go_on_leaving {
+  loop {
+    await Window.wait_for(["blur"])
+    @presses.clear()
+    toy.release_all()
+  }
+}

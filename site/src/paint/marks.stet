@@ -1,0 +1,22 @@
+// What shows where someone is touching the ants.
+import browser
+
+import ../pinch { pinch_radius }
+import ../world { World, tap_radius, tap_seconds }
+import ./strokes { Pen, circle, stroke }
+
+pub fn paint(pen: Pen, world: World) {
+  for pinch in world.pinches {
+    pen.begin_path()
+    circle(pen, pinch.place, pinch_radius + 8.0)
+    stroke(pen, "rgb(60 50 20 / 0.25)", 5.0)
+    stroke(pen, "white", 2.5)
+  }
+
+  for tap in world.taps {
+    age = tap.age / tap_seconds
+    pen.begin_path()
+    circle(pen, tap.place, tap_radius * age.sqrt())
+    stroke(pen, "rgb(255 255 255 / {(1.0 - age).to_fixed(2)})", 4.0)
+  }
+}
