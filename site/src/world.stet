@@ -10,7 +10,8 @@ import ./layouts { Layout }
 import ./motion
 import ./pinch { Held, Pinch, within_bounds }
 import ./point { Point }
-import ./pond { Pond }
+import ./pond { Pond, is_wet }
+import ./ripples { Ripples }
 import ./stirring
 import ./survey { Survey }
 
@@ -29,6 +30,7 @@ pub type World {
   pub readonly ants: List<Ant>,
   pub readonly pinches: List<Pinch> = [],
   pub readonly taps: List<Tap> = [],
+  pub readonly ripples: Ripples = Ripples(),
   rng: Rng,
 }
 
@@ -64,8 +66,17 @@ pub fn World.tick(edit self) {
   @colony.move(copy @colony.pond, places)
   crawling.free_idle_ants(edit @ants, edit @colony, survey, edit @rng, tick_seconds)
   for edit ant in @ants { ant.pass_time(tick_seconds) }
+  @ripple()
   for edit tap in @taps { tap.age += tick_seconds }
   @taps.retain(tap => tap.age < tap_seconds)
+}
+
+fn World.ripple(edit self) {
+  for ant, place in @colony.places {
+    if is_wet(place) { @ripples.push(place.x, 0.12 * @ants[ant].velocity.y) }
+  }
+
+  @ripples.advance(tick_seconds)
 }
 
 pub fn World.pinch(edit self, id: Int, place: Point) {
@@ -101,6 +112,7 @@ pub fn World.release(edit self, id: Int) {
 // Knocks the ants near a place downward, and the nearest hardest.
 pub fn World.tap(edit self, place: Point) {
   @taps.push(Tap { place })
+  if is_wet(place) { @ripples.push(place.x, tap_speed) }
   for ant, there in @colony.places {
     nearness = 1.0 - place.squared_distance_to(there) / (tap_radius * tap_radius)
     if nearness > 0.0 { @ants[ant].velocity.y += tap_speed * nearness }

@@ -4,10 +4,10 @@ import browser
 import ../ant { Ant }
 import ../camera { Camera }
 import ../legs { Leg }
-import ../pond { water_level }
 import ../world { World }
 import ./bodies { Coat, Sheet }
 import ./marks
+import ./puddle
 import ./strokes { Pen, line, move, stroke }
 import ./twigs
 
@@ -30,9 +30,7 @@ pub fn paint(pen: Pen, sheet: Sheet, world: World, camera: Camera) {
     }
   }
 
-  left = camera.top_left().x
-  pen.fill_style = "rgb(40 100 104 / 0.7)"
-  pen.fill_rect(left, water_level, -2.0 * left, pond.height - water_level)
+  puddle.paint(pen, world, camera)
   marks.paint(pen, world)
 }
 
