@@ -1,4 +1,7 @@
+import widgets/tooltips
+
 import ./stage { Stage }
+import ./toolbar { Toolbar }
 
 view Page() {
   <main class="toy light">
@@ -6,5 +9,7 @@ view Page() {
       <Stage/>
       <header><h1>"A Handful of Ants"</h1></header>
     </div>
+    <Toolbar/>
+    <tooltips.Tooltips/>
   </main>
 }

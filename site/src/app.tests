@@ -8,7 +8,9 @@ const canvas = "#ants"
 fn open_toy() -> BrowserTab {
   tab = open_blank_tab()
   tab.set_frame_rate(20)
-  tab.resize(1220, 670)
+
+  // With the toolbar under it, the canvas then has one pixel for each unit of the pond.
+  tab.resize(1220, 670 + 56)
   tab.visit("/")
   wait(200ms)
   tab
@@ -69,4 +71,51 @@ test "two fingers each carry their own ants, and drop them if the touch is inter
   tab.cancel_touch()
   wait(2s)
   expect not has_ants(tab, -150.0, 55, 90) and not has_ants(tab, 150.0, 55, 90)
+}
+
+test "Pause stops the ants, and a click meanwhile isn't saved up" {
+  tab = open_toy()
+  tab.click("Drop")
+  tab.click("Pause")
+  point_at(tab, 0.0, 150.0)
+  tab.pointer_down()
+  tab.pointer_up()
+  wait(1s)
+  expect has_ants(tab, 0.0, 40, 70)
+  tab.click("Play")
+  wait(150ms)
+  expect has_ants(tab, 0.0, 40, 70) and not has_ants(tab, 0.0, 285, 320)
+  wait(1s)
+  expect not has_ants(tab, 0.0, 40, 70)
+}
+
+test "starting over lays the ants out afresh, and plays" {
+  tab = open_toy()
+  tab.click("Pause")
+  tab.click("Clump")
+  wait(100ms)
+  expect tab.is_visible("Pause")
+  expect has_ants(tab, -250.0, 300, 350) and not has_ants(tab, 250.0, 190, 220)
+  tab.click("Strand")
+  wait(100ms)
+  expect has_ants(tab, 250.0, 190, 220) and has_ants(tab, 0.0, 300, 350)
+}
+
+test "the slider moves the twigs, and a narrow window limits it" {
+  tab = open_toy()
+  expect tab.texts(css(".gap .number")) == ["100 mm"]
+  expect tab.color_at(css(canvas), 610.0 + 110.0, 236.0).a == 0
+  tab.type("Gap between the twigs", "40")
+  tab.click("Clump")
+  wait(100ms)
+  expect tab.texts(css(".gap .number")) == ["40 mm"]
+  expect tab.color_at(css(canvas), 610.0 + 110.0, 236.0).a == 255
+
+  tab.type("Gap between the twigs", "180")
+  wait(1s)
+  expect tab.color_at(css(canvas), 610.0 + 95.0, 236.0).a == 0
+  tab.resize(390, 800)
+  wait(100ms)
+  expect tab.texts(css(".gap .number")) == ["95 mm"]
+  expect not tab.overflows_horizontally(css("html"))
 }

@@ -48,7 +48,7 @@ pub fn free_idle_ants(
 // raft. Any other can go if it bears much less than the most strained ant that it senses.
 fn can_be_spared(ant: AntId, ants: [Ant], colony: Colony, around: Surroundings) -> Bool {
   place = colony.places[ant]
-  if around.holds.any(hold => hold is :twig(_)) { return around.near.size <= 2 }
+  if around.is_on_twig() { return around.near.size <= 2 }
   if not (4 <= around.near.size <= surface_crowd) or is_wet(place) { return false }
   worst = most_strained(colony.places, ants.map(other => other.strain), place) else return true
   ants[ant].strain < 0.4 * ants[worst].strain

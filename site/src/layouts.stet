@@ -3,58 +3,60 @@ import ./colony { ant_count }
 import ./point { Point }
 import ./pond { Pond, Spot, twig_radius }
 
-pub type Layout = strand | bridge | ball
+pub table Layout | label: Str | description: Str {
+  strand         | "Strand"   | "Start over with a thin strand between the twigs"
+  clump          | "Clump"    | "Start over with every ant on one twig"
+  ball           | "Drop"     | "Start over by dropping a ball of ants"
+}
 
 const spacing = 11.0
 
-// Fills a shape with ants, by ranking the points of a honeycomb and taking the best of them.
+// Fills a shape with ants, by taking the points of a honeycomb that are nearest to its core.
 pub fn Layout.places(self, pond: Pond) -> List<Point> {
-  claim result.size <= ant_count
-
-  var points = honeycomb(pond)
-  points.sort_with((one, other) => @rank(one, pond) < @rank(other, pond))
-  points.truncate(ant_count)
-  points
+  var ranked = honeycomb(pond).map(point => (@from_core(point, pond), point))
+  ranked.sort_with((one, other) => one.0 < other.0)
+  ranked[..ant_count].map(((_, point)) => point)
 }
 
 fn honeycomb(pond: Pond) -> List<Point> {
   var points = List<Point>()
   for row in 2..60 {
-    for column in -50..50 {
-      point = Point {
-        x: spacing * (F64(column) + F64(row % 2) / 2.0),
-        y: 0.866 * spacing * F64(row),
-      }
-
-      if pond.is_safe(point)
-          and not point.is_within(twig_radius + 4.0, pond.nearest_twig_place(point)) {
-        points.push(point)
-      }
+    for column in -55..=55 {
+      point = Point { x: F64(column) + F64(row % 2) / 2.0, y: 0.866 * F64(row) } * spacing
+      is_in_twig = point.is_within(twig_radius + 4.0, pond.nearest_twig_place(point))
+      if pond.is_safe(point) and not is_in_twig { points.push(point) }
     }
   }
 
   points
 }
 
-fn Layout.rank(self, point: Point, pond: Pond) -> F64 {
+fn Layout.from_core(self, point: Point, pond: Pond) -> F64 {
+  heap = pond.place_of(Spot { side: :left, from_tip: 55.0 })
   match self {
     :strand => {
-      heap = pond.place_of(Spot { side: :right, from_tip: 55.0 }) - Point { y: 8.0 }
-      from_heap = Point { x: 0.7 * (point.x.abs() - heap.x), y: point.y - heap.y }.length()
-      min(from_heap, 4.6 * from_curve(point, pond, 0.22 * pond.gap))
+      from_heap = Point { x: 0.7 * (point.x.abs() + heap.x), y: point.y - heap.y + 8.0 }.length()
+      min(from_heap, 4.6 * from_sagging_line(point, pond))
     }
-    :bridge => from_curve(point, pond, 20.0)
+    :clump => point.distance_to(heap + Point { y: 40.0 })
     :ball => point.distance_to(Point { y: 150.0 })
   }
 }
 
-// About how far a point is from a curve that sags between the twigs.
-fn from_curve(point: Point, pond: Pond, sag: F64) -> F64 {
+// About how far a point is from a curve that hangs between the twigs.
+fn from_sagging_line(point: Point, pond: Pond) -> F64 {
   end = pond.place_of(Spot { side: :right, from_tip: 20.0 })
   across = point.x.abs() / end.x
   if across > 1.0 {
     return Point { x: point.x.abs(), y: point.y }.distance_to(end)
   }
 
-  (point.y - end.y - sag * (1.0 - across * across)).abs()
+  (point.y - end.y - 0.22 * pond.gap * (1.0 - across * across)).abs()
+}
+
+test "every layout has a place of its own for each ant, in the smallest pond and the largest" {
+  pond = Pond { half_width: each(290.0, 1000.0), gap: each(120.0, 720.0) }
+  places = each(Layout.all).places(pond)
+  expect places.size == 400 and places.all(place => pond.is_safe(place))
+  expect places.all(place => places.count(other => place.is_within(10.0, other)) == 1)
 }

@@ -15,6 +15,9 @@ const tip_level = 235.0
 // A twig drops by this much for each unit that it runs back from its tip.
 const twig_slope = 0.1
 
+const gap_speed = 70.0
+const edge_speed = 250.0
+
 pub type HalfWidth = F64 where 290.0 <= it <= 1000.0
 pub type Gap = F64 where 0.0 <= it <= 2000.0
 
@@ -28,6 +31,15 @@ pub data Spot { side: Side, from_tip: F64 }
 
 // The pond is as wide as the window, and the gap is between the twigs' tips.
 pub data Pond { half_width: HalfWidth = 600.0, gap: Gap = 400.0 }
+
+pub fn Pond.moved_toward(self, goal: Pond, seconds: F64) -> Pond {
+  Pond {
+    half_width: approach(@half_width, goal.half_width, edge_speed * seconds),
+    gap: approach(@gap, goal.gap, gap_speed * seconds),
+  }
+}
+
+fn approach(value: F64, goal: F64, step: F64) -> F64 { goal.clamp(value - step, value + step) }
 
 pub fn Pond.place_of(self, spot: Spot) -> Point {
   Point {

@@ -11,7 +11,10 @@ const carry_over = 0.985
 // A pinch that moves this fast stirs its ants fully.
 const stirring_speed = 80.0
 
-pub fn spread(edit ants: List<Ant>, pinches: [Pinch], survey: Survey) {
+// Twigs that are drawn apart stir the ants on them this much.
+const parting_stir = 0.8
+
+pub fn spread(edit ants: List<Ant>, pinches: [Pinch], are_twigs_parting: Bool, survey: Survey) {
   var stirs = ants.map(ant => ant.stir)
   for pinch in pinches {
     stir = min(pinch.velocity.length() / stirring_speed, 1.0)
@@ -20,6 +23,7 @@ pub fn spread(edit ants: List<Ant>, pinches: [Pinch], survey: Survey) {
 
   for index, around in survey.around {
     var stir = stirs[index]
+    if are_twigs_parting and around.is_on_twig() { stir = max(stir, parting_stir) }
     for other in around.near { stir = max(stir, stirs[other]) }
     crowding = ((F64(around.near.size) - 5.0) / 8.0).clamp(0.0, 1.0)
     ants[index].stir = stir * carry_over

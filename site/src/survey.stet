@@ -7,6 +7,8 @@ pub data Surroundings { near: List<AntId> = [], holds: List<Hold> = [] }
 
 pub fn Surroundings.has_spare_leg(self) -> Bool { @holds.size < leg_count }
 
+pub fn Surroundings.is_on_twig(self) -> Bool { @holds.any(hold => hold is :twig(_)) }
+
 // The pairs are those in which both ants are linked.
 pub data Survey { pairs: List<Pair> = [], around: List<Surroundings> }
 

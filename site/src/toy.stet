@@ -1,5 +1,6 @@
-// The page's state, and the loop that keeps it moving.
+// The page's state, and the clock that keeps it moving.
 import ./camera { Camera }
+import ./layouts { Layout }
 import ./point { Point }
 import ./pond { Pond }
 import ./world { World, tick_seconds }
@@ -7,15 +8,49 @@ import ./world { World, tick_seconds }
 // A slow device runs the ants slowly, and doesn't fall ever further behind.
 const most_ticks_per_frame = 3.0
 
-pub var camera = Camera {}
-pub var world = World(:strand, Pond {}, Random.below(1_000_000))
+// The gap is shown in millimeters, at the size of real fire ants.
+const units_per_mm = 4.0
+pub const narrowest_gap_mm = 30
 
+pub var camera = Camera {}
+pub var world = new_world(:strand, Pond {})
+pub var is_paused = false
+
+var is_fitted = false
+var chosen_gap_mm: Int? = none
 var seconds_owed = 0.0
 
-pub fn fit(camera: Camera) { @camera = camera }
+// However narrow the window is, a stretch of each twig stays in view.
+pub live widest_gap_mm = min(room_mm(100.0), 180)
+pub live gap_mm = min(@chosen_gap_mm else min(room_mm(150.0), 100), @widest_gap_mm)
+live wanted_pond = Pond { half_width: @camera.half_width(), gap: F64(@gap_mm) * units_per_mm }
+
+fn room_mm(twig_length: F64) -> Int {
+  (2.0 * (@camera.half_width() - twig_length) / units_per_mm).to_int_clamped()
+}
+
+fn new_world(layout: Layout, pond: Pond) -> World { World(layout, pond, Random.below(1_000_000)) }
+
+// The first size gets ants that are laid out for it. After that, they're nudged to fit.
+pub fn fit(camera: Camera) {
+  @camera = camera
+  if not @is_fitted { @world = new_world(:strand, @wanted_pond) }
+  @is_fitted = true
+}
+
+pub fn start_over(layout: Layout) {
+  @world = new_world(layout, @wanted_pond)
+  @is_paused = false
+}
+
+pub fn set_gap(mm: Int) { @chosen_gap_mm = max(mm, narrowest_gap_mm) }
+
+pub fn toggle_pause() { @is_paused = not @is_paused }
 
 pub fn advance(seconds: F64) {
+  if @is_paused { return }
   @seconds_owed = min(@seconds_owed + seconds, most_ticks_per_frame * tick_seconds)
+  @world.reshape(@wanted_pond)
 
   // Rounding keeps a screen that runs at about the tick's rate to one tick in every frame.
   while @seconds_owed >= tick_seconds / 2.0 {
@@ -24,10 +59,17 @@ pub fn advance(seconds: F64) {
   }
 }
 
-pub fn pinch(id: Int, place: Point) { @world.pinch(id, place) }
+// Pinches and taps do nothing while it's paused, or they'd pile up and all land at once.
+pub fn pinch(id: Int, place: Point) {
+  if not @is_paused { @world.pinch(id, place) }
+}
+
+pub fn tap(place: Point) {
+  if not @is_paused { @world.tap(place) }
+}
+
 pub fn aim(id: Int, place: Point) { @world.aim(id, place) }
 pub fn release(id: Int) { @world.release(id) }
-pub fn tap(place: Point) { @world.tap(place) }
 
 pub fn release_all() {
   for id in @world.pinches.map(fingers => fingers.id) { @world.release(id) }

@@ -31,6 +31,7 @@ pub type World {
   pub readonly pinches: List<Pinch> = [],
   pub readonly taps: List<Tap> = [],
   pub readonly ripples: Ripples = Ripples(),
+  wanted_pond: Pond,
   rng: Rng,
 }
 
@@ -48,7 +49,7 @@ pub fn World.new(layout: Layout, pond: Pond, seed: Int) -> World {
     for ant in 0..ant_count { gripping.grip_nearest(ant, ants, edit colony, edit survey) }
   }
 
-  World { colony, ants, rng }
+  World { colony, ants, wanted_pond: pond, rng }
 }
 
 pub fn World.tick(edit self) {
@@ -59,11 +60,11 @@ pub fn World.tick(edit self) {
 
   gripping.release(@ants, edit @colony, edit @rng, tick_seconds)
   var survey = Survey(@ants, @colony)
-  stirring.spread(edit @ants, @pinches, survey)
+  stirring.spread(edit @ants, @pinches, @wanted_pond.gap > @colony.pond.gap, survey)
   gripping.relink(@ants, edit @colony, edit survey, edit @rng, tick_seconds)
   crawling.steer(edit @ants, @colony, survey, edit @rng, tick_seconds)
   places = motion.advance(edit @ants, @colony, survey, @pinches, tick_seconds)
-  @colony.move(copy @colony.pond, places)
+  @colony.move(@colony.pond.moved_toward(@wanted_pond, tick_seconds), places)
   crawling.free_idle_ants(edit @ants, edit @colony, survey, edit @rng, tick_seconds)
   for edit ant in @ants { ant.pass_time(tick_seconds) }
   @ripple()
@@ -78,6 +79,9 @@ fn World.ripple(edit self) {
 
   @ripples.advance(tick_seconds)
 }
+
+// The twigs and the edges take a while to get there, so the ants have time to follow.
+pub fn World.reshape(edit self, pond: Pond) { @wanted_pond = pond }
 
 pub fn World.pinch(edit self, id: Int, place: Point) {
   @release(id)

@@ -50,3 +50,16 @@ test "the puddle is still until the ants land in it, or it's tapped" {
   run(edit world, 0.2)
   expect world.ripples.surface().any(point => point.y > water_level + 3.0)
 }
+
+test "a bridge stretches when the twigs are drawn apart" {
+  set_time_limit(120s)
+  var world = world_after(15.0, :strand)
+  world.reshape(Pond { gap: 640.0 })
+  run(edit world, 1.0)
+  expect 400.0 < world.colony.pond.gap < 500.0
+  run(edit world, 9.0)
+  expect world.colony.pond.gap == 640.0
+  for x in -300..=300 by 40 {
+    expect column_at(F64(x), world).any(place => place.y < 500.0)
+  }
+}

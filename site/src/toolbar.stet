@@ -1,0 +1,39 @@
+// The controls under the puddle.
+import icons { Icon }
+
+import ./layouts { Layout }
+import ./toy
+
+pub view Toolbar() {
+  <footer class="toolbar dark">
+    <div class="layouts" role="group" aria-label="Start over">
+      <span class="wide-only muted">"Start over"</span>
+      for layout in Layout.all {
+        <button data-tip={layout.description} on.click={toy.start_over(layout)}>
+          {layout.label}
+        </button>
+      }
+    </div>
+    <label class="gap">
+      <span class="muted">"Gap"</span>
+      <input
+        type="range"
+        aria-label="Gap between the twigs"
+        min={toy.narrowest_gap_mm}
+        max={toy.widest_gap_mm}
+        value={toy.gap_mm}
+        on.input={toy.set_gap(value)}
+      />
+      <span class="number">"{toy.gap_mm} mm"</span>
+    </label>
+    <div class="switches">
+      <button class="ghost" on.click={toy.toggle_pause()}>
+        if toy.is_paused {
+          <Icon name={icons.play}/><span>"Play"</span>
+        } else {
+          <Icon name={icons.pause}/><span>"Pause"</span>
+        }
+      </button>
+    </div>
+  </footer>
+}
