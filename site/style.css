@@ -12,8 +12,36 @@ body { margin: 0; }
 .stage canvas { position: absolute; inset: 0; width: 100%; height: 100%; }
 #ants { cursor: grab; touch-action: none; user-select: none; -webkit-user-select: none; -webkit-tap-highlight-color: transparent; }
 #ants:active { cursor: grabbing; }
-.stage header { position: absolute; inset: 1.25rem 1.5rem auto; pointer-events: none; }
+.stage header {
+  position: absolute;
+  inset: 1.1rem 1.5rem auto;
+  display: flex;
+  gap: 0.5rem 2rem;
+  align-items: start;
+  justify-content: space-between;
+  pointer-events: none;
+}
 .stage h1 { margin: 0; font-size: clamp(1.5rem, 3vw, 2.25rem); font-weight: 600; }
+.stage .caption { max-width: 24rem; margin: 0.25rem 0 0; font-size: 0.95rem; color: #554a24; }
+.caption strong { color: #7c2a0c; }
+
+/* The counts double as a key to the ants' colors. */
+.census { display: flex; gap: 0.5rem; margin: 0.2rem 0 0; }
+.census div { display: flex; flex-direction: column-reverse; align-items: end; width: 4.6rem; }
+.census dd { margin: 0; font-size: 1.3rem; font-weight: 600; line-height: 1.2; font-variant-numeric: tabular-nums; }
+.census dt { font-size: 0.8rem; color: #554a24; white-space: nowrap; }
+.census [class] dt::before {
+  content: "";
+  display: inline-block;
+  width: 0.6rem;
+  height: 0.6rem;
+  margin-inline-end: 0.3rem;
+  background: var(--coat);
+  border-radius: 50%;
+}
+.census .holding { --coat: #62240f; }
+.census .straining { --coat: #d63c10; }
+.census .free { --coat: #e8991c; }
 
 /* The toolbar is the color of the puddle's depths, so the water seems to run on under it. */
 .toolbar {

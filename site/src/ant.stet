@@ -7,6 +7,9 @@ import ./point { Point }
 // it gets where it was going, it settles: it steps to the nearest room, and links up there.
 pub type Role = linked | free | settling
 
+// What an ant is doing, as the page shows it.
+pub type Effort = holding | straining | free
+
 pub data Ant {
   // Ants come in several sizes, which keeps them from packing into a brittle crystal.
   radius: F64,
@@ -24,7 +27,7 @@ pub data Ant {
   stir: F64 = 0.0,
   runniness: F64 = 0.0,
   role: Role = :linked,
-  seconds_in_role: F64 = 1.0,
+  seconds_in_role: F64 = 0.45,
   has_footing: Bool = false,
   is_held: Bool = false,
 }
@@ -53,6 +56,10 @@ pub fn Ant.pass_time(edit self, seconds: F64) {
 // Turns by up to this many radians.
 pub fn Ant.turn_toward(edit self, way: Point, most: F64) {
   @heading += most * (way.angle() - @heading).sin()
+}
+
+pub fn Ant.effort(self) -> Effort {
+  if @role != :linked { :free } else if @strain > 0.4 { :straining } else { :holding }
 }
 
 // This is 1 for an average ant.

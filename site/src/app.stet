@@ -1,5 +1,6 @@
 import widgets/tooltips
 
+import ./caption { Caption }
 import ./stage { Stage }
 import ./toolbar { Toolbar }
 
@@ -7,7 +8,7 @@ view Page() {
   <main class="toy light">
     <div class="stage">
       <Stage/>
-      <header><h1>"A Handful of Ants"</h1></header>
+      <Caption/>
     </div>
     <Toolbar/>
     <tooltips.Tooltips/>

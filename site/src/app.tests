@@ -119,3 +119,27 @@ test "the slider moves the twigs, and a narrow window limits it" {
   expect tab.texts(css(".gap .number")) == ["95 mm"]
   expect not tab.overflows_horizontally(css("html"))
 }
+
+// These are the ants that are holding, straining and free, and then the grips.
+fn figures(tab: BrowserTab) -> List<Int> {
+  tab.texts(css(".census dd"))
+    .map(text => text.replace(",", "").to_int() else panic("not a number"))
+}
+
+test "the figures account for all 400 ants, and the caption follows what they do" {
+  tab = open_toy()
+  wait(2s)
+  expect tab.texts(css(".census dt")) == ["holding", "straining", "free", "grips"]
+  [holding, straining, free, grips] = figures(tab) else panic("there should be four")
+  expect holding + straining + free == 400 and holding > 250 and 10 < free <= 70
+  expect 2 * (400 - free) < grips < 3 * 400 + 100
+  expect tab.is_visible("A sagging strand.")
+
+  // In a ball that has just been let go, every ant is linked and none bears any weight.
+  tab.click("Drop")
+  expect figures(tab)[..3] == [400, 0, 0] and tab.is_visible("In the air.")
+  wait(2500ms)
+  expect tab.is_visible("A clump afloat.")
+  tab.click("Pause")
+  expect tab.is_visible("Paused.")
+}

@@ -4,23 +4,29 @@ import random { Rng }
 import ./ant { Ant }
 import ./colony { AntId, Colony, ant_count }
 import ./footing
+import ./gripping { heavy_load, load_on }
 import ./point { Point }
 import ./pond { is_wet }
-import ./senses { most_strained }
+import ./senses { faintest_strain, most_strained }
 import ./survey { Surroundings, Survey }
 
 const walking_speed = 62.0
 
 // An ant that can be spared leaves this many times a second, and less often the more have left.
-const leavings_per_second = 0.6
+const leavings_per_second = 1.0
 const most_free_ants = 70.0
 
-// An ant inside the clump has about 18 others within reach, and one on its surface has fewer.
+// An ant inside the clump has about 18 others within reach, and one on its surface has fewer. One
+// in a thin chain has fewer still.
 const surface_crowd = 13
+const thin_crowd = 11
 
 // These are in seconds. After that long, an ant makes do with where it is.
 const longest_search = 12.0
 const longest_settling = 1.5
+
+// An ant stays linked for this long at least, since it takes a moment to feel its load.
+const shortest_stay = 1.5
 
 const arrival_range = 12.0
 const elbow_room = 8.5
@@ -35,7 +41,7 @@ pub fn free_idle_ants(
   eagerness = 1.0 - F64(ants.count(ant => ant.role != :linked)) / most_free_ants
   for index, around in survey.around {
     ant = ants[index]
-    if ant.role != :linked or ant.is_held or ant.seconds_in_role < 1.0 { continue }
+    if ant.role != :linked or ant.is_held or ant.seconds_in_role < shortest_stay { continue }
     is_restless = rng.chance(leavings_per_second * eagerness * seconds)
     if around.holds.is_empty() or (is_restless and can_be_spared(index, ants, colony, around)) {
       colony.let_go(grip => grip.takes_leg_of(index))
@@ -44,14 +50,27 @@ pub fn free_idle_ants(
   }
 }
 
-// An ant stays if it anchors others to a twig, is a link in a thin chain, is buried, or floats the
-// raft. Any other can go if it bears much less than the most strained ant that it senses.
+// An ant stays if it anchors others to a twig, is buried, floats the raft or is a weak link. Any
+// other can go if it bears much less than the most strained ant that it senses.
 fn can_be_spared(ant: AntId, ants: [Ant], colony: Colony, around: Surroundings) -> Bool {
-  place = colony.places[ant]
+  (place, strain) = (colony.places[ant], ants[ant].strain)
   if around.is_on_twig() { return around.near.size <= 2 }
   if not (4 <= around.near.size <= surface_crowd) or is_wet(place) { return false }
-  worst = most_strained(colony.places, ants.map(other => other.strain), place) else return true
-  ants[ant].strain < 0.4 * ants[worst].strain
+  if is_link_in_chain(place, colony, around) { return false }
+  if strain > 0.1 and has_heavy_load(ant, colony) { return false }
+  worst = most_strained(colony.places, ants.map(other => other.strain), place)
+  strain < 0.4 * (worst.map(other => ants[other].strain) else faintest_strain)
+}
+
+// A link has few neighbors, and unlike the ant at a chain's end, it's in the midst of them.
+fn is_link_in_chain(place: Point, colony: Colony, around: Surroundings) -> Bool {
+  var total = Point {}
+  for other in around.near { total += colony.places[other] }
+  around.near.size < thin_crowd and place.is_within(10.0, total / F64(around.near.size))
+}
+
+fn has_heavy_load(ant: AntId, colony: Colony) -> Bool {
+  colony.grips.any(grip => grip.takes_leg_of(ant) and load_on(grip, colony) > heavy_load)
 }
 
 // Sets the heading and the velocity of each ant that isn't linked, unless it's falling.

@@ -10,14 +10,15 @@ import ./survey { Survey }
 // Forces are per ant, so they're in the same units as gravity.
 const stiffness = 4000.0
 const hauling = 2500.0
+pub const heavy_load = 30_000.0
 pub const overload = 70_000.0
 
 // An ant takes a new hold only well within its reach, so that the hold has room to stretch.
-const ant_grab_range = 22.0
+const ant_grab_range = 24.0
 const twig_grab_range = 20.0
 
 // A calm ant with a leg to spare feels about for a hold this many times a second.
-const reaches_per_second = 14.0
+const reaches_per_second = 24.0
 
 // How hard a grip pulls at a given length. A leg resists any change from its rest length, and it
 // also hauls on anything that isn't snug against its body.
@@ -27,22 +28,23 @@ pub fn tension(grip: Grip, length: F64) -> F64 {
 }
 
 pub fn release(ants: [Ant], edit colony: Colony, edit rng: Rng, seconds: F64) {
-  released = colony.grips.filter(
-    grip => is_overloaded(grip, colony)
-      or rng.chance(trades_per_second(grip, ants[grip.ant]) * seconds)
-  )
+  released = colony.grips.filter(grip => {
+    load = load_on(grip, colony)
+    load > overload or rng.chance(trades_per_second(grip, load, ants[grip.ant]) * seconds)
+  })
+
   colony.let_go(grip => released.has(grip))
 }
 
-fn is_overloaded(grip: Grip, colony: Colony) -> Bool {
-  tension(grip, colony.length_of(grip)) > overload
-}
+pub fn load_on(grip: Grip, colony: Colony) -> F64 { tension(grip, colony.length_of(grip)) }
 
-// Bark is a better hold than an ant. An ant that's sat on wriggles, which makes a heap slump.
-fn trades_per_second(grip: Grip, ant: Ant) -> F64 {
+// Bark is a better hold than an ant, and a calm ant keeps a hold that others hang by. An ant that's
+// sat on wriggles, which makes a heap slump.
+fn trades_per_second(grip: Grip, load: F64, ant: Ant) -> F64 {
   if grip.hold is :twig(_) { return 0.05 }
+  fidgeting = if load > heavy_load { 0.1 } else { 0.75 }
   squeeze = (-ant.strain / 0.04).clamp(0.0, 1.0)
-  0.7 + 2.5 * squeeze + 12.0 * ant.runniness
+  fidgeting + 2.0 * squeeze + 18.0 * ant.runniness
 }
 
 pub fn relink(ants: [Ant], edit colony: Colony, edit survey: Survey, edit rng: Rng, seconds: F64) {
@@ -50,20 +52,21 @@ pub fn relink(ants: [Ant], edit colony: Colony, edit survey: Survey, edit rng: R
     if ant.role != :linked { continue }
     is_slipping = survey.around[index].holds.size < 2
     if is_slipping { borrow_a_leg(index, edit colony, edit survey) }
-    if is_slipping or rng.chance(reaches_per_second * (1.0 + 3.0 * ant.stir) * seconds) {
+    if is_slipping or rng.chance(reaches_per_second * (1.0 + 1.5 * ant.stir) * seconds) {
       grip_nearest(index, ants, edit colony, edit survey)
     }
   }
 }
 
-// If an ant is about to fall and its nearest neighbor has no leg to spare, that one frees a leg.
+// If an ant is about to fall and its nearest neighbor has no leg to spare, that one frees the leg
+// that bears least. Freeing one that bears much could part a thin strand.
 fn borrow_a_leg(ant: AntId, edit colony: Colony, edit survey: Survey) {
   helper = nearest_stranger(ant, colony, survey, _ => true) else return
   if survey.around[helper].has_spare_leg() { return }
   grips = colony.grips.filter(grip => grip.takes_leg_of(helper) and grip.hold is :ant(_))
-  longest = grips.max_by(grip => colony.length_of(grip).ordered_bits()) else return
-  colony.let_go(grip => grip == longest)
-  survey.forget(longest)
+  easiest = grips.min_by(grip => load_on(grip, colony).ordered_bits()) else return
+  colony.let_go(grip => grip == easiest)
+  survey.forget(easiest)
 }
 
 pub fn grip_nearest(ant: AntId, ants: [Ant], edit colony: Colony, edit survey: Survey) {
@@ -76,10 +79,10 @@ pub fn grip_nearest(ant: AntId, ants: [Ant], edit colony: Colony, edit survey: S
 
 // How much an ant draws in a leg that has just taken hold. A strained ant heaves along the line on
 // which it's pulled, and gives way across it. Without that, a bridge would slowly drip into the
-// puddle. With it, a sagging strand draws itself up, and its thin places draw hardest.
+// puddle. With it, a sagging strand draws itself up.
 fn heave(ant: Ant, offset: Point) -> F64 {
-  effort = (5.0 * ant.strain + (ant.strain / 0.1).clamp(-1.0, 1.0)).clamp(-2.0, 3.75)
-  resolve = 1.0 - 0.3 * ant.stir - ant.runniness
+  effort = (6.0 * ant.strain).clamp(-2.0, 2.0)
+  resolve = 1.0 - 0.3 * ant.stir - 1.2 * ant.runniness
   alignment = offset.line().dot((ant.line_of_pull / 0.06).limited_to(1.0))
   effort * resolve * alignment
 }

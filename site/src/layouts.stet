@@ -36,7 +36,7 @@ fn Layout.from_core(self, point: Point, pond: Pond) -> F64 {
   match self {
     :strand => {
       from_heap = Point { x: 0.7 * (point.x.abs() + heap.x), y: point.y - heap.y + 8.0 }.length()
-      min(from_heap, 4.6 * from_sagging_line(point, pond))
+      min(from_heap, 4.3 * from_sagging_line(point, pond))
     }
     :clump => point.distance_to(heap + Point { y: 40.0 })
     :ball => point.distance_to(Point { y: 150.0 })

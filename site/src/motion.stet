@@ -13,6 +13,7 @@ const air_drag = 0.5
 const firmness = 16_000.0
 const leg_damping = 14.0
 const buoyancy = 500.0
+const meniscus = 5.0
 const water_drag = 30.0
 const finger_stiffness = 2000.0
 const finger_damping = 40.0
@@ -143,10 +144,11 @@ fn Body.twig_force(self, pond: Pond) -> Point {
   offset * (firmness * (@radius + twig_radius - length).clamp(0.0, 3.0) / length)
 }
 
-// Ants repel water, so it bears them like a soft floor.
+// Ants repel water, so it bears them like a soft floor. It clings to their feet a little too, and a
+// slow current keeps a raft under the twigs.
 fn Body.water_force(self) -> Point {
   depth = @place.y + @radius - water_level
-  if depth <= 0.0 { return Point {} }
+  if depth <= -meniscus { return Point {} }
   Point {
     x: -0.05 * water_drag * @velocity.x - 0.04 * @place.x,
     y: -buoyancy * depth - 3.0 * water_drag * @velocity.y,

@@ -10,7 +10,7 @@ pub const twig_radius = 10.0
 pub const top = 10.0
 pub const deepest = water_level + 30.0
 
-const tip_level = 235.0
+pub const tip_level = 235.0
 
 // A twig drops by this much for each unit that it runs back from its tip.
 const twig_slope = 0.1

@@ -15,7 +15,7 @@ pub view Stage() {
   <canvas
     id="ants"
     role="img"
-    aria-label="The ants"
+    aria-label="The ants. {toy.census.sight.title}"
     on.mount={await animate(element)}
     on.pointerdown={hands.press(event)}
     on.pointermove={hands.move(event)}

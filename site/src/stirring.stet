@@ -3,6 +3,8 @@
 // while its thin strands keep their strength, which is what lets it be drawn out like taffy.
 import ./ant { Ant }
 import ./pinch { Pinch }
+import ./point { Point }
+import ./pond { water_level }
 import ./survey { Survey }
 
 // This much of a stir is left after a tick, or after it has passed to a neighbor.
@@ -12,9 +14,15 @@ const carry_over = 0.985
 const stirring_speed = 80.0
 
 // Twigs that are drawn apart stir the ants on them this much.
-const parting_stir = 0.8
+const parting_stir = 0.7
 
-pub fn spread(edit ants: List<Ant>, pinches: [Pinch], are_twigs_parting: Bool, survey: Survey) {
+pub fn spread(
+  edit ants: List<Ant>,
+  places: [Point],
+  pinches: [Pinch],
+  are_twigs_parting: Bool,
+  survey: Survey,
+) {
   var stirs = ants.map(ant => ant.stir)
   for pinch in pinches {
     stir = min(pinch.velocity.length() / stirring_speed, 1.0)
@@ -27,6 +35,11 @@ pub fn spread(edit ants: List<Ant>, pinches: [Pinch], are_twigs_parting: Bool, s
     for other in around.near { stir = max(stir, stirs[other]) }
     crowding = ((F64(around.near.size) - 5.0) / 8.0).clamp(0.0, 1.0)
     ants[index].stir = stir * carry_over
-    ants[index].runniness = stir * crowding
+    ants[index].runniness = max(stir * crowding, looseness(ants[index], places[index]))
   }
+}
+
+// Ants that are low over the water, with nothing to hold up, are always a little runny.
+fn looseness(ant: Ant, place: Point) -> F64 {
+  if place.y > water_level - 150.0 and ant.strain < 0.2 { 0.22 } else { 0.0 }
 }

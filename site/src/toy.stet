@@ -1,5 +1,6 @@
 // The page's state, and the clock that keeps it moving.
 import ./camera { Camera }
+import ./census { Census }
 import ./layouts { Layout }
 import ./point { Point }
 import ./pond { Pond }
@@ -14,6 +15,7 @@ pub const narrowest_gap_mm = 30
 
 pub var camera = Camera {}
 pub var world = new_world(:strand, Pond {})
+pub var census = take_census()
 pub var is_paused = false
 
 var is_fitted = false
@@ -31,21 +33,37 @@ fn room_mm(twig_length: F64) -> Int {
 
 fn new_world(layout: Layout, pond: Pond) -> World { World(layout, pond, Random.below(1_000_000)) }
 
+fn take_census() -> Census { Census(@world.colony, @world.ants) }
+
+// The figures would be a blur if they changed at every frame.
+task keep_census {
+  run while not @is_paused
+
+  loop {
+    await sleep(500ms)
+    @census = take_census()
+  }
+}
+
 // The first size gets ants that are laid out for it. After that, they're nudged to fit.
 pub fn fit(camera: Camera) {
   @camera = camera
-  if not @is_fitted { @world = new_world(:strand, @wanted_pond) }
+  if not @is_fitted { start_over(:strand) }
   @is_fitted = true
 }
 
 pub fn start_over(layout: Layout) {
   @world = new_world(layout, @wanted_pond)
+  @census = take_census()
   @is_paused = false
 }
 
 pub fn set_gap(mm: Int) { @chosen_gap_mm = max(mm, narrowest_gap_mm) }
 
-pub fn toggle_pause() { @is_paused = not @is_paused }
+pub fn toggle_pause() {
+  @is_paused = not @is_paused
+  @census = take_census()
+}
 
 pub fn advance(seconds: F64) {
   if @is_paused { return }

@@ -60,7 +60,7 @@ pub fn World.tick(edit self) {
 
   gripping.release(@ants, edit @colony, edit @rng, tick_seconds)
   var survey = Survey(@ants, @colony)
-  stirring.spread(edit @ants, @pinches, @wanted_pond.gap > @colony.pond.gap, survey)
+  stirring.spread(edit @ants, @colony.places, @pinches, @wanted_pond.gap > @colony.pond.gap, survey)
   gripping.relink(@ants, edit @colony, edit survey, edit @rng, tick_seconds)
   crawling.steer(edit @ants, @colony, survey, edit @rng, tick_seconds)
   places = motion.advance(edit @ants, @colony, survey, @pinches, tick_seconds)

@@ -43,6 +43,9 @@ fn trace_legs(pen: Pen, own_legs: [Leg]) {
 }
 
 fn coat_of(ant: Ant) -> Coat {
-  if ant.role != :linked { return :golden }
-  if ant.strain > 0.4 { :flushed } else if ant.radius > 5.6 { :dark } else { :red }
+  match ant.effort() {
+    :holding => if ant.size() > 1.0 { :dark } else { :red }
+    :straining => :flushed
+    :free => :golden
+  }
 }

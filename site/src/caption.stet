@@ -1,0 +1,26 @@
+// The words and the figures over the picture.
+import ./colony { ant_count }
+import ./toy
+
+pub view Caption() {
+  <header>
+    <hgroup>
+      <h1>"A Handful of Ants"</h1>
+      <p class="caption">
+        if toy.is_paused {
+          <strong>"Paused."</strong>
+          " Press Play to handle the ants again."
+        } else {
+          <strong>{toy.census.sight.title}</strong>
+          " {toy.census.sight.hint}"
+        }
+      </p>
+    </hgroup>
+    <dl class="census" aria-label="The {ant_count} ants">
+      <div class="holding"><dt>"holding"</dt><dd>{toy.census.holding}</dd></div>
+      <div class="straining"><dt>"straining"</dt><dd>{toy.census.straining}</dd></div>
+      <div class="free"><dt>"free"</dt><dd>{toy.census.free}</dd></div>
+      <div><dt>"grips"</dt><dd>{toy.census.grips.with_commas()}</dd></div>
+    </dl>
+  </header>
+}
