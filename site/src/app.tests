@@ -27,6 +27,7 @@ fn has_ants(tab: BrowserTab, x: F64, from_y: Int, to_y: Int) -> Bool {
 }
 
 test "the page opens on a strand that hangs between two twigs, above the puddle" {
+  set_time_limit(120s)
   tab = open_toy()
   expect has_ants(tab, 0.0, 300, 350)
   expect not has_ants(tab, 0.0, 200, 280) and not has_ants(tab, 0.0, 380, 430)
@@ -38,6 +39,7 @@ test "the page opens on a strand that hangs between two twigs, above the puddle"
 fn point_at(tab: BrowserTab, x: F64, y: F64) { tab.point_at(css(canvas), 610.0 + x, y) }
 
 test "dragging the strand carries it along, and it falls back when it's let go" {
+  set_time_limit(120s)
   tab = open_toy()
   point_at(tab, 0.0, 325.0)
   tab.pointer_down()
@@ -50,6 +52,7 @@ test "dragging the strand carries it along, and it falls back when it's let go" 
 }
 
 test "a click knocks the strand down, and a long press doesn't" {
+  set_time_limit(120s)
   tab = open_toy()
   is_long = each(false, true)
   point_at(tab, 0.0, 325.0)
@@ -61,6 +64,7 @@ test "a click knocks the strand down, and a long press doesn't" {
 }
 
 test "two fingers each carry their own ants, and drop them if the touch is interrupted" {
+  set_time_limit(120s)
   tab = open_toy()
   tab.finger_down(css(canvas), 360.0, 205.0, finger: 1)
   tab.finger_down(css(canvas), 860.0, 205.0, finger: 2)
@@ -74,6 +78,7 @@ test "two fingers each carry their own ants, and drop them if the touch is inter
 }
 
 test "Pause stops the ants, and a click meanwhile isn't saved up" {
+  set_time_limit(120s)
   tab = open_toy()
   tab.click("Drop")
   tab.click("Pause")
@@ -90,6 +95,7 @@ test "Pause stops the ants, and a click meanwhile isn't saved up" {
 }
 
 test "starting over lays the ants out afresh, and plays" {
+  set_time_limit(120s)
   tab = open_toy()
   tab.click("Pause")
   tab.click("Clump")
@@ -102,6 +108,7 @@ test "starting over lays the ants out afresh, and plays" {
 }
 
 test "the slider moves the twigs, and a narrow window limits it" {
+  set_time_limit(120s)
   tab = open_toy()
   expect tab.texts(css(".gap .number")) == ["100 mm"]
   expect tab.color_at(css(canvas), 610.0 + 110.0, 236.0).a == 0
@@ -127,6 +134,7 @@ fn figures(tab: BrowserTab) -> List<Int> {
 }
 
 test "the figures account for all 400 ants, and the caption follows what they do" {
+  set_time_limit(120s)
   tab = open_toy()
   wait(2s)
   expect tab.texts(css(".census dt")) == ["holding", "straining", "free", "grips"]

@@ -52,10 +52,11 @@ fn sight_of(colony: Colony) -> Sight {
   if floating.count(place => place.y < water_level - tallest_raft) > 5 { :heap } else { :raft }
 }
 
-// This takes the span to be a V, which is near enough.
+// This leaves out the heaps at the span's ends, and takes the rest to be a V, which is near enough.
 fn thickness(span: Piece, pond: Pond) -> F64 {
-  between = span.places.filter(place => place.x.abs() < pond.gap / 2.0)
+  width = 0.8 * pond.gap
+  between = span.places.filter(place => place.x.abs() < width / 2.0)
   var sag = 0.0
   for place in between { sag = max(sag, place.y - tip_level) }
-  F64(between.size) * ant_spacing / pond.gap.hypot(2.0 * sag)
+  F64(between.size) * ant_spacing / width.hypot(1.5 * sag)
 }

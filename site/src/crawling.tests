@@ -2,7 +2,7 @@ import random
 
 import ./helpers { run, world_after }
 
-test "each free ant walks toward the most strained ant within 90 of it" {
+test "each free ant walks toward the most strained ant within 150 of it" {
   var world = world_after(1.0, :strand), rng = random.new(1), checked = 0
   for _ in 0..10 {
     run(edit world, 0.5)
@@ -13,7 +13,7 @@ test "each free ant walks toward the most strained ant within 90 of it" {
       place = world.colony.places[index]
       var way = Point {}, worst = 0.0
       for other, there in world.colony.places {
-        if (there - place).length() <= 90.0 and world.ants[other].strain > worst {
+        if (there - place).length() <= 150.0 and world.ants[other].strain > worst {
           (way, worst) = (there - place, world.ants[other].strain)
         }
       }

@@ -1,7 +1,7 @@
 // What a free ant can feel through the bodies around it.
 import ./point { Point }
 
-pub const sense_range = 90.0
+pub const sense_range = 150.0
 
 // Strain runs from 0 for an ant that bears nothing, to 1 for one that's about to let go.
 pub const faintest_strain = 0.2
@@ -48,7 +48,7 @@ pub fn most_strained(places: [Point], strains: [F64], from: Point) -> Size? {
 }
 
 test "the greatest strain in range wins, over a nearer one and a greater one out of range" {
-  places = [Point { x: 5.0 }, Point { x: -90.0 }, Point { x: 91.0 }, Point { y: 40.0 }]
+  places = [Point { x: 5.0 }, Point { x: -150.0 }, Point { x: 151.0 }, Point { y: 40.0 }]
   expect most_strained(places, [0.5, 0.7, 1.0, 0.6], Point {}) == 1
   expect most_strained(places, [0.5, 0.7, 1.0, 0.6], Point { x: 1.0 }) == 2
 }
