@@ -8,7 +8,7 @@ body { margin: 0; }
 
 .toy { display: grid; grid-template: minmax(16rem, 1fr) auto / minmax(0, 1fr); height: 100dvh; }
 
-.stage { position: relative; overflow: hidden; color: #33290f; background: #e6e8b4; }
+.stage { position: relative; overflow: hidden; color: #33290f; background: #e6e8b4; --soft-ink: #554a24; --accent-ink: #7c2a0c; }
 .stage canvas { position: absolute; inset: 0; width: 100%; height: 100%; }
 #ants { cursor: grab; touch-action: none; user-select: none; -webkit-user-select: none; -webkit-tap-highlight-color: transparent; }
 #ants:active { cursor: grabbing; }
@@ -22,14 +22,14 @@ body { margin: 0; }
   pointer-events: none;
 }
 .stage h1 { margin: 0; font-size: clamp(1.5rem, 3vw, 2.25rem); font-weight: 600; }
-.stage .caption { max-width: 24rem; margin: 0.25rem 0 0; font-size: 0.95rem; color: #554a24; }
-.caption strong { color: #7c2a0c; }
+.stage .caption { max-width: 24rem; margin: 0.25rem 0 0; font-size: 0.95rem; color: var(--soft-ink); }
+.caption strong { color: var(--accent-ink); }
 
 /* The counts double as a key to the ants' colors. */
 .census { display: flex; gap: 0.5rem; margin: 0.2rem 0 0; }
 .census div { display: flex; flex-direction: column-reverse; align-items: end; width: 4.6rem; }
 .census dd { margin: 0; font-size: 1.3rem; font-weight: 600; line-height: 1.2; font-variant-numeric: tabular-nums; }
-.census dt { font-size: 0.8rem; color: #554a24; white-space: nowrap; }
+.census dt { font-size: 0.8rem; color: var(--soft-ink); white-space: nowrap; }
 .census [class] dt::before {
   content: "";
   display: inline-block;
@@ -42,6 +42,13 @@ body { margin: 0; }
 .census .holding { --coat: #62240f; }
 .census .straining { --coat: #d63c10; }
 .census .free { --coat: #e8991c; }
+
+/* The diagram's colors need a dark ground. */
+.shows-strain { color: #eef5f2; background: #0d1c23; --soft-ink: #b9cdd0; --accent-ink: #ffd84d; }
+.shows-strain #backdrop { opacity: 0.09; }
+.shows-strain .holding { --coat: #45b4cf; }
+.shows-strain .straining { --coat: #ff6347; }
+.shows-strain .free { --coat: #ffd84d; }
 
 /* The toolbar is the color of the puddle's depths, so the water seems to run on under it. */
 .toolbar {
@@ -62,6 +69,7 @@ body { margin: 0; }
 .toolbar button { color: inherit; background: rgb(255 255 255 / 0.12); border-color: transparent; box-shadow: none; }
 .toolbar button.ghost { background: none; }
 .toolbar button:hover { background: rgb(255 255 255 / 0.22); }
+.toolbar button[aria-pressed="true"] { color: #2b1d05; background: #f2c260; }
 .toolbar .muted { margin-inline-end: 0.25rem; font-weight: normal; }
 
 .gap { flex: 0 1 20rem; }

@@ -10,6 +10,8 @@ pub type Role = linked | free | settling
 // What an ant is doing, as the page shows it.
 pub type Effort = holding | straining | free
 
+pub const straining_from = 0.4
+
 pub data Ant {
   // Ants come in several sizes, which keeps them from packing into a brittle crystal.
   radius: F64,
@@ -59,7 +61,7 @@ pub fn Ant.turn_toward(edit self, way: Point, most: F64) {
 }
 
 pub fn Ant.effort(self) -> Effort {
-  if @role != :linked { :free } else if @strain > 0.4 { :straining } else { :holding }
+  if @role != :linked { :free } else if @strain >= straining_from { :straining } else { :holding }
 }
 
 // This is 1 for an average ant.

@@ -3,10 +3,11 @@ import widgets/tooltips
 import ./caption { Caption }
 import ./stage { Stage }
 import ./toolbar { Toolbar }
+import ./toy
 
 view Page() {
   <main class="toy light">
-    <div class="stage">
+    <div class="stage" class.shows-strain={toy.shows_strain}>
       <Stage/>
       <Caption/>
     </div>

@@ -151,3 +151,44 @@ test "the figures account for all 400 ants, and the caption follows what they do
   tab.click("Pause")
   expect tab.is_visible("Paused.")
 }
+
+// Whether any of a column of points is mainly blue, as an ant at ease is in the strain view.
+fn has_blue(tab: BrowserTab, x: F64, from_y: Int, to_y: Int) -> Bool {
+  for y in from_y..to_y by 2 {
+    color = tab.color_at(css(canvas), 610.0 + x, F64(y))
+    if color.a > 200 and color.b > color.r + 60 { return true }
+  }
+
+  false
+}
+
+test "the strain view shows a falling ball as unstrained, and can be turned off again" {
+  set_time_limit(120s)
+  tab = open_toy()
+  tab.click("Strain")
+  expect tab.attribute("Strain", "aria-pressed") == "true"
+  tab.click("Drop")
+  tab.click("Pause")
+  wait(100ms)
+  expect has_blue(tab, 0.0, 130, 170) and not has_ants(tab, 0.0, 130, 170)
+  tab.click("Strain")
+  wait(100ms)
+  expect has_ants(tab, 0.0, 130, 170) and not has_blue(tab, 0.0, 130, 170)
+}
+
+test "the magnifier follows the pointer and enlarges what's under it, even while paused" {
+  set_time_limit(120s)
+  tab = open_toy()
+  tab.click("Pause")
+  tab.click("Magnifier")
+
+  // The twig is 20 thick here, so it doesn't reach this far up unless it's enlarged.
+  expect tab.color_at(css(canvas), 610.0 + 430.0, 235.0).a == 0
+  point_at(tab, 430.0, 258.0)
+  wait(100ms)
+  bark = tab.color_at(css(canvas), 610.0 + 430.0, 235.0)
+  expect bark.a == 255 and bark.b < 140
+  tab.click("Magnifier")
+  wait(100ms)
+  expect tab.color_at(css(canvas), 610.0 + 430.0, 235.0).a == 0
+}

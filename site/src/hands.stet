@@ -12,16 +12,25 @@ data Press { pixel: Point, time: F64 }
 // These are the pointers that are down, and might yet be taps.
 var presses = Map<Int, Press>()
 
-fn place_of(event: PointerEvent) -> Point { toy.camera.place_at(event.x, event.y) }
+// This is where the pointer was last seen. It starts on the strand.
+pub var cursor = Point { y: 315.0 }
+pub var is_touch = false
+
+fn follow(event: PointerEvent) {
+  @cursor = toy.camera.place_at(event.x, event.y)
+  @is_touch = event.touch
+}
 
 pub fn press(event: PointerEvent) {
   if event.button != 0 { return }
   @presses[event.id] = Press { pixel: Point { x: event.x, y: event.y }, time: event.time_stamp }
-  toy.pinch(event.id, place_of(event))
+  follow(event)
+  toy.pinch(event.id, @cursor)
 }
 
 pub fn move(event: PointerEvent) {
-  toy.aim(event.id, place_of(event))
+  follow(event)
+  toy.aim(event.id, @cursor)
   start = @presses.get(event.id) else return
   if not start.pixel.is_within(widest_tap, Point { x: event.x, y: event.y }) {
     @presses.swap_remove(event.id)
@@ -31,7 +40,7 @@ pub fn move(event: PointerEvent) {
 pub fn lift(event: PointerEvent) {
   toy.release(event.id)
   start = @presses.swap_remove(event.id) else return
-  if event.time_stamp - start.time <= longest_tap { toy.tap(place_of(event)) }
+  if event.time_stamp - start.time <= longest_tap { toy.tap(toy.camera.place_at(event.x, event.y)) }
 }
 
 pub fn cancel(event: PointerEvent) {

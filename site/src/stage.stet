@@ -7,7 +7,10 @@ import ./paint/backdrop
 import ./paint/bodies
 import ./paint/strokes
 import ./paint/scene
+import ./point { Point }
 import ./toy
+
+const magnifier_radius = 135.0
 
 pub view Stage() {
   <canvas id="bodies" hidden></canvas>
@@ -32,12 +35,19 @@ fn animate(canvas: HTMLCanvasElement) {
     paint_backdrop(camera)
     sheet = bodies.Sheet(document.element("canvas#bodies"), camera)
     while measure(canvas) == camera {
-      if strokes.start(canvas, camera) is some(pen) { scene.paint(pen, sheet, toy.world, camera) }
+      if strokes.start(canvas, camera) is some(pen) { scene.paint(pen, sheet, toy.world, camera, options()) }
       now = await Window.next_frame()
       toy.advance((now - last_frame) / 1000.0)
       last_frame = now
     }
   }
+}
+
+fn options() -> scene.Options {
+  // A finger would hide the magnifier, so then it's held above.
+  lift = Point { y: if hands.is_touch { magnifier_radius + 50.0 } else { 0.0 } }
+  glass = scene.Magnifier { focus: hands.cursor, center: hands.cursor - lift, radius: magnifier_radius }
+  scene.Options { shows_strain: toy.shows_strain, magnifier: if toy.is_magnifying { glass } else { none } }
 }
 
 fn measure(canvas: HTMLCanvasElement) -> Camera {

@@ -27,6 +27,12 @@ pub view Toolbar() {
       <span class="number">"{toy.gap_mm} mm"</span>
     </label>
     <div class="switches">
+      <button class="ghost" aria-pressed={toy.shows_strain} data-tip="See each grip, and where the free ants are heading" on.click={toy.toggle_strain()}>
+        <Icon name={icons.waypoints}/><span>"Strain"</span>
+      </button>
+      <button class="ghost" aria-pressed={toy.is_magnifying} data-tip="Look closely at the ants under the pointer" on.click={toy.toggle_magnifier()}>
+        <Icon name={icons.search}/><span>"Magnifier"</span>
+      </button>
       <button class="ghost" on.click={toy.toggle_pause()}>
         if toy.is_paused {
           <Icon name={icons.play}/><span>"Play"</span>

@@ -17,6 +17,8 @@ pub var camera = Camera {}
 pub var world = new_world(:strand, Pond {})
 pub var census = take_census()
 pub var is_paused = false
+pub var shows_strain = false
+pub var is_magnifying = false
 
 var is_fitted = false
 var chosen_gap_mm: Int? = none
@@ -59,6 +61,9 @@ pub fn start_over(layout: Layout) {
 }
 
 pub fn set_gap(mm: Int) { @chosen_gap_mm = max(mm, narrowest_gap_mm) }
+
+pub fn toggle_strain() { @shows_strain = not @shows_strain }
+pub fn toggle_magnifier() { @is_magnifying = not @is_magnifying }
 
 pub fn toggle_pause() {
   @is_paused = not @is_paused

@@ -1,51 +1,61 @@
 // Paints one frame.
 import browser
 
-import ../ant { Ant }
 import ../camera { Camera }
-import ../legs { Leg }
+import ../point { Point }
 import ../world { World }
-import ./bodies { Coat, Sheet }
+import ./ants
+import ./bodies { Sheet }
 import ./marks
 import ./puddle
-import ./strokes { Pen, line, move, stroke }
+import ./strain
+import ./strokes { Pen, circle, fill, stroke }
 import ./twigs
 
-pub fn paint(pen: Pen, sheet: Sheet, world: World, camera: Camera) {
+const magnification = 3.4
+
+pub data Options { shows_strain: Bool, magnifier: Magnifier? }
+
+// The glass is drawn at its center, and shows what's at its focus.
+pub data Magnifier { focus: Point, center: Point, radius: F64 }
+
+pub fn paint(pen: Pen, sheet: Sheet, world: World, camera: Camera, options: Options) {
   twigs.paint(pen, world.colony.pond)
-  all_legs = legs.pose(world.colony, world.ants)
-
-  // The linked ants go first, since the others crawl over them.
-  for is_linked in [true, false] {
-    pen.begin_path()
-    for index, ant in world.ants {
-      if (ant.role == :linked) == is_linked { trace_legs(pen, all_legs[index]) }
-    }
-
-    stroke(pen, if is_linked { "#3f190b" } else { "#8a4a0c" }, 0.8)
-    for index, ant in world.ants {
-      if (ant.role == :linked) == is_linked {
-        sheet.stamp(pen, coat_of(ant), ant, world.colony.places[index])
-      }
-    }
+  if options.shows_strain {
+    strain.paint(pen, world)
+  } else {
+    ants.paint(pen, world, (coat, ant, place) => sheet.stamp(pen, coat, ant, place))
   }
 
   puddle.paint(pen, world, camera)
   marks.paint(pen, world)
+  if options.magnifier is some(glass) { paint_magnifier(pen, glass, world, camera, options) }
 }
 
-fn trace_legs(pen: Pen, own_legs: [Leg]) {
-  for leg in own_legs {
-    move(pen, leg.hip)
-    line(pen, leg.knee)
-    line(pen, leg.foot)
-  }
+fn paint_magnifier(pen: Pen, glass: Magnifier, world: World, camera: Camera, options: Options) {
+  pen.save()
+  pen.begin_path()
+  circle(pen, glass.center, glass.radius)
+  fill(pen, if options.shows_strain { "#14262e" } else { "#f5f3d8" })
+  pen.clip()
+  pen.translate(glass.center.x, glass.center.y)
+  pen.scale(magnification, magnification)
+  pen.translate(-glass.focus.x, -glass.focus.y)
+  twigs.paint(pen, world.colony.pond)
+  if options.shows_strain { strain.paint(pen, world) } else { paint_close_up(pen, glass, world) }
+  puddle.paint(pen, world, camera)
+  pen.restore()
+
+  pen.begin_path()
+  circle(pen, glass.center, glass.radius)
+  stroke(pen, "#5c4316", 8.0)
+  stroke(pen, "#d9b45f", 4.5)
 }
 
-fn coat_of(ant: Ant) -> Coat {
-  match ant.effort() {
-    :holding => if ant.size() > 1.0 { :dark } else { :red }
-    :straining => :flushed
-    :free => :golden
-  }
+// The stamps would be blurred at this size, so the few ants in view are painted afresh.
+fn paint_close_up(pen: Pen, glass: Magnifier, world: World) {
+  range = glass.radius / magnification + 15.0
+  ants.paint(pen, world, (coat, ant, place) => {
+    if place.is_within(range, glass.focus) { bodies.paint(pen, coat, place, ant.facing, ant.size()) }
+  })
 }

@@ -1,0 +1,66 @@
+// The ants as a diagram: a dot for each, a line for each grip, and where each free one is going.
+import browser
+
+import ../ant { straining_from }
+import ../colony { Grip }
+import ../senses { most_strained }
+import ../world { World }
+import ./strokes { Pen, circle, fill, line, move, stroke }
+
+// The first three are for ants that are holding, and the rest for those that are straining.
+const colors = ["#3f7fb8", "#45b4cf", "#a5e3dc", "#ff9a6b", "#ff6347", "#ff2d55"]
+const free_color = "#ffd84d"
+
+fn band_of(strain: F64) -> Int {
+  (3.0 * strain / straining_from).floor().to_int_clamped(0, colors.size - 1)
+}
+
+pub fn paint(pen: Pen, world: World) {
+  colony = world.colony
+  for band, color in colors {
+    pen.begin_path()
+    for grip in colony.grips {
+      if band_of(strain_of(grip, world)) != band { continue }
+      move(pen, colony.places[grip.ant])
+      line(pen, grip.hold.place(colony.places, colony.pond))
+    }
+
+    stroke(pen, color, 0.9 + 0.15 * F64(band))
+    pen.begin_path()
+    for index, ant in world.ants {
+      if ant.role == :linked and band_of(ant.strain) == band { circle(pen, colony.places[index], 2.6) }
+    }
+
+    fill(pen, color)
+  }
+
+  paint_free_ants(pen, world)
+}
+
+fn strain_of(grip: Grip, world: World) -> F64 {
+  own = world.ants[grip.ant].strain
+  if grip.hold is :ant(other) { (own + world.ants[other].strain) / 2.0 } else { own }
+}
+
+fn paint_free_ants(pen: Pen, world: World) {
+  places = world.colony.places
+  strains = world.ants.map(ant => ant.strain)
+  pen.begin_path()
+  for index, ant in world.ants {
+    if ant.role != :free or not ant.has_footing { continue }
+    target = most_strained(places, strains, places[index]) else continue
+    move(pen, places[index])
+    line(pen, places[index] + (places[target] - places[index]).limited_to(18.0))
+  }
+
+  stroke(pen, free_color, 1.6)
+  pen.begin_path()
+  for index, ant in world.ants {
+    if ant.role != :linked { circle(pen, places[index], 3.6) }
+  }
+
+  fill(pen, free_color)
+  stroke(pen, "#10222b", 0.8)
+}
+
+expect [-0.3, 0.0, 0.39, 0.41, 9.0].map(band_of) == [0, 0, 2, 3, 5]
