@@ -11,6 +11,7 @@ body { margin: 0; }
 .stage { position: relative; overflow: hidden; color: #33290f; background: #e6e8b4; --soft-ink: #554a24; --accent-ink: #7c2a0c; }
 .stage canvas { position: absolute; inset: 0; width: 100%; height: 100%; }
 #ants { cursor: grab; touch-action: none; user-select: none; -webkit-user-select: none; -webkit-tap-highlight-color: transparent; }
+#ants:focus-visible { outline: 3px solid #17607a; outline-offset: -3px; }
 #ants:active { cursor: grabbing; }
 .stage header {
   position: absolute;
@@ -75,3 +76,33 @@ body { margin: 0; }
 .gap { flex: 0 1 20rem; }
 .gap input { flex: 1; min-width: 0; accent-color: #f2b544; }
 .gap .number { width: 3.9rem; white-space: nowrap; }
+
+.about { max-width: min(34rem, 100vw - 2rem); }
+.about > * { margin-block: 0 0.8rem; }
+.about > :last-child { margin-block: 0.4rem 0; }
+
+/* A smaller toolbar keeps only its icons, though a screen reader still gets the words. */
+@media (max-width: 62rem) {
+  .toolbar { gap: 0.4rem 0.75rem; padding-inline: 0.75rem; }
+  .gap { flex: 1 1 10rem; max-width: 20rem; }
+  .switches { gap: 0.1rem; }
+  .switches button { padding-inline: 0.6rem; }
+  .switches span { position: absolute; width: 1px; overflow: hidden; clip-path: inset(50%); }
+}
+
+@media (max-width: 40rem) {
+  .stage header { inset: 0.75rem 1rem auto; flex-direction: column; }
+  .stage .caption { min-height: 3em; font-size: 0.875rem; }
+  .census { gap: 0; margin: 0; }
+  .census div { align-items: start; width: 5rem; }
+  .census dd { font-size: 1.05rem; }
+  .layouts { gap: 0.3rem; }
+  .layouts button { padding-inline: 0.6rem; }
+  .gap { flex-basis: 100%; order: -1; max-width: none; }
+}
+
+@media (max-height: 30rem) {
+  .stage header { inset-block-start: 0.4rem; }
+  .stage h1 { font-size: 1.15rem; }
+  .stage .caption { margin: 0; font-size: 0.8rem; }
+}

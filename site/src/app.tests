@@ -192,3 +192,28 @@ test "the magnifier follows the pointer and enlarges what's under it, even while
   wait(100ms)
   expect tab.color_at(css(canvas), 610.0 + 430.0, 235.0).a == 0
 }
+
+test "the keys can pinch the strand and lift it, and tabbing away lets go" {
+  set_time_limit(120s)
+  tab = open_toy()
+  tab.press("tab")
+  expect tab.is_focused(css(canvas))
+  tab.press("space")
+  tab.key_down("up")
+  wait(1300ms)
+  tab.key_up("up")
+  wait(500ms)
+  expect has_ants(tab, 0.0, 105, 150) and not has_ants(tab, 0.0, 40, 70)
+  tab.press(each("space", "tab"))
+  wait(1500ms)
+  expect not has_ants(tab, 0.0, 105, 150)
+}
+
+test "About explains the ants, and closes again" {
+  set_time_limit(120s)
+  tab = open_toy()
+  tab.click("About")
+  expect tab.has_text(css("dialog"), "six grips")
+  tab.click("Back to the ants")
+  expect tab.count(css("dialog")) == 0
+}

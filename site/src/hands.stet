@@ -12,13 +12,31 @@ data Press { pixel: Point, time: F64 }
 // These are the pointers that are down, and might yet be taps.
 var presses = Map<Int, Press>()
 
-// This is where the pointer was last seen. It starts on the strand.
+pub type Device = mouse | finger | keys
+
+// This is where the person last pointed, and with what. The keys need a ring to show where that is.
 pub var cursor = Point { y: 315.0 }
-pub var is_touch = false
+pub var device = Device.mouse
+
+pub fn steer_by_keys(place: Point) {
+  @cursor = place
+  @device = :keys
+}
+
+pub fn hide_ring() {
+  if @device == :keys { @device = :mouse }
+}
+
+// Moves the cursor to the ant that's nearest the middle of the picture.
+pub fn find_ants() {
+  middle = Point { y: 330.0 }
+  places = toy.world.colony.places
+  @cursor = places.min_by(place => place.distance_to(middle).ordered_bits()) else middle
+}
 
 fn follow(event: PointerEvent) {
   @cursor = toy.camera.place_at(event.x, event.y)
-  @is_touch = event.touch
+  @device = if event.touch { :finger } else { :mouse }
 }
 
 pub fn press(event: PointerEvent) {

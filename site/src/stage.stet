@@ -3,6 +3,7 @@ import browser
 
 import ./camera { Camera }
 import ./hands
+import ./keys
 import ./paint/backdrop
 import ./paint/bodies
 import ./paint/strokes
@@ -17,13 +18,18 @@ pub view Stage() {
   <canvas id="backdrop" aria-hidden="true"></canvas>
   <canvas
     id="ants"
-    role="img"
-    aria-label="The ants. {toy.census.sight.title}"
+    role="application"
+    tabindex="0"
+    aria-label="The ants. {toy.census.sight.title} Arrows move, Space pinches, and Enter taps."
     on.mount={await animate(element)}
     on.pointerdown={hands.press(event)}
     on.pointermove={hands.move(event)}
     on.pointerup={hands.lift(event)}
     on.pointercancel={hands.cancel(event)}
+    on.keydown={keys.press(event)}
+    on.keyup={keys.lift(event)}
+    on.focus={if document.element("canvas#ants").matches(":focus-visible") { keys.arrive() }}
+    on.blur={keys.leave()}
   ></canvas>
 }
 
@@ -35,9 +41,14 @@ fn animate(canvas: HTMLCanvasElement) {
     paint_backdrop(camera)
     sheet = bodies.Sheet(document.element("canvas#bodies"), camera)
     while measure(canvas) == camera {
-      if strokes.start(canvas, camera) is some(pen) { scene.paint(pen, sheet, toy.world, camera, options()) }
+      if strokes.start(canvas, camera) is some(pen) {
+        scene.paint(pen, sheet, toy.world, camera, options())
+      }
+
       now = await Window.next_frame()
-      toy.advance((now - last_frame) / 1000.0)
+      seconds = (now - last_frame) / 1000.0
+      keys.advance(seconds)
+      toy.advance(seconds)
       last_frame = now
     }
   }
@@ -45,9 +56,18 @@ fn animate(canvas: HTMLCanvasElement) {
 
 fn options() -> scene.Options {
   // A finger would hide the magnifier, so then it's held above.
-  lift = Point { y: if hands.is_touch { magnifier_radius + 50.0 } else { 0.0 } }
-  glass = scene.Magnifier { focus: hands.cursor, center: hands.cursor - lift, radius: magnifier_radius }
-  scene.Options { shows_strain: toy.shows_strain, magnifier: if toy.is_magnifying { glass } else { none } }
+  lift = Point { y: if hands.device == :finger { magnifier_radius + 50.0 } else { 0.0 } }
+  glass = scene.Magnifier {
+    focus: hands.cursor,
+    center: hands.cursor - lift,
+    radius: magnifier_radius,
+  }
+
+  scene.Options {
+    shows_strain: toy.shows_strain,
+    ring: if hands.device == :keys { hands.cursor } else { none },
+    magnifier: if toy.is_magnifying { glass } else { none },
+  }
 }
 
 fn measure(canvas: HTMLCanvasElement) -> Camera {

@@ -1,10 +1,20 @@
 // The controls under the puddle.
 import icons { Icon }
 
+import ./about { About }
+import ./hands
 import ./layouts { Layout }
 import ./toy
 
+// The pointer left the picture on its way to the button, so the glass would start at the edge.
+fn toggle_magnifier() {
+  toy.toggle_magnifier()
+  hands.find_ants()
+}
+
 pub view Toolbar() {
+  var shows_about = false
+
   <footer class="toolbar dark">
     <div class="layouts" role="group" aria-label="Start over">
       <span class="wide-only muted">"Start over"</span>
@@ -27,10 +37,20 @@ pub view Toolbar() {
       <span class="number">"{toy.gap_mm} mm"</span>
     </label>
     <div class="switches">
-      <button class="ghost" aria-pressed={toy.shows_strain} data-tip="See each grip, and where the free ants are heading" on.click={toy.toggle_strain()}>
+      <button
+        class="ghost"
+        aria-pressed={toy.shows_strain}
+        data-tip="See each grip, and where the free ants are heading"
+        on.click={toy.toggle_strain()}
+      >
         <Icon name={icons.waypoints}/><span>"Strain"</span>
       </button>
-      <button class="ghost" aria-pressed={toy.is_magnifying} data-tip="Look closely at the ants under the pointer" on.click={toy.toggle_magnifier()}>
+      <button
+        class="ghost"
+        aria-pressed={toy.is_magnifying}
+        data-tip="Look closely at the ants under the pointer"
+        on.click={toggle_magnifier()}
+      >
         <Icon name={icons.search}/><span>"Magnifier"</span>
       </button>
       <button class="ghost" on.click={toy.toggle_pause()}>
@@ -40,6 +60,10 @@ pub view Toolbar() {
           <Icon name={icons.pause}/><span>"Pause"</span>
         }
       </button>
+      <button class="ghost" on.click={@shows_about = true}>
+        <Icon name={icons.info}/><span>"About"</span>
+      </button>
     </div>
   </footer>
+  if @shows_about { <About on.close={@shows_about = false}/> }
 }

@@ -2,6 +2,7 @@
 import browser
 
 import ../pinch { pinch_radius }
+import ../point { Point }
 import ../world { World, tap_radius, tap_seconds }
 import ./strokes { Pen, circle, stroke }
 
@@ -19,4 +20,12 @@ pub fn paint(pen: Pen, world: World) {
     circle(pen, tap.place, tap_radius * age.sqrt())
     stroke(pen, "rgb(255 255 255 / {(1.0 - age).to_fixed(2)})", 4.0)
   }
+}
+
+// This shows where the keys would pinch.
+pub fn paint_ring(pen: Pen, place: Point) {
+  pen.begin_path()
+  circle(pen, place, pinch_radius)
+  stroke(pen, "white", 4.0)
+  stroke(pen, "#17607a", 2.0)
 }

@@ -14,7 +14,7 @@ import ./twigs
 
 const magnification = 3.4
 
-pub data Options { shows_strain: Bool, magnifier: Magnifier? }
+pub data Options { shows_strain: Bool, ring: Point?, magnifier: Magnifier? }
 
 // The glass is drawn at its center, and shows what's at its focus.
 pub data Magnifier { focus: Point, center: Point, radius: F64 }
@@ -29,6 +29,7 @@ pub fn paint(pen: Pen, sheet: Sheet, world: World, camera: Camera, options: Opti
 
   puddle.paint(pen, world, camera)
   marks.paint(pen, world)
+  if options.ring is some(place) { marks.paint_ring(pen, place) }
   if options.magnifier is some(glass) { paint_magnifier(pen, glass, world, camera, options) }
 }
 
@@ -56,6 +57,8 @@ fn paint_magnifier(pen: Pen, glass: Magnifier, world: World, camera: Camera, opt
 fn paint_close_up(pen: Pen, glass: Magnifier, world: World) {
   range = glass.radius / magnification + 15.0
   ants.paint(pen, world, (coat, ant, place) => {
-    if place.is_within(range, glass.focus) { bodies.paint(pen, coat, place, ant.facing, ant.size()) }
+    if place.is_within(range, glass.focus) {
+      bodies.paint(pen, coat, place, ant.facing, ant.size())
+    }
   })
 }

@@ -28,7 +28,9 @@ pub fn paint(pen: Pen, world: World) {
     stroke(pen, color, 0.9 + 0.15 * F64(band))
     pen.begin_path()
     for index, ant in world.ants {
-      if ant.role == :linked and band_of(ant.strain) == band { circle(pen, colony.places[index], 2.6) }
+      if ant.role == :linked and band_of(ant.strain) == band {
+        circle(pen, colony.places[index], 2.6)
+      }
     }
 
     fill(pen, color)

@@ -1,0 +1,29 @@
+import widgets/dialog
+
+import ./colony { ant_count }
+
+pub view About(on.close) {
+  <dialog.Dialog class="about light" aria-labelledby="about-title" on.close={on.close()}>
+    <h2 id="about-title">"A material made of ants"</h2>
+    <p>
+      "Fire ants link their bodies into something that's both a solid and a liquid. Tap it, and their "
+      "legs spring back. Pull it slowly, and they trade old grips for new ones, so it flows."
+    </p>
+    <ul>
+      <li>"Each ant has at most six grips, and holds only what its legs reach."</li>
+      <li>"It lets go of a hold that's overloaded."</li>
+      <li>"Free ants, in gold, head for the most strained place that they can sense nearby."</li>
+      <li>"There are always {ant_count} of them, and none is hurt."</li>
+    </ul>
+    <h3>"Handling them"</h3>
+    <p>
+      "Drag to pinch and pull, or click to tap. A quick yank tears off a handful. On a touch screen, "
+      "each finger has a pinch of its own."
+    </p>
+    <p>
+      "With a keyboard, " <kbd>"Tab"</kbd> " to the picture and move with the arrows. "
+      <kbd>"Space"</kbd> " pinches and lets go, and " <kbd>"Enter"</kbd> " taps."
+    </p>
+    <button class="primary" on.click={on.close()}>"Back to the ants"</button>
+  </dialog.Dialog>
+}
