@@ -32,7 +32,7 @@ const arrival_range = 12.0
 const elbow_room = 8.5
 
 pub fn free_idle_ants(
-  edit ants: List<Ant>,
+  edit ants: [Ant],
   edit colony: Colony,
   survey: Survey,
   edit rng: Rng,
@@ -74,7 +74,7 @@ fn has_heavy_load(ant: AntId, colony: Colony) -> Bool {
 }
 
 // Sets the heading and the velocity of each ant that isn't linked, unless it's falling.
-pub fn steer(edit ants: List<Ant>, colony: Colony, survey: Survey, edit rng: Rng, seconds: F64) {
+pub fn steer(edit ants: [Ant], colony: Colony, survey: Survey, edit rng: Rng, seconds: F64) {
   strains = ants.map(ant => ant.strain)
   for index in 0..ant_count {
     if ants[index].role == :linked { continue }

@@ -38,7 +38,7 @@ data Body {
 
 // Updates each ant's velocity, and returns the places that the ants would move to.
 pub fn advance(
-  edit ants: List<Ant>,
+  edit ants: [Ant],
   colony: Colony,
   survey: Survey,
   pinches: [Pinch],
@@ -68,7 +68,7 @@ pub fn advance(
 
 // An ant feels how much more it's pulled than pushed. It feels that in the ants around it too,
 // which evens out the little tugs of war that go on even in a clump at rest.
-fn feel_strain(edit ants: List<Ant>, bodies: [Body], survey: Survey, seconds: F64) {
+fn feel_strain(edit ants: [Ant], bodies: [Body], survey: Survey, seconds: F64) {
   for index, around in survey.around {
     if ants[index].role != :linked { continue }
     var load = bodies[index].load, line = bodies[index].line_of_pull
@@ -90,7 +90,7 @@ fn Body.bear(edit self, offset: Point, force: F64, length: F64, step: F64) {
   @line_of_pull += offset.line() * (force * length)
 }
 
-fn pull_together(edit bodies: List<Body>, grip: Grip, pond: Pond, step: F64) {
+fn pull_together(edit bodies: [Body], grip: Grip, pond: Pond, step: F64) {
   (end, end_velocity) = match grip.hold {
     :ant(other) => (bodies[other].place, bodies[other].velocity)
     :twig(spot) => (pond.place_of(spot), Point {})
@@ -104,7 +104,7 @@ fn pull_together(edit bodies: List<Body>, grip: Grip, pond: Pond, step: F64) {
   if grip.hold is :ant(other) { bodies[other].bear(-offset, force, length, step) }
 }
 
-fn push_apart(edit bodies: List<Body>, pair: Pair, step: F64) {
+fn push_apart(edit bodies: [Body], pair: Pair, step: F64) {
   offset = bodies[pair.other].place - bodies[pair.one].place
   length = max(offset.length(), 0.01)
   overlap = bodies[pair.one].radius + bodies[pair.other].radius - length
@@ -114,7 +114,7 @@ fn push_apart(edit bodies: List<Body>, pair: Pair, step: F64) {
 }
 
 // Fingers are soft, so they lead an ant as a spring would, and can't squash it.
-fn carry(edit bodies: List<Body>, pinch: Pinch, step: F64) {
+fn carry(edit bodies: [Body], pinch: Pinch, step: F64) {
   for held in pinch.held {
     edit body = bodies[held.ant]
     lag = pinch.place + held.offset - body.place

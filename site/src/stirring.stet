@@ -17,7 +17,7 @@ const stirring_speed = 80.0
 const parting_stir = 0.7
 
 pub fn spread(
-  edit ants: List<Ant>,
+  edit ants: [Ant],
   places: [Point],
   pinches: [Pinch],
   are_twigs_parting: Bool,

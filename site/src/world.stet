@@ -34,6 +34,8 @@ pub type World {
   wanted_pond: Pond,
   rng: Rng,
 }
+  // There's one of these for each ant in the colony, so none goes undrawn or uncounted.
+  claim @ants.size == ant_count
 
 pub fn World.new(layout: Layout, pond: Pond, seed: Int) -> World {
   var rng = random.new(seed)

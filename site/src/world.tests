@@ -1,4 +1,5 @@
 import ./helpers { column_at, mean_y, run, world_after }
+import ./point { Point }
 import ./pond { water_level }
 
 // This is over the ants that are between these distances from the middle.
@@ -62,4 +63,66 @@ test "a bridge stretches when the twigs are drawn apart" {
   for x in -300..=300 by 40 {
     expect column_at(F64(x), world).any(place => place.y < 500.0)
   }
+}
+
+// The numbers are scaled to places, some of which are well outside the picture.
+type Handling =
+  | pinch(finger: Bool, x: i8, y: u8)
+  | aim(finger: Bool, x: i8, y: u8)
+  | release(finger: Bool)
+  | tap(x: i8, y: u8)
+  | reshape(gap: u8, is_narrow: Bool)
+
+fn place_at(x: i8, y: u8) -> Point { Point { x: 6.0 * F64(x), y: 3.5 * F64(y) - 50.0 } }
+
+fn handle(edit world: World, handling: Handling) {
+  match handling {
+    // A pinch goes to an ant, or most would miss.
+    :pinch(finger, x, y) => world.pinch(Int(finger), copy world.colony.places[Int(x) + 128 + y / 2])
+    :aim(finger, x, y) => world.aim(Int(finger), place_at(x, y))
+    :release(finger) => world.release(Int(finger))
+    :tap(x, y) => world.tap(place_at(x, y))
+    :reshape(gap, is_narrow) => world.reshape(Pond {
+      half_width: if is_narrow { 290.0 } else { 1000.0 },
+      gap: 120.0 + 2.0 * F64(gap),
+    })
+  }
+}
+
+fn expect_unhurt(edit world: World) {
+  for finger in [0, 1] { world.release(finger) }
+  run(edit world, 2.0)
+  linked = List.filled_by(ant_count, ant => ant).filter(ant => world.ants[ant].role == :linked)
+  for ant, place in world.colony.places {
+    expect world.ants[ant].velocity.length() < 1201.0 and world.ants[ant].strain.is_finite()
+    expect place.y < water_level + 20.0
+
+    // Packed as closely as is comfortable, an ant has about 7 within this range, itself included.
+    expect linked.count(other => place.is_within(12.0, world.colony.places[other])) <= 12
+  }
+}
+
+test "after any handling, no ant is left under water or crushed" (
+  layout: Layout,
+  steps: [Handling; 6],
+) {
+  set_time_limit(300s)
+  var world = world_after(0.0, layout)
+  for step in steps {
+    handle(edit world, step)
+    run(edit world, 0.3)
+  }
+
+  expect_unhurt(edit world)
+}
+
+test "ants that are rammed into the water, a corner or each other come out unhurt" {
+  set_time_limit(120s)
+  var world = world_after(2.0, :clump)
+  world.pinch(0, Point { x: -300.0, y: 300.0 })
+  world.pinch(1, Point { x: -200.0, y: 300.0 })
+  goal = each(Point { y: 9000.0 }, Point { x: -9000.0, y: 9000.0 }, Point { x: -260.0, y: 240.0 })
+  for finger in [0, 1] { world.aim(finger, goal) }
+  run(edit world, 3.0)
+  expect_unhurt(edit world)
 }
