@@ -6,7 +6,7 @@ import ./colony { AntId, Colony, ant_count }
 import ./footing
 import ./gripping { heavy_load, load_on }
 import ./point { Point }
-import ./pond { is_wet }
+import ./pond { Pond, is_wet, twig_radius }
 import ./senses { faintest_strain, most_strained }
 import ./survey { Surroundings, Survey }
 
@@ -85,7 +85,7 @@ pub fn steer(edit ants: [Ant], colony: Colony, survey: Survey, edit rng: Rng, se
     place = colony.places[index]
     crowd = survey.around[index].near.map(other => colony.places[other])
     if ant.role == :settling {
-      settle(edit ant, place, crowd)
+      settle(edit ant, place, crowd, colony.pond)
     } else if most_strained(colony.places, strains, place) is some(target) {
       head_for(edit ant, place, colony.places[target])
     } else {
@@ -119,8 +119,9 @@ fn wander(edit ant: Ant, place: Point, crowd: [Point]) {
 }
 
 // It makes for the surface, and the upper one by choice, so that a sagging strand is built up.
-fn settle(edit ant: Ant, place: Point, crowd: [Point]) {
-  if has_room(place, crowd) or ant.seconds_in_role > longest_settling {
+fn settle(edit ant: Ant, place: Point, crowd: [Point], pond: Pond) {
+  is_over_twig = place.is_within(twig_radius + 3.0, pond.nearest_twig_place(place))
+  if (has_room(place, crowd) and not is_over_twig) or ant.seconds_in_role > longest_settling {
     ant.take_role(:linked)
     return
   }

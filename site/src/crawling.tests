@@ -36,3 +36,11 @@ test "an ant that isn't linked holds nothing, and nothing holds it" {
     }
   }
 }
+
+test "a settling ant steps off the face of a twig before it links up" {
+  var ant = Ant { radius: 5.0, role: :settling }
+  settle(edit ant, Point { x: 300.0, y: 240.0 }, [], Pond {})
+  expect ant.role == :settling
+  settle(edit ant, Point { x: 300.0, y: 230.0 }, [], Pond {})
+  expect ant.role == :linked
+}

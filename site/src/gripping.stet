@@ -81,7 +81,7 @@ pub fn grip_nearest(ant: AntId, ants: [Ant], edit colony: Colony, edit survey: S
 // which it's pulled, and gives way across it. Without that, a bridge would slowly drip into the
 // puddle. With it, a sagging strand draws itself up.
 fn heave(ant: Ant, offset: Point) -> F64 {
-  effort = (6.0 * ant.strain).clamp(-2.0, 2.0)
+  effort = (7.5 * ant.strain).clamp(-2.0, 3.0)
   resolve = 1.0 - 0.3 * ant.stir - 1.2 * ant.runniness
   alignment = offset.line().dot((ant.line_of_pull / 0.06).limited_to(1.0))
   effort * resolve * alignment

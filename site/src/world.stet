@@ -18,7 +18,7 @@ import ./survey { Survey }
 pub const tick_seconds = 1.0 / 60.0
 
 pub const tap_radius = 95.0
-const tap_speed = 520.0
+const tap_speed = 360.0
 
 // A tap is remembered for this long, so that it can be shown.
 pub const tap_seconds = 0.4
