@@ -21,7 +21,7 @@ pub data Ant {
   facing: F64 = 0.0,
   stride: F64 = 0.0,
   velocity: Point = Point {},
-  // This is its share of the load, from 0 to about 1, averaged over the last moments.
+  // This is how hard it has lately been pulled, up to about 1. It's negative if it's squeezed.
   strain: F64 = 0.0,
   // This is the line along which it's pulled, in the form that `Point.line` gives.
   line_of_pull: Point = Point {},

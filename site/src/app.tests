@@ -217,3 +217,46 @@ test "About explains the ants, and closes again" {
   tab.click("Back to the ants")
   expect tab.count(css("dialog")) == 0
 }
+
+test "a pull shows in the count of straining ants, before any has had time to come free" {
+  set_time_limit(120s)
+  tab = open_toy()
+  point_at(tab, 0.0, 325.0)
+  tab.pointer_down()
+  for step in 1..=6 {
+    point_at(tab, 0.0, 325.0 + 25.0 * F64(step))
+    wait(100ms)
+  }
+
+  tab.pointer_up()
+  tab.click("Pause")
+  [holding, straining, free, _] = figures(tab) else panic("there should be four")
+  expect straining > 10 and holding == 400 - straining and free == 0
+}
+
+test "Enter taps the strand" {
+  set_time_limit(120s)
+  tab = open_toy()
+  tab.press("tab")
+  wait(400ms)
+  expect not has_ants(tab, 0.0, 365, 410)
+  tab.press("enter")
+  wait(150ms)
+  expect has_ants(tab, 0.0, 365, 410)
+}
+
+test "someone who has asked for less motion gets a still picture, until they press Play" {
+  set_time_limit(120s)
+  tab = open_blank_tab()
+  tab.set_reduced_motion(true)
+  tab.visit("/")
+  wait(200ms)
+  expect tab.is_visible("Paused.")
+  tab.click("Play")
+  expect tab.is_visible("A sagging strand.")
+}
+
+test "random use doesn't break the page" {
+  set_time_limit(300s)
+  open_toy().run_random_steps(25)
+}

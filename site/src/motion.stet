@@ -8,6 +8,7 @@ import ./point { Point }
 import ./pond { Pond, twig_radius, water_level }
 import ./survey { Survey }
 
+// Every ant has a mass of 1, so a force is an acceleration. Gravity is gentle, as in slow motion.
 const gravity = 250.0
 const air_drag = 0.5
 const firmness = 16_000.0
@@ -18,6 +19,8 @@ const water_drag = 30.0
 const finger_stiffness = 2000.0
 const finger_damping = 40.0
 
+// An ant's load adds up each force on it, times the distance that it acts over. This much is a
+// strain of 1, and it's averaged over about this many seconds.
 const full_load = 500_000.0
 const strain_memory = 0.4
 
@@ -52,6 +55,7 @@ pub fn advance(
     is_held: ants[index].is_held,
   })
 
+  // Only these pairs are near enough to touch during the tick.
   close_pairs = survey.pairs.filter(pair => pair.distance < 18.0)
   step = seconds / F64(steps_per_tick)
   for _ in 0..steps_per_tick {

@@ -3,7 +3,7 @@ import ./point { Point }
 
 pub const sense_range = 150.0
 
-// Strain runs from 0 for an ant that bears nothing, to 1 for one that's about to let go.
+// Strain is 0 for an ant that bears nothing, and about 1 in a strand that's close to tearing.
 pub const faintest_strain = 0.2
 
 // Returns the most strained ant that can be sensed from a place, or none if all is calm there.

@@ -1,4 +1,4 @@
-// The canvases, and what the pointer does on them.
+// The canvases, and the loop that paints them.
 import browser
 
 import ./camera { Camera }
@@ -6,8 +6,8 @@ import ./hands
 import ./keys
 import ./paint/backdrop
 import ./paint/bodies
-import ./paint/strokes
 import ./paint/scene
+import ./paint/strokes
 import ./point { Point }
 import ./toy
 

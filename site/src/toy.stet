@@ -50,8 +50,10 @@ task keep_census {
 // The first size gets ants that are laid out for it. After that, they're nudged to fit.
 pub fn fit(camera: Camera) {
   @camera = camera
-  if not @is_fitted { start_over(:strand) }
+  if @is_fitted { return }
   @is_fitted = true
+  start_over(:strand)
+  @is_paused = Window.matches_media("(prefers-reduced-motion: reduce)")
 }
 
 pub fn start_over(layout: Layout) {
