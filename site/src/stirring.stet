@@ -41,5 +41,5 @@ pub fn spread(
 
 // Ants that are low over the water, with nothing to hold up, are always a little runny.
 fn looseness(ant: Ant, place: Point) -> F64 {
-  if place.y > water_level - 150.0 and ant.strain < 0.2 { 0.22 } else { 0.0 }
+  if place.y > water_level - 150.0 and ant.strain < 0.35 { 0.26 } else { 0.0 }
 }
