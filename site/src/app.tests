@@ -260,3 +260,17 @@ test "random use doesn't break the page" {
   set_time_limit(300s)
   open_toy().run_random_steps(25)
 }
+
+test "leaving the tab in the middle of a drag lets go" {
+  set_time_limit(120s)
+  tab = open_toy()
+  point_at(tab, 0.0, 325.0)
+  tab.pointer_down()
+  point_at(tab, 0.0, 120.0)
+  wait(700ms)
+  expect has_ants(tab, 0.0, 100, 140)
+  tab.hide()
+  tab.show()
+  wait(2s)
+  expect not has_ants(tab, 0.0, 100, 140)
+}
