@@ -23,7 +23,7 @@ The physics only proposes moves and grips. A small type, `Colony`, decides, so i
 | No ant has more than six grips. | That, counting the grips that others have on it. A grip is never refused if there are legs to spare and they reach. | Each ant is drawn with six legs. |
 | An ant holds only what its legs reach. | Every grip is in reach, and a move drops just those that no longer are. | An overloaded hold is released before that. The legs that are drawn aren't too long. |
 | Free ants head for the most strained place that they can sense. | The search finds the most strained ant in range, and finds none only if no strain there is strong enough to sense. | Free ants then turn toward it. A hanging strand is more strained than the heaps at its ends. |
-| The number of ants never changes. | There are always 400, and the census counts each one once. | The page shows those counts. |
+| The number of ants never changes. | There are always 400, and the counts of holding, straining and free ants add up to that. | Each ant is in the right count, and the page shows them. |
 | No ant is hurt. | No ant leaves the pond's bounds, or goes more than about two body lengths under water. | After rough handling, none is left crushed or sunk. |
 
 Everything else is only tested: the springing and flowing, the bridges, chains and rafts, the captions, the drawing and the controls. The tests of how the ants behave use a few fixed seeds. The page picks a new seed each time, and now and then a strand parts by itself. In trials, that happened to about one opening strand in a hundred in its first 20 seconds.
