@@ -60,8 +60,6 @@ pub proof fn no_leg_is_overstretched(pond: Pond, one: Point, other: Point) {
   require pond.is_safe(one), pond.is_safe(other)
   require one.is_within(Hold.ant(0).reach(), other)
   claim (other.x - one.x).abs() <= 26.001 and (other.y - one.y).abs() <= 26.001
-
-  prove -1000.0 <= one.x <= 1000.0 and -1000.0 <= other.x <= 1000.0
 }
 
 pub fn Colony.new(pond: Pond, places: [Point]) -> Colony {

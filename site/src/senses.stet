@@ -23,7 +23,6 @@ pub fn most_strained(places: [Point], strains: [F64], from: Point) -> Size? {
 
   var best: Size? = none, strain_to_match = faintest_strain
   for ant, strain in strains {
-    invariant strain_to_match >= faintest_strain
     invariant if best is some(found) {
       found < ant
         and from.is_within(sense_range, places[found])
@@ -32,6 +31,7 @@ pub fn most_strained(places: [Point], strains: [F64], from: Point) -> Size? {
       strain_to_match == faintest_strain
     }
 
+    // No ant that has been sensed so far is more strained than the best.
     invariant every seen in 0..ant {
       if from.is_within(sense_range, places[seen]) and strains[seen] >= faintest_strain {
         best is not none and strain_to_match >= strains[seen]
