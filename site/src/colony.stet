@@ -93,6 +93,7 @@ pub fn Colony.take_hold(edit self, grip: Grip) -> ignorable Bool {
 }
 
 pub fn Colony.let_go(edit self, is_released: fn(Grip) -> Bool) {
+  claim identical(@grips, (old @grips).filter(grip => not is_released(grip)))
   claim identical(self, Colony { ..old self, grips: @grips })
 
   @grips.retain(grip => not is_released(grip))

@@ -28,12 +28,27 @@ pub fn tension(grip: Grip, length: F64) -> F64 {
 }
 
 pub fn release(ants: [Ant], edit colony: Colony, edit rng: Rng, seconds: F64) {
+  // No overloaded hold is kept, whether it's on an ant or on a twig.
+  claim every grip in colony.grips { not (load_on(grip, colony) > overload) }
+  claim identical(colony.places, old colony.places) and identical(colony.pond, old colony.pond)
+
   released = colony.grips.filter(grip => {
     load = load_on(grip, colony)
     load > overload or rng.chance(trades_per_second(grip, load, ants[grip.ant]) * seconds)
   })
 
+  prove every grip in colony.grips {
+    if load_on(grip, colony) > overload { released.has(grip) }
+  } by {
+    can_be_found_again(grip, colony)
+  }
+
   colony.let_go(grip => released.has(grip))
+}
+
+// A grip with a NaN in it wouldn't equal itself, but then its load wouldn't be a number either.
+proof fn can_be_found_again(grip: Grip, colony: Colony) {
+  claim if load_on(grip, colony) > overload { grip == grip }
 }
 
 pub fn load_on(grip: Grip, colony: Colony) -> F64 { tension(grip, colony.length_of(grip)) }

@@ -2,7 +2,7 @@ import random
 
 import ./colony { ant_count }
 import ./point { Point }
-import ./pond { Pond }
+import ./pond { Pond, Side, Spot }
 
 fn ants() -> List<Ant> { List.filled(ant_count, Ant { radius: 5.0 }) }
 
@@ -19,6 +19,28 @@ test "an overloaded hold is released at once, though it's still in reach" {
   expect colony.take_hold(Grip { ant: 0, hold: :ant(2), rest_length: 11.0 })
   release(ants(), edit colony, edit rng, 0.0)
   expect colony.grips.map(grip => grip.hold) == [:ant(2)]
+}
+
+// At 20 apart, the load is 4,000 for each unit of stretch and 22,500 of hauling.
+test "a hold on an ant is kept up to a load of 70,000, and no further" {
+  (rest_length, is_kept) = each((8.2, true), (8.1, false))
+  var colony = row([0.0, 20.0]), rng = random.new(1)
+  expect colony.take_hold(Grip { ant: 0, hold: :ant(1), rest_length })
+  release(ants(), edit colony, edit rng, 0.0)
+  expect colony.grips.size == if is_kept { 1 } else { 0 }
+}
+
+// At 22 from the tip, the load is 4,000 for each unit of stretch and 17,500 of hauling.
+test "a hold on a twig is kept up to a load of 70,000, and no further" {
+  (rest_length, is_kept) = each((8.9, true), (8.8, false))
+  side = each(Side.all)
+  places = List.filled(ant_count, Point { x: 178.0 * side.direction, y: 235.0 })
+  var colony = Colony(Pond {}, places), rng = random.new(1)
+  easy = Grip { ant: 0, hold: :twig(Spot { side, from_tip: 0.0 }), rest_length: 22.0 }
+  hard = Grip { ..easy, rest_length }
+  expect colony.take_hold(easy) and colony.take_hold(hard)
+  release(ants(), edit colony, edit rng, 0.0)
+  expect colony.grips == if is_kept { [easy, hard] } else { [easy] }
 }
 
 test "an ant grips its nearest neighbor first, and nobody twice" {

@@ -1,3 +1,4 @@
+import ./gripping
 import ./helpers { column_at, drag, mean_y, run, world_after }
 import ./world { World }
 
@@ -40,6 +41,20 @@ test "a yank tears a handful off" {
   run(edit world, 1.5)
   expect world.colony.places.count(place => place.x > 480.0) >= 20
   expect not world.colony.places.any(place => 400.0 < place.x < 440.0 and place.y < 200.0)
+}
+
+test "a hold that a yank overloads is gone a tick later" {
+  var world = world_after(1.0, :clump), released = 0
+  world.pinch(1, Point { x: -250.0, y: 270.0 })
+  world.aim(1, Point { x: 200.0, y: 500.0 })
+  for _ in 0..30 {
+    overloaded = world.colony.grips.filter(grip => gripping.load_on(grip, world.colony) > 70_000.0)
+    world.tick()
+    expect not overloaded.any(grip => world.colony.grips.has(grip))
+    released += overloaded.size
+  }
+
+  expect released > 0
 }
 
 test "two pinches never share an ant, and letting go of one leaves the other" {

@@ -27,7 +27,7 @@ pub table Side | direction: F64 {
 }
 
 // A place on a twig's center line. It's measured from the tip, so it moves with the twig.
-pub data Spot { side: Side, from_tip: F64 }
+pub data Spot { side: Side, from_tip: F64 } where from_tip >= 0.0
 
 // The pond is as wide as the window, and the gap is between the twigs' tips.
 pub data Pond { half_width: HalfWidth = 600.0, gap: Gap = 400.0 }
