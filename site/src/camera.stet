@@ -31,3 +31,14 @@ test "a wide canvas shows the pond's whole height, and a tall one its least widt
 }
 
 expect Camera { width: 0.0, height: 0.0 }.half_width() == 290.0
+
+test "whatever the canvas's shape, it shows every place where an ant can be" (
+  width: u16,
+  height: u16,
+) {
+  // No window is smaller than this.
+  camera = Camera { width: 50.0 + F64(width), height: 50.0 + F64(height) }
+  (first, last) = (camera.top_left(), camera.place_at(camera.width, camera.height))
+  expect first.x < -camera.half_width() - 9.0 and last.x > camera.half_width() + 9.0
+  expect first.y < pond.top - 9.0 and last.y > pond.deepest + 9.0
+}

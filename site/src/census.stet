@@ -1,5 +1,5 @@
 // Counts the ants, and names what they've made.
-import ./ant { Ant, Effort }
+import ./ant { Ant, Effort, straining_from }
 import ./colony { Colony, ant_count }
 import ./pieces { Piece }
 import ./pond { Pond, is_wet, tip_level, water_level }
@@ -23,6 +23,9 @@ pub data Census { holding: Int, straining: Int, free: Int, grips: Int, sight: Si
 
 pub fn Census.new(colony: Colony, ants: [Ant]) -> Census {
   claim result.holding + result.straining + result.free == ants.size
+  claim result.free == ants.count(ant => ant.role != :linked)
+  claim result.straining == ants.count(ant => ant.role == :linked and ant.strain >= straining_from)
+  claim result.grips == colony.grips.size
 
   var holding = 0, straining = 0, free = 0
   for ant in ants {

@@ -55,6 +55,28 @@ pub type Colony {
   // No ant is lost from the picture, or sinks.
   claim every place in @places { @pond.is_safe(place) }
 
+// The brief's limits again, in plain numbers. The claims above share their helpers and constants
+// with the code, so a slip in one of those would leave them true.
+pub proof fn keeps_to_the_brief(colony: Colony) {
+  claim colony.places.size == 400
+  claim every ant: AntId {
+    colony.grips.count(grip => grip.ant == ant or grip.hold == :ant(ant)) <= 6
+  }
+
+  claim every grip in colony.grips {
+    match grip.hold {
+      :ant(other) =>
+        colony.places[grip.ant].squared_distance_to(colony.places[other]) <= 26.0 * 26.0
+      :twig(spot) =>
+        colony.places[grip.ant].squared_distance_to(colony.pond.place_of(spot)) <= 23.0 * 23.0
+    }
+  }
+
+  claim every place in colony.places {
+    place.x.abs() <= colony.pond.half_width and 0.0 <= place.y <= pond.water_level + 30.0
+  }
+}
+
 // The harm that the rule about reach is there to prevent. It doesn't rely on how reach is measured.
 pub proof fn no_leg_is_overstretched(pond: Pond, one: Point, other: Point) {
   require pond.is_safe(one), pond.is_safe(other)
@@ -102,6 +124,7 @@ pub fn Colony.let_go(edit self, is_released: fn(Grip) -> Bool) {
 // Moves the twigs and the ants, as far as is safe. A grip that no longer reaches is let go.
 pub fn Colony.move(edit self, pond: Pond, places: [Point]) {
   require places.size == ant_count
+  claim @pond == pond
   claim every ant in 0..ant_count {
     if pond.is_safe(places[ant]) { @places[ant] == places[ant] }
   }
