@@ -1,6 +1,6 @@
 // Where to draw each ant's six legs. One that has a grip ends on what it holds.
 import ./ant { Ant }
-import ./colony { Colony, leg_count, leg_length }
+import ./colony { Colony, Grip, ant_count, leg_count, leg_length }
 import ./point { Point }
 import ./pond { twig_radius }
 
@@ -12,8 +12,19 @@ const resting_angles = [0.75, -0.75, -1.6, 1.6, 2.45, -2.45]
 
 // Lists the legs ant by ant.
 pub fn pose(colony: Colony, ants: [Ant]) -> List<List<Leg>> {
+  require ants.size == ant_count
+  claim result.size == ant_count
+  claim every own in result { own.size == 6 }
+  claim every grip in colony.grips { is_shown(grip, colony, result) }
+
   var legs = List.filled_by(ants.size, _ => List<Leg>())
-  for grip in colony.grips {
+  for done, grip in colony.grips {
+    invariant every ant in 0..ant_count {
+      legs[ant].size == colony.grips[..done].count(earlier => earlier.takes_leg_of(ant))
+    }
+
+    invariant every earlier in colony.grips[..done] { is_shown(earlier, colony, legs) }
+
     hip = colony.places[grip.ant]
     end = grip.hold.place(colony.places, colony.pond)
     match grip.hold {
@@ -30,6 +41,12 @@ pub fn pose(colony: Colony, ants: [Ant]) -> List<List<Leg>> {
   }
 
   for index, ant in ants {
+    invariant every other in 0..ant_count {
+      if other < index { legs[other].size == 6 } else { legs[other].size <= 6 }
+    }
+
+    invariant every grip in colony.grips { is_shown(grip, colony, legs) }
+
     hip = colony.places[index]
     for leg in legs[index].size..leg_count {
       swing = (if leg % 2 == 0 { 0.35 } else { -0.35 }) * ant.stride.sin()
@@ -39,6 +56,25 @@ pub fn pose(colony: Colony, ants: [Ant]) -> List<List<Leg>> {
   }
 
   legs
+}
+
+// Two ants' claws meet halfway between them, and a foot on a twig is on the bark nearest its ant.
+spec fn is_shown(grip: Grip, colony: Colony, legs: [List<Leg>]) -> Bool {
+  hip = colony.places[grip.ant]
+  match grip.hold {
+    :ant(other) => {
+      claws = (hip + colony.places[other]) / 2.0
+      has_foot_at(claws, legs[grip.ant]) and has_foot_at(claws, legs[other])
+    }
+    :twig(spot) => {
+      core = colony.pond.place_of(spot)
+      has_foot_at(core + (hip - core).limited_to(twig_radius), legs[grip.ant])
+    }
+  }
+}
+
+spec fn has_foot_at(place: Point, legs: [Leg]) -> Bool {
+  any leg in legs { identical(leg.foot, place) }
 }
 
 // The knee bends toward the ant's head, and straightens as the leg nears its full length.
