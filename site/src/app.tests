@@ -1,5 +1,8 @@
 import test_tabs { BrowserTab, css, open_blank_tab, wait }
 
+import ./layouts { Layout }
+import ./pond { Pond }
+
 with test_tabs
 
 const canvas = "#ants"
@@ -176,6 +179,49 @@ test "the strain view shows a falling ball as unstrained, and can be turned off 
   expect has_ants(tab, 0.0, 130, 170) and not has_blue(tab, 0.0, 130, 170)
 }
 
+// Whether any point along the strand has a free ant's color. An ant that's linked is never as
+// yellow.
+fn has_gold(tab: BrowserTab) -> Bool {
+  for y in 250..340 by 4 {
+    for x in -180..180 by 4 {
+      color = tab.color_at(css(canvas), 610.0 + F64(x), F64(y))
+      if color.a == 255 and color.r > 220 and color.g > 180 and color.r > color.b + 70 {
+        return true
+      }
+    }
+  }
+
+  false
+}
+
+test "free ants are drawn in gold, in the picture and in the strain view" {
+  set_time_limit(300s)
+  tab = open_toy()
+  if each(false, true) { tab.click("Strain") }
+  tab.click("Pause")
+  wait(100ms)
+  expect figures(tab)[2] == 0 and not has_gold(tab)
+  tab.click("Play")
+  wait(6s)
+  tab.click("Pause")
+  wait(100ms)
+  expect figures(tab)[2] > 20 and has_gold(tab)
+}
+
+test "there's an ant in the picture at each of the 400 places, and in the strain view too" {
+  set_time_limit(300s)
+  tab = open_toy()
+  if each(false, true) { tab.click("Strain") }
+  tab.click("Drop")
+  tab.click("Pause")
+  wait(100ms)
+
+  // The ball is in clear air, so an opaque pixel there is an ant.
+  for place in Layout.ball.places(Pond {}) {
+    expect tab.color_at(css(canvas), 610.0 + place.x, place.y).a > 240
+  }
+}
+
 test "the magnifier follows the pointer and enlarges what's under it, even while paused" {
   set_time_limit(120s)
   tab = open_toy()
@@ -191,6 +237,19 @@ test "the magnifier follows the pointer and enlarges what's under it, even while
   tab.click("Magnifier")
   wait(100ms)
   expect tab.color_at(css(canvas), 610.0 + 430.0, 235.0).a == 0
+}
+
+test "the magnifier shows the ants right out to its rim" {
+  set_time_limit(120s)
+  tab = open_toy()
+  tab.click("Drop")
+  tab.click("Pause")
+  tab.click("Magnifier")
+  point_at(tab, 0.0, 150.0)
+  wait(100ms)
+
+  // The glass has a radius of 135, and hides the whole ball behind it.
+  for x in [-120.0, 0.0, 120.0] { expect has_ants(tab, x, 105, 195) }
 }
 
 test "the keys can pinch the strand and lift it, and tabbing away lets go" {

@@ -2,6 +2,7 @@
 import browser
 
 import ../ant { Ant }
+import ../colony { AntId, ant_count }
 import ../legs { Leg }
 import ../point { Point }
 import ../world { World }
@@ -9,26 +10,58 @@ import ./bodies { Coat }
 import ./strokes { Pen, line, move, stroke }
 
 pub fn paint(pen: Pen, world: World, paint_body: fn(Coat, Ant, Point)) {
+  // Every ant is in the picture, legs and all.
+  claim every index: AntId { paint_ant(index: index) called }
+  claim every index: AntId { trace_legs(index: index) called }
+
   all_legs = legs.pose(world.colony, world.ants)
 
   // The linked ants go first, since the others crawl over them.
-  for is_linked in [true, false] {
-    pen.begin_path()
-    for index, ant in world.ants {
-      if (ant.role == :linked) == is_linked { trace_legs(pen, all_legs[index]) }
+  paint_layer(pen, true, world, all_legs, paint_body)
+  paint_layer(pen, false, world, all_legs, paint_body)
+}
+
+fn paint_layer(
+  pen: Pen,
+  is_linked: Bool,
+  world: World,
+  all_legs: [List<Leg>],
+  paint_body: fn(Coat, Ant, Point),
+) {
+  claim every index: AntId {
+    if (world.ants[index].role == :linked) == is_linked { paint_ant(index: index) called }
+  }
+
+  claim every index: AntId {
+    if (world.ants[index].role == :linked) == is_linked { trace_legs(index: index) called }
+  }
+
+  pen.begin_path()
+  for index, ant in world.ants {
+    invariant every done in 0..index {
+      if (world.ants[done].role == :linked) == is_linked { trace_legs(index: done) called }
     }
 
-    stroke(pen, if is_linked { "#4d2210" } else { "#8a4a0c" }, 0.65)
-    for index, ant in world.ants {
-      if (ant.role == :linked) == is_linked {
-        paint_body(coat_of(ant), ant, world.colony.places[index])
-      }
+    if (ant.role == :linked) == is_linked { trace_legs(pen, index, all_legs) }
+  }
+
+  stroke(pen, if is_linked { "#4d2210" } else { "#8a4a0c" }, 0.65)
+  for index, ant in world.ants {
+    invariant every done in 0..index {
+      if (world.ants[done].role == :linked) == is_linked { paint_ant(index: done) called }
     }
+
+    if (ant.role == :linked) == is_linked { paint_ant(index, world, paint_body) }
   }
 }
 
-fn trace_legs(pen: Pen, own_legs: [Leg]) {
-  for leg in own_legs {
+fn paint_ant(index: AntId, world: World, paint_body: fn(Coat, Ant, Point)) {
+  ant = world.ants[index]
+  paint_body(coat_of(ant), ant, world.colony.places[index])
+}
+
+fn trace_legs(pen: Pen, index: AntId, all_legs: [List<Leg>]) {
+  for leg in all_legs[index] {
     move(pen, leg.hip)
     line(pen, leg.knee)
     line(pen, leg.foot)

@@ -1,8 +1,8 @@
 // The ants as a diagram: a dot for each, a line for each grip, and where each free one is going.
 import browser
 
-import ../ant { straining_from }
-import ../colony { Grip }
+import ../ant { Ant, straining_from }
+import ../colony { AntId, Grip }
 import ../senses { most_strained }
 import ../world { World }
 import ./strokes { Pen, circle, fill, line, move, stroke }
@@ -16,8 +16,15 @@ fn band_of(strain: F64) -> Int {
 }
 
 pub fn paint(pen: Pen, world: World) {
+  // Every ant is in the diagram.
+  claim every index: AntId { trace_dot(index: index) called }
+
   colony = world.colony
   for band, color in colors {
+    invariant every index: AntId {
+      if is_below(band, world.ants[index]) { trace_dot(index: index) called }
+    }
+
     pen.begin_path()
     for grip in colony.grips {
       if band_of(strain_of(grip, world)) != band { continue }
@@ -26,17 +33,35 @@ pub fn paint(pen: Pen, world: World) {
     }
 
     stroke(pen, color, 0.9 + 0.15 * F64(band))
-    pen.begin_path()
-    for index, ant in world.ants {
-      if ant.role == :linked and band_of(ant.strain) == band {
-        circle(pen, colony.places[index], 2.6)
-      }
-    }
-
+    trace_dots(pen, world, ant => ant.role == :linked and band_of(ant.strain) == band)
     fill(pen, color)
   }
 
-  paint_free_ants(pen, world)
+  paint_headings(pen, world)
+  trace_dots(pen, world, ant => ant.role != :linked)
+  fill(pen, free_color)
+  stroke(pen, "#10222b", 0.8)
+}
+
+spec fn is_below(band: Int, ant: Ant) -> Bool { ant.role == :linked and band_of(ant.strain) < band }
+
+fn trace_dots(pen: Pen, world: World, is_wanted: fn(Ant) -> Bool) {
+  claim every index: AntId {
+    if is_wanted(world.ants[index]) { trace_dot(index: index) called }
+  }
+
+  pen.begin_path()
+  for index, ant in world.ants {
+    invariant every done in 0..index {
+      if is_wanted(world.ants[done]) { trace_dot(index: done) called }
+    }
+
+    if is_wanted(ant) { trace_dot(pen, index, world) }
+  }
+}
+
+fn trace_dot(pen: Pen, index: AntId, world: World) {
+  circle(pen, world.colony.places[index], if world.ants[index].role == :linked { 2.6 } else { 3.6 })
 }
 
 fn strain_of(grip: Grip, world: World) -> F64 {
@@ -44,7 +69,7 @@ fn strain_of(grip: Grip, world: World) -> F64 {
   if grip.hold is :ant(other) { (own + world.ants[other].strain) / 2.0 } else { own }
 }
 
-fn paint_free_ants(pen: Pen, world: World) {
+fn paint_headings(pen: Pen, world: World) {
   places = world.colony.places
   strains = world.ants.map(ant => ant.strain)
   pen.begin_path()
@@ -56,13 +81,6 @@ fn paint_free_ants(pen: Pen, world: World) {
   }
 
   stroke(pen, free_color, 1.6)
-  pen.begin_path()
-  for index, ant in world.ants {
-    if ant.role != :linked { circle(pen, places[index], 3.6) }
-  }
-
-  fill(pen, free_color)
-  stroke(pen, "#10222b", 0.8)
 }
 
 expect [-0.3, 0.0, 0.39, 0.41, 9.0].map(band_of) == [0, 0, 2, 3, 5]
