@@ -75,8 +75,14 @@ fn has_heavy_load(ant: AntId, colony: Colony) -> Bool {
 
 // Sets the heading and the velocity of each ant that isn't linked, unless it's falling.
 pub fn steer(edit ants: [Ant], colony: Colony, survey: Survey, edit rng: Rng, seconds: F64) {
+  require ants.size == ant_count
+  claim every index: AntId { is_heading_for_strain(index, old ants, ants[index], colony) }
+
   strains = ants.map(ant => ant.strain)
   for index in 0..ant_count {
+    invariant every done in 0..index { is_heading_for_strain(done, old ants, ants[done], colony) }
+    invariant every later in index..ant_count { identical(ants[later], (old ants)[later]) }
+
     if ants[index].role == :linked { continue }
     found = footing.find(index, ants, colony, survey)
     edit ant = ants[index]
@@ -94,6 +100,18 @@ pub fn steer(edit ants: [Ant], colony: Colony, survey: Survey, edit rng: Rng, se
     }
 
     ant.velocity = ground.carry(Point.at_angle(ant.heading) * (walking_speed * ant.size()))
+  }
+}
+
+// A free ant that has a footing faces the most strained ant that it can sense, if there is one.
+spec fn is_heading_for_strain(index: AntId, before: [Ant], steered: Ant, colony: Colony) -> Bool {
+  place = colony.places[index]
+  if before[index].role == :free
+      and steered.has_footing
+      and most_strained(colony.places, before.map(ant => ant.strain), place) is some(target) {
+    identical(steered.heading, (colony.places[target] - place).angle())
+  } else {
+    true
   }
 }
 

@@ -1,6 +1,7 @@
 import random
 
 import ./helpers { run, world_after }
+import ./world { World, tick_seconds }
 
 test "each free ant walks toward the most strained ant within 150 of it" {
   var world = world_after(1.0, :strand), rng = random.new(1), checked = 0
@@ -10,21 +11,59 @@ test "each free ant walks toward the most strained ant within 150 of it" {
     steer(edit steered, world.colony, Survey(world.ants, world.colony), edit rng, 0.0)
     for index, ant in world.ants {
       if ant.role != :free or not steered[index].has_footing { continue }
-      place = world.colony.places[index]
-      var way = Point {}, worst = 0.0
-      for other, there in world.colony.places {
-        if (there - place).length() <= 150.0 and world.ants[other].strain > worst {
-          (way, worst) = (there - place, world.ants[other].strain)
-        }
-      }
-
-      if worst < 0.2 { continue }
-      expect Point.at_angle(steered[index].heading).dot(way.unit()) > 0.999
+      way = way_to_strain(world.colony.places[index], world) else continue
+      expect Point.at_angle(steered[index].heading).dot(way) > 0.999
       checked += 1
     }
   }
 
   expect checked > 100
+}
+
+// The way to the most strained ant within 150 of a place, if its strain is 0.2 or more.
+fn way_to_strain(place: Point, world: World) -> Point? {
+  var way = Point {}, worst = 0.0
+  for other, there in world.colony.places {
+    if (there - place).length() <= 150.0 and world.ants[other].strain > worst {
+      (way, worst) = (there - place, world.ants[other].strain)
+    }
+  }
+
+  if worst < 0.2 { none } else { way.unit() }
+}
+
+// The velocity of the ant that's underfoot, for a place that's well on its back and off the twigs.
+fn back_under(place: Point, world: World) -> Point? {
+  if place.is_within(15.0, world.colony.pond.nearest_twig_place(place)) { return none }
+  var velocity: Point? = none, nearest = 10.0
+  for other, there in world.colony.places {
+    if world.ants[other].role == :linked and (there - place).length() < nearest {
+      (velocity, nearest) = (world.ants[other].velocity, (there - place).length())
+    }
+  }
+
+  velocity
+}
+
+test "a tick takes a free ant straight toward the strain, over the backs that it's on" {
+  set_time_limit(120s)
+  pond = each(Pond {}, Pond { half_width: 290.0, gap: 280.0 })
+  var world = World(each(:strand, :clump), pond, 1), checked = 0
+  run(edit world, 2.0)
+  for _ in 0..180 {
+    before = copy world
+    world.tick()
+    for index, place in before.colony.places {
+      if before.ants[index].role != :free or place.x.abs() > pond.half_width - 5.0 { continue }
+      way = way_to_strain(place, before) else continue
+      ground = back_under(place, before) else continue
+      walk = (world.colony.places[index] - place) / tick_seconds - ground
+      expect walk.unit().dot(way) > 0.999 and 50.0 < walk.length() < 75.0
+      checked += 1
+    }
+  }
+
+  expect checked > 500
 }
 
 test "an ant that isn't linked holds nothing, and nothing holds it" {

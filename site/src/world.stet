@@ -58,6 +58,7 @@ pub fn World.tick(edit self) {
   // No tick goes by without overloaded holds being released, before they can pull on anything.
   claim gripping.release called
   claim before motion.advance(_, _, _, _, _) { gripping.release called }
+  claim before motion.advance(_, _, _, _, _) { crawling.steer called }
 
   for index in 0..@pinches.size {
     @pinches[index].follow_aim(@colony.pond, tick_seconds)
