@@ -1,4 +1,5 @@
 import ./helpers { column_at, mean_y, run, world_after }
+import ./pieces
 import ./point { Point }
 import ./pond { water_level }
 
@@ -23,7 +24,11 @@ test "a ball falls in one piece, and floats" {
   world = world_after(5.0, :ball)
   expect mean_y(world.colony.places) > 480.0
   expect world.colony.places.all(place => place.y < water_level + 20.0)
-  expect world.colony.grips.size > 900
+
+  // Some 30 to 50 ants are free by now, and hold nothing. Of the rest, one may be just linking up.
+  linked = world.ants.count(ant => ant.role == :linked)
+  expect linked > 330 and F64(world.colony.grips.size) > 2.4 * F64(linked)
+  expect pieces.of(world.colony).any(piece => piece.places.size >= linked - 5)
 }
 
 test "a sagging strand thickens into a bridge, and nobody falls off" {
