@@ -25,7 +25,7 @@ test "a ball falls in one piece, and floats" {
   expect mean_y(world.colony.places) > 480.0
   expect world.colony.places.all(place => place.y < water_level + 20.0)
 
-  // Some 30 to 50 ants are free by now, and hold nothing. Of the rest, one may be just linking up.
+  // Some 20 to 50 ants are free by now, and hold nothing. Of the rest, one may be just linking up.
   linked = world.ants.count(ant => ant.role == :linked)
   expect linked > 330 and F64(world.colony.grips.size) > 2.4 * F64(linked)
   expect pieces.of(world.colony).any(piece => piece.places.size >= linked - 5)
@@ -47,6 +47,17 @@ test "a dropped ball spreads out into a raft" {
   // The ball was about 230 across.
   expect places.any(place => place.x < -250.0) and places.any(place => place.x > 250.0)
   expect places.all(place => water_level - 130.0 < place.y < water_level + 15.0)
+}
+
+test "once a ball has landed, no ant walks down under the raft" {
+  set_time_limit(120s)
+  var world = world_after(3.5, :ball, seed: each(1..=3))
+  for _ in 0..360 {
+    world.tick()
+    for ant, place in world.colony.places {
+      expect place.y < water_level + if world.ants[ant].role == :linked { 15.0 } else { 7.0 }
+    }
+  }
 }
 
 test "the puddle is still until the ants land in it, or it's tapped" {
