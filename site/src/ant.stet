@@ -28,6 +28,8 @@ pub data Ant {
   // These run from 0 to 1, and stirring.stet explains them.
   stir: F64 = 0.0,
   runniness: F64 = 0.0,
+  // This is 1 inside a clump, less on its surface or in a strand, and 0 in a single file.
+  crowding: F64 = 1.0,
   role: Role = :linked,
   seconds_in_role: F64 = 0.45,
   has_footing: Bool = false,

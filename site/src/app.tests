@@ -179,15 +179,13 @@ test "the strain view shows a falling ball as unstrained, and can be turned off 
   expect has_ants(tab, 0.0, 130, 170) and not has_blue(tab, 0.0, 130, 170)
 }
 
-// Whether any point along the strand has a free ant's color. An ant that's linked is never as
-// yellow.
+// Whether any point on the strand or its heaps has a free ant's color. An ant that's linked is
+// never as yellow.
 fn has_gold(tab: BrowserTab) -> Bool {
-  for y in 250..340 by 4 {
-    for x in -180..180 by 4 {
+  for y in 190..340 by 7 {
+    for x in -330..330 by 7 {
       color = tab.color_at(css(canvas), 610.0 + F64(x), F64(y))
-      if color.a == 255 and color.r > 220 and color.g > 180 and color.r > color.b + 70 {
-        return true
-      }
+      if color.a > 200 and color.r > color.g > color.b + 90 { return true }
     }
   }
 

@@ -10,6 +10,7 @@ import ./survey { Survey }
 // Forces are per ant, so they're in the same units as gravity.
 const stiffness = 4000.0
 const hauling = 2500.0
+const light_load = 8000.0
 pub const heavy_load = 30_000.0
 pub const overload = 70_000.0
 
@@ -34,7 +35,7 @@ pub fn release(ants: [Ant], edit colony: Colony, edit rng: Rng, seconds: F64) {
 
   released = colony.grips.filter(grip => {
     load = load_on(grip, colony)
-    load > overload or rng.chance(trades_per_second(grip, load, ants[grip.ant]) * seconds)
+    load > overload or rng.chance(trades_per_second(grip, load, ants, colony) * seconds)
   })
 
   prove every grip in colony.grips {
@@ -55,11 +56,21 @@ pub fn load_on(grip: Grip, colony: Colony) -> F64 { tension(grip, colony.length_
 
 // Bark is a better hold than an ant, and a calm ant keeps a hold that others hang by. An ant that's
 // sat on wriggles, which makes a heap slump.
-fn trades_per_second(grip: Grip, load: F64, ant: Ant) -> F64 {
+fn trades_per_second(grip: Grip, load: F64, ants: [Ant], colony: Colony) -> F64 {
   if grip.hold is :twig(_) { return 0.05 }
-  fidgeting = if load > heavy_load { 0.1 } else { 0.75 }
+  ant = ants[grip.ant]
+  is_lifeline = load > light_load and is_in_thin_span(grip, ants, colony)
+  fidgeting = if is_lifeline { 0.0 } else if load > heavy_load { 0.1 } else { 0.75 }
   squeeze = (-ant.strain / 0.04).clamp(0.0, 1.0)
   fidgeting + 2.0 * squeeze + 18.0 * ant.runniness
+}
+
+// Out between the twigs, a few modest holds may be all that join one side to the other. Ants along
+// a twig go on trading theirs, or the strain that built up there would draw the free ones away.
+fn is_in_thin_span(grip: Grip, ants: [Ant], colony: Colony) -> Bool {
+  :ant(other) = grip.hold else return false
+  min(ants[grip.ant].crowding, ants[other].crowding) < 1.0
+    and colony.pond.nearest_spot(colony.places[grip.ant]).from_tip < 10.0
 }
 
 pub fn relink(ants: [Ant], edit colony: Colony, edit survey: Survey, edit rng: Rng, seconds: F64) {

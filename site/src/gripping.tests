@@ -43,6 +43,21 @@ test "a hold on a twig is kept up to a load of 70,000, and no further" {
   expect colony.grips == if is_kept { [easy, hard] } else { [easy] }
 }
 
+test "a calm ant in a thin span keeps a hold that bears weight, and trades any other" {
+  (x, crowding, rest_length, is_kept) = each(
+    (0.0, 0.9, 8.0, true),
+    (0.0, 0.9, 10.0, false),   // The hold is slack.
+    (0.0, 1.0, 8.0, false),    // The span is thick.
+    (300.0, 0.9, 8.0, false),  // They're over a twig.
+  )
+
+  var colony = row([x, x + 11.0]), pair = ants(), rng = random.new(1)
+  pair[each(0, 1)].crowding = crowding
+  expect colony.take_hold(Grip { ant: 0, hold: :ant(1), rest_length })
+  for _ in 0..60 { release(pair, edit colony, edit rng, 1.0) }
+  expect colony.grips.size == if is_kept { 1 } else { 0 }
+}
+
 test "an ant grips its nearest neighbor first, and nobody twice" {
   var colony = row([0.0, 15.0, -12.0, 40.0])
   var survey = Survey(ants(), colony)

@@ -26,7 +26,8 @@ const strain_memory = 0.4
 
 const top_speed = 1200.0
 
-// The water doesn't bear up an ant that's walking, so it goes no deeper than this of its own accord.
+// The water doesn't bear up an ant that's walking, so it goes no deeper than this of its own
+// accord.
 const wading_depth = 5.0
 
 // The springs are too stiff to follow in one step a tick.

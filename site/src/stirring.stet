@@ -34,6 +34,7 @@ pub fn spread(
     if are_twigs_parting and around.is_on_twig() { stir = max(stir, parting_stir) }
     for other in around.near { stir = max(stir, stirs[other]) }
     crowding = ((F64(around.near.size) - 5.0) / 8.0).clamp(0.0, 1.0)
+    ants[index].crowding = crowding
     ants[index].stir = stir * carry_over
     ants[index].runniness = max(stir * crowding, looseness(ants[index], places[index]))
   }
