@@ -2,6 +2,7 @@ import test_tabs { BrowserTab, css, open_blank_tab, wait }
 
 import ./layouts { Layout }
 import ./pond { Pond }
+import ./trials { Setting }
 
 with test_tabs
 
@@ -108,6 +109,16 @@ test "starting over lays the ants out afresh, and plays" {
   tab.click("Strand")
   wait(100ms)
   expect has_ants(tab, 250.0, 190, 220) and has_ants(tab, 0.0, 300, 350)
+}
+
+test "a phone opens on the gap that the trials use" {
+  set_time_limit(120s)
+  tab = open_blank_tab()
+  tab.resize(390, 800)
+  tab.visit("/")
+  wait(100ms)
+  expect tab.texts(css(".gap .number")) == ["{Setting.phone.gap_mm} mm"]
+  expect tab.is_visible("A sagging strand.")
 }
 
 test "the slider moves the twigs, and a narrow window limits it" {

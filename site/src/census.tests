@@ -1,5 +1,6 @@
 import ./colony { Grip }
-import ./helpers { drag, run, world_after }
+import ./experiments { drag, run }
+import ./helpers { world_after }
 import ./point { Point }
 import ./pond { Spot }
 import ./world { World }

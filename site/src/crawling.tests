@@ -1,6 +1,7 @@
 import random
 
-import ./helpers { run, world_after }
+import ./experiments { run }
+import ./helpers { world_after }
 import ./world { World, tick_seconds }
 
 test "each free ant walks toward the most strained ant within 150 of it" {

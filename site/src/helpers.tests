@@ -1,31 +1,10 @@
+import ./experiments { run }
 import ./layouts { Layout }
-import ./point { Point }
 import ./pond { Pond }
-import ./world { World, tick_seconds }
-
-pub fn run(edit world: World, seconds: F64) {
-  for _ in 0..(seconds / tick_seconds).round().to_int_clamped() { world.tick() }
-}
+import ./world { World }
 
 pub fn world_after(seconds: F64, layout: Layout, seed: Int = 1) -> World {
   var world = World(layout, Pond {}, seed)
   run(edit world, seconds)
   world
-}
-
-// The ants in a column that's 40 wide.
-pub fn column_at(x: F64, world: World) -> List<Point> {
-  world.colony.places.filter(place => (place.x - x).abs() < 20.0)
-}
-
-pub fn mean_y(places: [Point]) -> F64 { places.sum(place => place.y) / F64(places.size) }
-
-// Pinches with pointer 1, and moves it at a steady speed. It's still down afterward.
-pub fn drag(edit world: World, from: Point, to: Point, seconds: F64) {
-  world.pinch(1, from)
-  ticks = (seconds / tick_seconds).round().to_int_clamped()
-  for tick in 1..=ticks {
-    world.aim(1, from + (to - from) * (F64(tick) / F64(ticks)))
-    world.tick()
-  }
 }

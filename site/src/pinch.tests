@@ -1,5 +1,6 @@
 import ./gripping
-import ./helpers { column_at, drag, mean_y, run, world_after }
+import ./experiments { column_at, drag, mean_y, run }
+import ./helpers { world_after }
 import ./world { World }
 
 fn middle_of(world: World) -> Point { Point { y: mean_y(column_at(0.0, world)) } }

@@ -1,4 +1,5 @@
-import ./helpers { column_at, mean_y, run, world_after }
+import ./experiments { column_at, mean_y, run }
+import ./helpers { world_after }
 import ./pieces
 import ./point { Point }
 import ./pond { water_level }
@@ -127,6 +128,9 @@ test "after any handling, no ant is left under water or crushed" (
   for step in steps {
     handle(edit world, step)
     run(edit world, 0.3)
+    for ant in 0..ant_count {
+      if world.ants[ant].role != :linked { expect world.colony.grip_count(ant) == 0 }
+    }
   }
 
   expect_unhurt(edit world)

@@ -1,0 +1,152 @@
+// The brief's behaviors, as trials that can be run with any seed. The material is chaotic, so what
+// matters is how often each one shows. trials.tests runs a few seeds and slow/trials.stet runs
+// many.
+import ./census { Census, Sight }
+import ./experiments { column_at, drag, mean_y, run }
+import ./layouts { Layout }
+import ./point { Point }
+import ./pond { Pond, Spot, water_level }
+import ./world { World }
+
+// The page opens on the first two, and the slider reaches the others.
+pub table Setting | half_width: F64 | gap_mm: Int {
+  laptop          | 600.0           | 100
+  phone           | 290.0           | 70
+  narrowest       | 1000.0          | 30
+  widest          | 600.0           | 180
+}
+
+pub fn Setting.pond(self) -> Pond { Pond { half_width: @half_width, gap: 4.0 * F64(@gap_mm) } }
+
+pub table Behavior | layout: Layout {
+  holds            | :strand
+  thickens         | :strand
+  springs          | :strand
+  flows            | :strand
+  rafts            | :ball
+  chains           | :ball
+  spans            | :clump
+}
+
+// How many trials in a hundred should show a behavior, or none if it isn't expected there.
+pub table least_percent(setting: Setting, behavior: Behavior) -> Int? {
+  // A dropped ball lands on the twigs, and a strand is a bridge from the start, too stout to
+  // stretch.
+  :narrowest | :rafts or :chains or :thickens or :flows => none
+  // There are barely enough ants for this gap.
+  :widest    | :spans                                   => 70
+  :widest    | :thickens                                => 80
+  _          | :spans                                   => 90
+  _          | _                                        => 95
+}
+
+// Returns the behaviors that showed, of those that are tried from this layout.
+pub fn run_trial(layout: Layout, setting: Setting, seed: Int) -> List<Behavior> {
+  world = World(layout, setting.pond(), seed)
+  outcomes = match layout {
+    :strand => try_strand(world)
+    :ball => try_ball(world)
+    :clump => try_clump(world)
+  }
+
+  outcomes.filter(outcome => outcome.has_shown).map(outcome => outcome.behavior)
+}
+
+data Outcome { behavior: Behavior, has_shown: Bool }
+
+// It's left alone for 30 seconds. Halfway through, one copy is tapped and another is pulled.
+fn try_strand(take world: World) -> List<Outcome> {
+  thin = count_in_gap(world)
+  has_held = holds_for(15, edit world)
+  var outcomes: List<Outcome> = [
+    Outcome { behavior: :springs, has_shown: springs_back(world) },
+    Outcome { behavior: :flows, has_shown: flows(world) },
+  ]
+  still_holds = holds_for(15, edit world)
+  outcomes.push(Outcome { behavior: :holds, has_shown: has_held and still_holds })
+  outcomes.push(Outcome { behavior: :thickens, has_shown: count_in_gap(world) >= thin * 5 / 4 })
+  outcomes
+}
+
+pub fn holds_for(seconds: Int, edit world: World) -> Bool {
+  for _ in 0..seconds {
+    run(edit world, 1.0)
+    if not is_spanning(world) { return false }
+  }
+
+  true
+}
+
+// A tap dents it by more than an ant's width, and it has taken back most of that a second later.
+fn springs_back(take world: World) -> Bool {
+  rest = middle_level(world)
+  world.tap(Point { y: rest })
+  var deepest = 0.0, least = F64.infinity()
+  for _ in 0..24 {
+    world.tick()
+    deepest = max(deepest, middle_level(world) - rest)
+  }
+
+  for _ in 0..60 {
+    world.tick()
+    least = min(least, middle_level(world) - rest)
+  }
+
+  deepest > 11.0 and least < 0.25 * deepest and is_spanning(world)
+}
+
+// It's drawn down for two seconds without parting, and keeps half of that a second later.
+fn flows(take world: World) -> Bool {
+  (rest, pull) = (middle_level(world), min(world.colony.pond.gap / 2.0, 200.0))
+  drag(edit world, Point { y: rest }, Point { y: rest + pull }, 2.0)
+  world.release(1)
+  holds_for(1, edit world) and middle_level(world) > rest + pull / 2.0
+}
+
+// The ball is about 230 across. It spreads to twice that, and is then drawn up to a twig.
+fn try_ball(take world: World) -> List<Outcome> {
+  run(edit world, 20.0)
+  places = world.colony.places
+  is_wide =
+    places.count(place => place.x < -200.0) > 5 and places.count(place => place.x > 200.0) > 5
+  is_raft = is_wide and sight(world) == :raft
+
+  twig = world.colony.pond.place_of(Spot { side: :left, from_tip: 10.0 })
+  drag(
+    edit world,
+    Point { x: min(twig.x + 210.0, 0.0), y: water_level - 40.0 },
+    twig - Point { y: 6.0 },
+    2.5,
+  )
+  run(edit world, 0.5)
+  [
+    Outcome { behavior: :rafts, has_shown: is_raft },
+    Outcome { behavior: :chains, has_shown: sight(world) == :chain },
+  ]
+}
+
+// It's drawn across to the other twig, and is still there a while after it's let go.
+fn try_clump(take world: World) -> List<Outcome> {
+  run(edit world, 4.0)
+  gap = world.colony.pond.gap
+  drag(
+    edit world,
+    Point { x: 10.0 - gap / 2.0, y: 330.0 },
+    Point { x: gap / 2.0 + 25.0, y: 235.0 },
+    gap / 100.0,
+  )
+  run(edit world, 0.5)
+  world.release(1)
+  [Outcome { behavior: :spans, has_shown: holds_for(4, edit world) }]
+}
+
+fn sight(world: World) -> Sight { Census(world.colony, world.ants).sight }
+
+fn is_spanning(world: World) -> Bool { sight(world) is :strand | :bridge }
+
+fn middle_level(world: World) -> F64 { mean_y(column_at(0.0, world)) }
+
+// This leaves out the heaps at the tips.
+fn count_in_gap(world: World) -> Int {
+  world.colony.places.count(place => place.x.abs() < 0.4 * world.colony.pond.gap)
+}
