@@ -20,21 +20,39 @@ The physics only proposes moves and grips. A small type, `Colony`, decides, so i
 
 | Rule | What's proved | What's only tested |
 |-|-|-|
-| No ant has more than six grips. | That, counting the grips that others have on it. A grip is never refused if there are legs to spare and they reach. | Each ant is drawn with six legs. |
-| An ant holds only what its legs reach. | Every grip is in reach, and a move drops just those that no longer are. | An overloaded hold is released before that. The legs that are drawn aren't too long. |
-| Free ants head for the most strained place that they can sense. | The search finds the most strained ant in range, and finds none only if no strain there is strong enough to sense. | Free ants then turn toward it. A hanging strand is more strained than the heaps at its ends. |
-| The number of ants never changes. | There are always 400, and the counts of holding, straining and free ants add up to that. | Each ant is in the right count, and the page shows them. |
-| No ant is hurt. | No ant leaves the pond's bounds, or goes more than about two body lengths under water. | After rough handling, none is left crushed or sunk. |
+| No ant has more than six grips. | That, counting the grips that others have on it. `Colony` never refuses a grip if there are legs to spare and they reach. Each ant is posed with six legs. | Ants ask for grips, nearest first. A free ant holds nothing. |
+| An ant holds only what its legs reach. | Every grip is in reach, and a move drops just those that no longer are. Each grip is posed with a foot on the twig's bark, or with two feet that meet halfway between its ants. | The measuring of distances and of the twigs' places. The legs that are drawn aren't too long. |
+| An overloaded hold is released. | Before the ants move, every tick releases all the holds that are overloaded, on ants and on twigs. Letting go drops just the grips that it's asked to. | How a load is worked out, and its limit. A hold that a move overloads is gone a tick later. A lighter one isn't dropped as overloaded. |
+| Free ants head for the most strained place that they can sense. | The search finds the most strained ant in range, and finds none only if no strain there is strong enough to sense. Before the ants move, every tick turns each free ant that has a footing to face that one. | Finding a footing, and that the tick then takes the ant that way. A hanging strand is more strained than the heaps at its ends. |
+| The number of ants never changes. | There are always 400, and each is counted once, as holding, straining or free according to its state. The picture and the strain view each call their painter for every ant. | The page shows the counts. The painters put an ant where it is, with the free ones in gold. The magnifier shows those under it. |
+| No ant is hurt. | No ant leaves the pond's bounds, or goes more than about two body lengths under water. | After rough handling, none is left crushed or sunk. A free ant doesn't walk down under a raft. The canvas has room for the pond that's fitted to it. |
 
-Everything else is only tested: the springing and flowing, the bridges, chains and rafts, the captions, the drawing and the controls. The tests of how the ants behave use a few fixed seeds. The page picks a new seed each time, and now and then a strand parts by itself. In trials, that happened to about one opening strand in a hundred in its first 20 seconds.
+That no spot on a twig lies beyond its tip is checked at run time, wherever the compiler can't prove it. Everything else is only tested: the behaviors below, the captions, the rest of the drawing and the controls.
+
+## How often the behaviors show
+
+The material is chaotic, and the page picks a new seed each time. This is how many of 100 seeds showed each behavior. `stet test` tries six of them, and `stet run slow/trials.stet` tries them all, in about ten minutes. Run that after a change to how the ants behave.
+
+| | Laptop, 100 mm | Phone, 70 mm | 30 mm | 180 mm |
+|-|-:|-:|-:|-:|
+| A strand that's left alone holds for 30 seconds | 100 | 100 | 100 | 100 |
+| It holds for two minutes (only in slow/) | 100 | 100 | 100 | 96 |
+| It's a quarter thicker after 30 seconds | 100 | 100 | | 88 |
+| It springs back from a tap | 100 | 100 | 98 | 100 |
+| It flows under a slow pull, without parting | 99 | 100 | | 100 |
+| A dropped ball spreads into a raft | 100 | 100 | | 100 |
+| A chain can be drawn from that to a twig | 100 | 100 | | 100 |
+| A clump can be drawn across, and stays | 96 | 100 | 100 | 86 |
+
+At 30 mm the strand is a stout bridge from the start, and a dropped ball lands on the twigs, so the blanks aren't expected. At 180 mm there are barely enough ants, and a strand can take minutes to become a bridge. The other tests of behavior are examples, with fixed seeds.
 
 ## Where the brief was silent
 
 - Two ants hook claw to claw, so a grip takes a leg of each. An ant that's walking or being pinched needs no grip for that.
-- An ant senses strain up to about nine body lengths away. With none to sense, a free ant roams. When it arrives, or has searched for 12 seconds, it steps to the nearest room and links up.
-- The ants follow a few more habits, which were tuned by eye and aren't taken from real ones. They heave along a pull, and they trade grips faster when they're handled or afloat.
+- An ant senses strain up to about nine body lengths away. With none to sense, a free ant roams, and at an edge it follows the edge. When it arrives, or has searched for 12 seconds, it steps to the nearest room and links up. It's gold, and counted as free, until it has.
+- The ants follow a few more habits, which were tuned by eye and aren't taken from real ones. They heave along a pull, and they trade grips faster when they're handled or afloat. Where a span is thin, a calm ant keeps a hold that bears weight. A free ant wades, but doesn't dive.
 - The ripples are only for show, and don't move the ants.
-- The pond follows the window's width, and takes a moment to catch up with a resize.
+- The pond follows the window's width, and takes a moment to catch up with a resize. It doesn't while the page is paused, so a narrowed window can hide some ants until Play.
 - For someone who has asked for reduced motion, the page starts paused.
 
 ## The code
@@ -49,5 +67,6 @@ It's all in site/src.
 | toy, hands, keys | The page's state and its input |
 | app, stage, caption, toolbar, about | The views |
 | paint/, legs, camera | The drawing |
+| trials, experiments | The trials of the behaviors, which the page doesn't load |
 
 The page uses Stet's look, icons, dialog and tooltips. It leaves out extra/gestures, which merges fingers into one pan or zoom, where each finger here needs its own pinch. It also leaves out widgets/shortcuts, which runs a command for each press, where the arrows here are held down.
