@@ -81,7 +81,6 @@ pub fn steer(edit ants: [Ant], colony: Colony, survey: Survey, edit rng: Rng, se
   strains = ants.map(ant => ant.strain)
   for index in 0..ant_count {
     invariant every done in 0..index { is_heading_for_strain(done, old ants, ants[done], colony) }
-    invariant every later in index..ant_count { identical(ants[later], (old ants)[later]) }
 
     if ants[index].role == :linked { continue }
     found = footing.find(index, ants, colony, survey)

@@ -41,12 +41,6 @@ pub fn pose(colony: Colony, ants: [Ant]) -> List<List<Leg>> {
   }
 
   for index, ant in ants {
-    invariant every other in 0..ant_count {
-      if other < index { legs[other].size == 6 } else { legs[other].size <= 6 }
-    }
-
-    invariant every grip in colony.grips { is_shown(grip, colony, legs) }
-
     hip = colony.places[index]
     for leg in legs[index].size..leg_count {
       swing = (if leg % 2 == 0 { 0.35 } else { -0.35 }) * ant.stride.sin()

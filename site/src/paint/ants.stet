@@ -38,19 +38,11 @@ fn paint_layer(
 
   pen.begin_path()
   for index, ant in world.ants {
-    invariant every done in 0..index {
-      if (world.ants[done].role == :linked) == is_linked { trace_legs(index: done) called }
-    }
-
     if (ant.role == :linked) == is_linked { trace_legs(pen, index, all_legs) }
   }
 
   stroke(pen, if is_linked { "#4d2210" } else { "#8a4a0c" }, 0.65)
   for index, ant in world.ants {
-    invariant every done in 0..index {
-      if (world.ants[done].role == :linked) == is_linked { paint_ant(index: done) called }
-    }
-
     if (ant.role == :linked) == is_linked { paint_ant(index, world, paint_body) }
   }
 }

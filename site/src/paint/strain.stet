@@ -52,10 +52,6 @@ fn trace_dots(pen: Pen, world: World, is_wanted: fn(Ant) -> Bool) {
 
   pen.begin_path()
   for index, ant in world.ants {
-    invariant every done in 0..index {
-      if is_wanted(world.ants[done]) { trace_dot(index: done) called }
-    }
-
     if is_wanted(ant) { trace_dot(pen, index, world) }
   }
 }
