@@ -31,7 +31,7 @@ That no spot on a twig lies beyond its tip is checked at run time, wherever the 
 
 ## How often the behaviors show
 
-The material is chaotic, and the page picks a new seed each time. This is how many of 100 seeds showed each behavior. `stet test` tries six of them, and `stet run slow/trials.stet` tries them all, in about ten minutes. Run that after a change to how the ants behave.
+The material is chaotic, and the page picks a new seed each time. This is how many of 100 seeds showed each behavior. `stet test` tries six of them, and `stet build slow/trials.stet -o tmp/trials && tmp/trials` tries them all, in about ten minutes on four cores. Run that after a change to how the ants behave.
 
 | | Laptop, 100 mm | Phone, 70 mm | 30 mm | 180 mm |
 |-|-:|-:|-:|-:|
