@@ -82,6 +82,16 @@ test "a bridge stretches when the twigs are drawn apart" {
   }
 }
 
+test "a long strand stays on the twigs when the window is narrowed to a phone's" {
+  set_time_limit(120s)
+  var world = World(:strand, Pond { half_width: each(460.0, 600.0), gap: 720.0 }, 1)
+  run(edit world, 3.0)
+  world.reshape(Pond { half_width: 290.0, gap: 380.0 })
+  run(edit world, 8.0)
+  expect world.colony.pond == Pond { half_width: 290.0, gap: 380.0 }
+  expect pieces.of(world.colony).any(piece => piece.twigs.size == 2 and piece.places.size > 300)
+}
+
 // The numbers are scaled to places, some of which are well outside the picture.
 type Handling =
   | pinch(finger: Bool, x: i8, y: u8)
