@@ -15,11 +15,14 @@ pub const tip_level = 235.0
 // A twig drops by this much for each unit that it runs back from its tip.
 const twig_slope = 0.1
 
+// This much of each twig is always inside the pond.
+pub const shortest_twig = 100.0
+
 const gap_speed = 70.0
 const edge_speed = 250.0
 
 pub type HalfWidth = F64 where 290.0 <= it <= 1000.0
-pub type Gap = F64 where 0.0 <= it <= 2000.0
+pub type Gap = F64 where 0.0 <= it <= 1800.0
 
 pub table Side | direction: F64 {
   left         | -1.0
@@ -32,11 +35,11 @@ pub data Spot { side: Side, from_tip: F64 } where from_tip >= 0.0
 // The pond is as wide as the window, and the gap is between the twigs' tips.
 pub data Pond { half_width: HalfWidth = 600.0, gap: Gap = 400.0 }
 
+// The edges are quicker than the twigs, so they wait for them, or they'd sweep the ants off.
 pub fn Pond.moved_toward(self, goal: Pond, seconds: F64) -> Pond {
-  Pond {
-    half_width: approach(@half_width, goal.half_width, edge_speed * seconds),
-    gap: approach(@gap, goal.gap, gap_speed * seconds),
-  }
+  gap = approach(@gap, goal.gap, gap_speed * seconds)
+  half_width = approach(@half_width, goal.half_width, edge_speed * seconds)
+  Pond { half_width: max(half_width, gap / 2.0 + shortest_twig), gap }
 }
 
 fn approach(value: F64, goal: F64, step: F64) -> F64 { goal.clamp(value - step, value + step) }

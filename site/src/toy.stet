@@ -3,7 +3,7 @@ import ./camera { Camera }
 import ./census { Census }
 import ./layouts { Layout }
 import ./point { Point }
-import ./pond { Pond }
+import ./pond { Pond, shortest_twig }
 import ./world { World, tick_seconds }
 
 // A slow device runs the ants slowly, and doesn't fall ever further behind.
@@ -25,7 +25,7 @@ var chosen_gap_mm: Int? = none
 var seconds_owed = 0.0
 
 // However narrow the window is, a stretch of each twig stays in view.
-pub live widest_gap_mm = min(room_mm(100.0), 180)
+pub live widest_gap_mm = min(room_mm(shortest_twig), 180)
 pub live gap_mm = min(@chosen_gap_mm else min(room_mm(150.0), 100), @widest_gap_mm)
 live wanted_pond = Pond { half_width: @camera.half_width(), gap: F64(@gap_mm) * units_per_mm }
 

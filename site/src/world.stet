@@ -59,6 +59,7 @@ pub fn World.tick(edit self) {
   claim gripping.release called
   claim before motion.advance(_, _, _, _, _) { gripping.release called }
   claim before motion.advance(_, _, _, _, _) { crawling.steer called }
+
   // However the window changes, the ants are left about six body lengths of each twig to hold.
   claim @colony.pond.gap / 2.0 + 100.0 <= @colony.pond.half_width
 
