@@ -141,6 +141,18 @@ test "the slider moves the twigs, and a narrow window limits it" {
   expect not tab.overflows_horizontally(css("html"))
 }
 
+test "narrowing the window cuts off no ants, whether it's paused or still catching up" {
+  set_time_limit(120s)
+  tab = open_toy()
+  if each(true, false) { tab.click("Pause") }
+  tab.resize(390, 800)
+  wait(100ms)
+
+  // The strand is in the middle column, and nothing is in the first or the last.
+  expect has_ants(tab, 195.0 - 610.0, 350, 650)
+  for x in [1.0, 388.0] { expect not has_ants(tab, x - 610.0, 350, 650) }
+}
+
 // These are the ants that are holding, straining and free, and then the grips.
 fn figures(tab: BrowserTab) -> List<Int> {
   tab.texts(css(".census dd"))
