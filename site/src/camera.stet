@@ -1,6 +1,6 @@
 // Fits the pond to a canvas of any shape.
 import ./point { Point }
-import ./pond { HalfWidth }
+import ./pond { HalfWidth, Pond }
 
 const narrowest = 600.0
 
@@ -20,6 +20,15 @@ pub fn Camera.top_left(self) -> Point { @place_at(0.0, 0.0) }
 // The ants are kept a little way in from the canvas's edges.
 pub fn Camera.half_width(self) -> HalfWidth {
   HalfWidth.of((-@top_left().x - 10.0).clamp(290.0, 1000.0)) else 290.0
+}
+
+// Whether both of a pond's edges are on the canvas. No window is outside these sizes.
+pub spec fn Camera.shows(self, shown: Pond) -> Bool {
+  if 50.0 <= @width <= 100_000.0 and 50.0 <= @height <= 100_000.0 {
+    @place_at(0.0, 0.0).x <= -shown.half_width and shown.half_width <= @place_at(@width, 0.0).x
+  } else {
+    true
+  }
 }
 
 test "a wide canvas shows the pond's whole height, and a tall one its least width" {
