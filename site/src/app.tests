@@ -148,9 +148,28 @@ test "narrowing the window cuts off no ants, whether it's paused or still catchi
   tab.resize(390, 800)
   wait(100ms)
 
-  // The strand is in the middle column, and nothing is in the first or the last.
-  expect has_ants(tab, 195.0 - 610.0, 350, 650)
+  // Both heaps are well inside the picture, and nothing is in its first column or its last.
+  for heap in [113.0, 277.0] {
+    expect [-4.0, 0.0, 4.0].any(x => has_ants(tab, heap + x - 610.0, 540, 610))
+  }
+
   for x in [1.0, 388.0] { expect not has_ants(tab, x - 610.0, 350, 650) }
+}
+
+test "the pointer is over what it seems to be, while the picture is drawn back" {
+  set_time_limit(120s)
+  tab = open_toy()
+  tab.click("Pause")
+  tab.click("Magnifier")
+  tab.resize(610, 800)
+  wait(100ms)
+
+  // The pond is at half its size, so this is on the right twig, 430 from the middle.
+  (x, y) = (305.0 + 215.0, tab.bounding_box(css(canvas)).height - (670.0 - 258.0) / 2.0)
+  tab.point_at(css(canvas), x, y)
+  wait(100ms)
+  bark = tab.color_at(css(canvas), x, y - 12.0)
+  expect bark.a == 255 and bark.b < 140
 }
 
 // These are the ants that are holding, straining and free, and then the grips.

@@ -2,13 +2,20 @@
 import ./point { Point }
 import ./pond { HalfWidth, Pond }
 
-const narrowest = 600.0
+// The ants are kept this far in from the canvas's edges.
+const margin = 10.0
 
 // The canvas's size is in CSS pixels, each of which is `density` pixels on the screen.
-pub data Camera { width: F64 = 1200.0, height: F64 = 670.0, density: F64 = 1.0 }
+pub data Camera {
+  width: F64 = 1200.0,
+  height: F64 = 670.0,
+  density: F64 = 1.0,
+  // At least this many units of the pond fit across it.
+  least_span: F64 = 600.0,
+}
 
 // This is in CSS pixels for each unit of the pond.
-pub fn Camera.scale(self) -> F64 { max(min(@height / pond.height, @width / narrowest), 0.01) }
+pub fn Camera.scale(self) -> F64 { max(min(@height / pond.height, @width / @least_span), 0.01) }
 
 // The puddle stays at the bottom, so a tall canvas gets more sky.
 pub fn Camera.place_at(self, x: F64, y: F64) -> Point {
@@ -17,9 +24,15 @@ pub fn Camera.place_at(self, x: F64, y: F64) -> Point {
 
 pub fn Camera.top_left(self) -> Point { @place_at(0.0, 0.0) }
 
-// The ants are kept a little way in from the canvas's edges.
 pub fn Camera.half_width(self) -> HalfWidth {
-  HalfWidth.of((-@top_left().x - 10.0).clamp(290.0, 1000.0)) else 290.0
+  HalfWidth.of((-@top_left().x - margin).clamp(290.0, 1000.0)) else 290.0
+}
+
+// Draws back as far as it has to, for a pond that hasn't caught up with a narrowed window.
+pub fn Camera.taking_in(self, shown: Pond) -> Camera {
+  claim result.shows(shown)
+
+  Camera { ..self, least_span: 2.0 * (shown.half_width + margin) }
 }
 
 // Whether both of a pond's edges are on the canvas. No window is outside these sizes.

@@ -35,7 +35,7 @@ pub fn find_ants() {
 }
 
 fn follow(event: PointerEvent) {
-  @cursor = toy.camera.place_at(event.x, event.y)
+  @cursor = toy.place_at(event.x, event.y)
   @device = if event.touch { :finger } else { :mouse }
 }
 
@@ -58,7 +58,7 @@ pub fn move(event: PointerEvent) {
 pub fn lift(event: PointerEvent) {
   toy.release(event.id)
   start = @presses.swap_remove(event.id) else return
-  if event.time_stamp - start.time <= longest_tap { toy.tap(toy.camera.place_at(event.x, event.y)) }
+  if event.time_stamp - start.time <= longest_tap { toy.tap(toy.place_at(event.x, event.y)) }
 }
 
 pub fn cancel(event: PointerEvent) {

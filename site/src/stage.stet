@@ -36,13 +36,17 @@ pub view Stage() {
 fn animate(canvas: HTMLCanvasElement) {
   var last_frame = await Window.next_frame()
   loop {
-    camera = measure(canvas)
-    toy.fit(camera)
-    paint_backdrop(camera)
-    sheet = bodies.Sheet(document.element("canvas#bodies"), camera)
-    while measure(canvas) == camera {
+    fitted = measure(canvas)
+    toy.fit(fitted)
+    sheet = bodies.Sheet(document.element("canvas#bodies"), fitted)
+    var last_camera: Camera? = none
+    while measure(canvas) == fitted {
+      world = toy.world
+      camera = fitted.taking_in(world.colony.pond)
+      if last_camera != camera { paint_backdrop(camera) }
+      last_camera = camera
       if strokes.start(canvas, camera) is some(pen) {
-        scene.paint(pen, sheet, toy.world, camera, options())
+        scene.paint(pen, sheet, world, camera, options())
       }
 
       now = await Window.next_frame()

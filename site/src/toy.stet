@@ -13,13 +13,13 @@ const most_ticks_per_frame = 3.0
 const units_per_mm = 4.0
 pub const narrowest_gap_mm = 30
 
-pub var camera = Camera {}
 pub var world = new_world(:strand, Pond {})
 pub var census = take_census()
 pub var is_paused = false
 pub var shows_strain = false
 pub var is_magnifying = false
 
+var camera = Camera {}
 var is_fitted = false
 var chosen_gap_mm: Int? = none
 var seconds_owed = 0.0
@@ -55,6 +55,9 @@ pub fn fit(camera: Camera) {
   start_over(:strand)
   @is_paused = Window.matches_media("(prefers-reduced-motion: reduce)")
 }
+
+// The place that's drawn at a pixel of the canvas.
+pub fn place_at(x: F64, y: F64) -> Point { @camera.taking_in(@world.colony.pond).place_at(x, y) }
 
 pub fn start_over(layout: Layout) {
   @world = new_world(layout, @wanted_pond)

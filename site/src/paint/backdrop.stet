@@ -1,4 +1,5 @@
-// A sunlit verge, out of focus as it would be behind a close-up. It's painted once for each size.
+// A sunlit verge, out of focus as it would be behind a close-up. It's painted when the camera
+// changes.
 import browser
 import random { Rng }
 
