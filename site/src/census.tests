@@ -51,6 +51,13 @@ test "a ball falls, floats and flattens, and can then be drawn up to a twig" {
   expect sight(world) == :chain
 }
 
+test "a dropped ball makes a raft at the narrowest gap too" {
+  set_time_limit(120s)
+  var world = World(:ball, Pond { gap: 120.0 }, 1)
+  run(edit world, 20.0)
+  expect sight(world) == :raft
+}
+
 test "a clump on one twig can be drawn across to the other" {
   set_time_limit(120s)
   var world = world_after(4.0, :clump)
