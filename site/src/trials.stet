@@ -30,14 +30,13 @@ pub table Behavior | layout: Layout {
 
 // How many trials in a hundred should show a behavior, or none if it isn't expected there.
 pub table least_percent(setting: Setting, behavior: Behavior) -> Int? {
-  // A dropped ball lands on the twigs, and a strand is a bridge from the start, too stout to
-  // stretch.
-  :narrowest | :rafts or :chains or :thickens or :flows => none
+  // A strand is a bridge from the start, too stout to stretch.
+  :narrowest | :thickens or :flows => none
   // There are barely enough ants for this gap.
-  :widest    | :spans                                   => 70
-  :widest    | :thickens                                => 80
-  _          | :spans                                   => 90
-  _          | _                                        => 95
+  :widest    | :spans              => 70
+  :widest    | :thickens           => 80
+  _          | :spans              => 90
+  _          | _                   => 95
 }
 
 // Returns the behaviors that showed, of those that are tried from this layout.

@@ -50,6 +50,18 @@ test "a dropped ball spreads out into a raft" {
   expect places.all(place => water_level - 130.0 < place.y < water_level + 15.0)
 }
 
+test "wherever the slider is, a dropped ball falls clear of the twigs and reaches the water" {
+  set_time_limit(300s)
+  var world = World(:ball, Pond { gap: 4.0 * F64(each(30..=180)) }, 1)
+  expect not world.colony.places.any(is_wet)
+  for _ in 0..120 {
+    world.tick()
+    expect world.colony.grips.all(grip => grip.hold is :ant(_))
+  }
+
+  expect world.colony.places.any(is_wet)
+}
+
 test "once a ball has landed, no ant walks down under the raft" {
   set_time_limit(120s)
   var world = world_after(3.5, :ball, seed: each(1..=3))
