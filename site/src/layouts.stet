@@ -11,6 +11,9 @@ pub table Layout | label: Str | description: Str {
 
 const spacing = 11.0
 
+// The ball is about 230 across, and its ants would catch at the twigs of a narrower gap.
+const gap_for_ball = 280.0
+
 // Fills a shape with ants, by taking the points of a honeycomb that are nearest to its core.
 pub fn Layout.places(self, pond: Pond) -> List<Point> {
   var ranked = honeycomb(pond).map(point => (@from_core(point, pond), point))
@@ -39,7 +42,8 @@ fn Layout.from_core(self, point: Point, pond: Pond) -> F64 {
       min(from_heap, 4.3 * from_sagging_line(point, pond))
     }
     :clump => point.distance_to(heap + Point { y: 40.0 })
-    :ball => point.distance_to(Point { y: 150.0 })
+    // If it wouldn't fall between the twigs, it's dropped from just under them.
+    :ball => point.distance_to(Point { y: if pond.gap < gap_for_ball { 385.0 } else { 150.0 } })
   }
 }
 
