@@ -1,4 +1,4 @@
-import ./experiments { column_at, mean_y, run }
+import ./experiments { column_at, drag, mean_y, run }
 import ./helpers { world_after }
 import ./pieces
 import ./point { Point }
@@ -167,4 +167,26 @@ test "ants that are rammed into the water, a corner or each other come out unhur
   for finger in [0, 1] { world.aim(finger, goal) }
   run(edit world, 3.0)
   expect_unhurt(edit world)
+}
+
+// Runs for five seconds, and returns the longest that any ant stays wholly under water.
+fn longest_dunking(edit world: World) -> F64 {
+  var seconds_under = List.filled(ant_count, 0.0), longest = 0.0
+  for _ in 0..300 {
+    world.tick()
+    for ant, place in world.colony.places {
+      is_under = place.y - world.ants[ant].radius > water_level + 0.5
+      seconds_under[ant] = if is_under { seconds_under[ant] + tick_seconds } else { 0.0 }
+      longest = max(longest, seconds_under[ant])
+    }
+  }
+
+  longest
+}
+
+test "pressing a heap down into the puddle holds no ant under water" {
+  set_time_limit(120s)
+  var world = world_after(4.0, :ball)
+  drag(edit world, Point { y: 480.0 }, Point { y: 660.0 }, 1.5)
+  expect longest_dunking(edit world) < 3.0
 }
