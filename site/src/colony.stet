@@ -84,6 +84,11 @@ pub proof fn no_leg_is_overstretched(pond: Pond, one: Point, other: Point) {
   claim (other.x - one.x).abs() <= 26.001 and (other.y - one.y).abs() <= 26.001
 }
 
+// Even the smallest ant's body is 2.3 to either side of its middle, so some of it is in the air.
+pub proof fn no_ant_is_under_water(colony: Colony) {
+  claim every place in colony.places { place.y - 2.3 < pond.water_level }
+}
+
 pub fn Colony.new(pond: Pond, places: [Point]) -> Colony {
   require places.size == ant_count
 
