@@ -73,7 +73,7 @@ pub proof fn keeps_to_the_brief(colony: Colony) {
   }
 
   claim every place in colony.places {
-    place.x.abs() <= colony.pond.half_width and 0.0 <= place.y <= pond.water_level + 30.0
+    place.x.abs() <= colony.pond.half_width and 0.0 <= place.y <= pond.water_level + 2.0
   }
 }
 

@@ -45,5 +45,5 @@ test "an ant that's thrown anywhere stays in the picture" {
   var colony = huddle()
   colony.move_one(0, Point { x: 1e9, y: F64.infinity() })
   colony.move_one(1, Point { x: F64.nan(), y: -5.0 })
-  expect colony.places[..2] == [Point { x: 600.0, y: 630.0 }, Point { x: -600.0, y: 10.0 }]
+  expect colony.places[..2] == [Point { x: 600.0, y: 602.0 }, Point { x: -600.0, y: 10.0 }]
 }

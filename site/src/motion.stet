@@ -26,10 +26,6 @@ const strain_memory = 0.4
 
 const top_speed = 1200.0
 
-// The water doesn't bear up an ant that's walking, so it goes no deeper than this of its own
-// accord.
-const wading_depth = 5.0
-
 // The springs are too stiff to follow in one step a tick.
 const steps_per_tick = 4
 
@@ -135,8 +131,6 @@ fn Body.drift(edit self, pond: Pond, step: F64) {
   if not @is_walking {
     force = Point { y: gravity } - @velocity * air_drag + @twig_force(pond) + @water_force()
     @velocity += force * step
-  } else if @place.y > water_level + wading_depth {
-    @velocity.y = min(@velocity.y, 0.0)
   }
 
   @velocity = @velocity.limited_to(top_speed)

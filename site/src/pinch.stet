@@ -29,7 +29,7 @@ pub fn Pinch.follow_aim(edit self, pond: Pond, seconds: F64) {
   @place += @velocity * seconds
 }
 
-// The fingers stay in the picture, and can't hold the ants under water.
+// The fingers stay in the picture, and above the water.
 pub fn within_bounds(place: Point, pond: Pond) -> Point {
   side = pond.half_width - pinch_radius
   Point { x: place.x.clamp(-side, side), y: place.y.clamp(top + pinch_radius, water_level - 25.0) }

@@ -6,9 +6,9 @@ pub const height = 670.0
 pub const water_level = 600.0
 pub const twig_radius = 10.0
 
-// No ant goes above the top, or below the deepest dip that a heap of them makes in the water.
+// No ant goes above the top. They repel water, so no weight or push takes one below the deepest.
 pub const top = 10.0
-pub const deepest = water_level + 30.0
+pub const deepest = water_level + 2.0
 
 pub const tip_level = 235.0
 

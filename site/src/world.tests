@@ -43,11 +43,16 @@ test "a sagging strand thickens into a bridge, and nobody falls off" {
 
 test "a dropped ball spreads out into a raft" {
   set_time_limit(120s)
-  places = world_after(30.0, :ball).colony.places
+  world = world_after(30.0, :ball)
+  places = world.colony.places
 
   // The ball was about 230 across.
   expect places.any(place => place.x < -250.0) and places.any(place => place.x > 250.0)
   expect places.all(place => water_level - 130.0 < place.y < water_level + 15.0)
+
+  // The water itself bears it up, so hardly any of it rests at the deepest that an ant can go.
+  sunk = List.filled_by(ant_count, ant => world.ants[ant].role == :linked and places[ant].y > 601.0)
+  expect sunk.count(is_sunk => is_sunk) < 10
 }
 
 test "wherever the slider is, a dropped ball falls clear of the twigs and reaches the water" {

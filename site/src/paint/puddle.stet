@@ -51,7 +51,7 @@ fn paint_reflection(pen: Pen, places: [Point]) {
   pen.global_alpha = 1
 }
 
-// An ant that goes under takes a bubble of air with it, as a real one does.
+// An ant that's pressed into the water keeps a bubble of air around it, as a real one does.
 fn paint_air(pen: Pen, places: [Point]) {
   pen.begin_path()
   for place in places {
