@@ -308,6 +308,19 @@ test "the keys can pinch the strand and lift it, and tabbing away lets go" {
   expect not has_ants(tab, 0.0, 105, 150)
 }
 
+test "nudging the mouse doesn't fling the ants that the keys are holding" {
+  set_time_limit(120s)
+  tab = open_toy()
+  tab.press("tab")
+  tab.press("space")
+  point_at(tab, 500.0, 80.0)
+  tab.key_down("up")
+  wait(1300ms)
+  tab.key_up("up")
+  wait(500ms)
+  expect has_ants(tab, 0.0, 105, 150) and not has_ants(tab, 500.0, 20, 110)
+}
+
 test "About explains the ants, and closes again" {
   set_time_limit(120s)
   tab = open_toy()
