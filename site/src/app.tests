@@ -308,14 +308,33 @@ test "the keys can pinch the strand and lift it, and tabbing away lets go" {
   expect not has_ants(tab, 0.0, 105, 150)
 }
 
-test "nudging the mouse doesn't fling the ants that the keys are holding" {
-  set_time_limit(120s)
+type Interruption = hover | click | touch
+
+fn interrupt(tab: BrowserTab, interruption: Interruption) {
+  if interruption == :touch {
+    tab.finger_down(css(canvas), 610.0 + 500.0, 80.0)
+    tab.finger_up()
+    return
+  }
+
+  point_at(tab, 500.0, 80.0)
+  if interruption == :click {
+    tab.pointer_down()
+    tab.pointer_up()
+  }
+}
+
+test "whatever a pointer does elsewhere, and whenever, the keys' pinch goes where the keys say" {
+  set_time_limit(300s)
+  (interruption, is_midway) = (each(Interruption.all), each(false, true))
   tab = open_toy()
   tab.press("tab")
   tab.press("space")
-  point_at(tab, 500.0, 80.0)
+  if not is_midway { interrupt(tab, interruption) }
   tab.key_down("up")
-  wait(1300ms)
+  wait(600ms)
+  if is_midway { interrupt(tab, interruption) }
+  wait(700ms)
   tab.key_up("up")
   wait(500ms)
   expect has_ants(tab, 0.0, 105, 150) and not has_ants(tab, 500.0, 20, 110)
