@@ -12,18 +12,24 @@ const speed = 150.0
 
 var held_arrows = Set<Text>()
 
+// The pointers move the cursor too, so while the keys have a pinch, they go on from there.
+fn ring_place() -> Point {
+  toy.world.pinches.first_where(fingers => fingers.id == pinch_id)?.aim else hands.cursor
+}
+
 pub fn press(event: KeyEvent) {
   if event.ctrl or event.alt or event.meta { return }
+  place = ring_place()
   match event.key {
     "ArrowLeft" | "ArrowRight" | "ArrowUp" | "ArrowDown" => @held_arrows.add(event.key)
     " " => if not event.repeat { toggle_pinch() }
-    "Enter" => if not event.repeat { toy.tap(hands.cursor) }
+    "Enter" => if not event.repeat { toy.tap(place) }
     "Escape" => toy.release(pinch_id)
     else => return
   }
 
   event.prevent_default()
-  hands.steer_by_keys(hands.cursor)
+  hands.steer_by_keys(place)
 }
 
 pub fn arrive() {
@@ -52,7 +58,7 @@ pub fn advance(seconds: F64) {
   if @held_arrows.is_empty() { return }
   way = Point { x: axis("ArrowLeft", "ArrowRight"), y: axis("ArrowUp", "ArrowDown") }
   step = way.unit() * (speed * min(seconds, 0.05))
-  hands.steer_by_keys(within_bounds(hands.cursor + step, toy.world.colony.pond))
+  hands.steer_by_keys(within_bounds(ring_place() + step, toy.world.colony.pond))
   toy.aim(pinch_id, hands.cursor)
 }
 
