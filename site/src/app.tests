@@ -349,6 +349,16 @@ test "About explains the ants, and closes again" {
   expect tab.count(css("dialog")) == 0
 }
 
+test "About opens at its title, even in a window that's too small for all of it" {
+  set_time_limit(120s)
+  tab = open_toy()
+  (width, height) = each((844, 390), (320, 480), (1220, 726))
+  tab.resize(width, height)
+  tab.click("About")
+  wait(500ms)
+  expect tab.bounding_box(css("dialog h2")).y > tab.bounding_box(css("dialog")).y
+}
+
 test "a pull shows in the count of straining ants, before any has had time to come free" {
   set_time_limit(120s)
   tab = open_toy()
