@@ -80,6 +80,7 @@ body { margin: 0; }
 .about { max-width: min(34rem, 100vw - 2rem); }
 .about > * { margin-block: 0 0.8rem; }
 .about > :last-child { margin-block: 0.4rem 0; }
+.about h2:focus { outline: none; }
 
 /* A smaller toolbar keeps only its icons, though a screen reader still gets the words. */
 @media (max-width: 62rem) {

@@ -4,7 +4,7 @@ import ./colony { ant_count }
 
 pub view About(on.close) {
   <dialog.Dialog class="about light" aria-labelledby="about-title" on.close={on.close()}>
-    <h2 id="about-title">"A material made of ants"</h2>
+    <h2 id="about-title" tabindex="-1" autofocus>"A material made of ants"</h2>
     <p>
       "Fire ants link their bodies into something that's both a solid and a liquid. Tap it, and their "
       "legs spring back. Pull it slowly, and they trade old grips for new ones, so it flows."
