@@ -58,6 +58,22 @@ test "a calm ant in a thin span keeps a hold that bears weight, and trades any o
   expect colony.grips.size == if is_kept { 1 } else { 0 }
 }
 
+// A tick releases overloaded holds before it takes new ones, so its claim doesn't cover those.
+test "a new hold isn't overloaded, however far the ant reaches and however hard it heaves" {
+  var colony = row([0.0, each(0.0, 11.0, 23.9)])
+  ant = Ant {
+    radius: 5.0,
+    strain: each(-9.0, 0.0, 9.0),
+    line_of_pull: Point { x: each(-9.0, 9.0) },
+    stir: each(0.0, 1.0),
+    runniness: each(0.0, 1.0),
+  }
+
+  var survey = Survey(ants(), colony)
+  grip_nearest(0, List.filled(ant_count, ant), edit colony, edit survey)
+  expect colony.grips.size == 1 and load_on(colony.grips[0], colony) < 70_000.0
+}
+
 test "an ant grips its nearest neighbor first, and nobody twice" {
   var colony = row([0.0, 15.0, -12.0, 40.0])
   var survey = Survey(ants(), colony)

@@ -133,6 +133,13 @@ fn handle(edit world: World, handling: Handling) {
   }
 }
 
+// The claims would let an ant jump anywhere in the pond, as a NaN in its forces would make it do.
+fn tick_smoothly(edit world: World) {
+  before = copy world.colony.places
+  world.tick()
+  for ant, place in world.colony.places { expect place.is_within(25.0, before[ant]) }
+}
+
 fn expect_unhurt(edit world: World) {
   for finger in [0, 1] { world.release(finger) }
   run(edit world, 2.0)
@@ -154,7 +161,7 @@ test "after any handling, no ant is left under water or crushed" (
   var world = world_after(0.0, layout)
   for step in steps {
     handle(edit world, step)
-    run(edit world, 0.3)
+    for _ in 0..18 { tick_smoothly(edit world) }
     for ant in 0..ant_count {
       if world.ants[ant].role != :linked { expect world.colony.grip_count(ant) == 0 }
     }
