@@ -14,6 +14,14 @@ It's written in Stet, whose pages are experimental. It has been tried only in Ch
     stet test           # runs the tests, some of them in Chromium
     stet release        # writes the site to site/dist
 
+## Questions for the owner
+
+- **Should the slider stop at 150 mm?** At its end, 180 mm, there are barely enough ants, as the rates below show. About one strand in fifteen also parts when that gap is closed again. At 150 mm, all 100 strands thickened and held, and 92 clumps could be drawn across.
+- **Should turning a phone move the twigs?** Until the slider is used, the gap follows the window, from 70 mm upright to 100 mm sideways. That can part a young strand, though rarely. The gap could stay as it opened, and only ever close to fit.
+- **Should the ants reach the top of a tall screen?** On an upright phone, the top two fifths of the picture is only sky. A pinch stops under it, and a press up there pinches at that ceiling. The pond could grow taller with the window.
+- **Should fingers be able to squeeze the ants?** Several that are pressed to one spot pack them up to three times as tightly as usual, until they let go. That isn't counted as hurt, since they spring back. The fingers could give way instead.
+- **Should a settling ant be gold?** About one gold ant in five has arrived or given up, and is stepping to the nearest room and not toward strain. It could have a color and a count of its own.
+
 ## The rules
 
 The physics only proposes moves and grips. A small type, `Colony`, decides, so its rules hold after every tick, whatever anyone does to the ants.
@@ -21,11 +29,11 @@ The physics only proposes moves and grips. A small type, `Colony`, decides, so i
 | Rule | What's proved | What's only tested |
 |-|-|-|
 | No ant has more than six grips. | That, counting the grips that others have on it. `Colony` never refuses a grip if there are legs to spare and they reach. Each ant is posed with six legs. | Ants ask for grips, nearest first. A free ant holds nothing. |
-| An ant holds only what its legs reach. | Every grip is in reach, and a move drops just those that no longer are. Each grip is posed with a foot on the twig's bark, or with two feet that meet halfway between its ants. | The measuring of distances and of the twigs' places. The legs that are drawn aren't too long. |
-| An overloaded hold is released. | Before the ants move, every tick releases all the holds that are overloaded, on ants and on twigs. Letting go drops just the grips that it's asked to. | How a load is worked out, and its limit. A hold that a move overloads is gone a tick later. A lighter one isn't dropped as overloaded. |
+| An ant holds only what its legs reach. | Every grip is in reach, and a move drops just those that no longer are. Each grip is posed with a foot on the twig, or with two feet that meet halfway between its ants. | The measuring of distances and of the twigs' places. The legs that are drawn aren't too long. |
+| An overloaded hold is released. | Before the ants move, every tick releases all the holds that it finds overloaded, on ants and on twigs. Letting go drops just the grips that it's asked to. | How a load is worked out, and its limit. A new hold isn't overloaded. One that a move overloads is gone a tick later. A lighter one isn't dropped as overloaded. |
 | Free ants head for the most strained place that they can sense. | The search finds the most strained ant in range, and finds none only if no strain there is strong enough to sense. Before the ants move, every tick turns each free ant that has a footing to face that one. | Finding a footing, and that the tick then takes the ant that way. A hanging strand is more strained than the heaps at its ends. |
-| The number of ants never changes. | There are always 400, and each is counted once, as holding, straining or free according to its state. The picture and the strain view each call their painter for every ant. | The page shows the counts. The painters put an ant where it is, with the free ones in gold. The magnifier shows those under it. |
-| No ant is hurt. | No ant leaves the pond's bounds, or goes more than about two body lengths under water. | After rough handling, none is left crushed or sunk. A free ant doesn't walk down under a raft. The canvas has room for the pond that's fitted to it. |
+| The number of ants never changes. | There are always 400, and each is counted once, as holding, straining or free according to its state. The picture and the strain view each call their painter for every ant. Each frame's camera takes in both of the pond's edges, on a canvas from 50 to 100,000 pixels a side. | The page shows the counts. The camera takes in the pond's height. The painters put an ant where it is, with the free ones in gold. The magnifier shows those under it. |
+| No ant is hurt. | No ant leaves the pond's bounds, and its middle never goes more than half a millimeter below the water's level. Every tick leaves 25 mm of each twig inside those bounds. | Under rough handling, none jumps, and none is left crushed. The water bears a raft up. A strand stays on the twigs when the window is narrowed. |
 
 That no spot on a twig lies beyond its tip is checked at run time, wherever the compiler can't prove it. Everything else is only tested: the behaviors below, the captions, the rest of the drawing and the controls.
 
@@ -40,19 +48,20 @@ The material is chaotic, and the page picks a new seed each time. This is how ma
 | It's a quarter thicker after 30 seconds | 100 | 100 | | 88 |
 | It springs back from a tap | 100 | 100 | 98 | 100 |
 | It flows under a slow pull, without parting | 99 | 100 | | 100 |
-| A dropped ball spreads into a raft | 100 | 100 | | 100 |
-| A chain can be drawn from that to a twig | 100 | 100 | | 100 |
+| A dropped ball spreads into a raft | 100 | 100 | 100 | 100 |
+| A chain can be drawn from that to a twig | 100 | 100 | 100 | 100 |
 | A clump can be drawn across, and stays | 96 | 100 | 100 | 86 |
 
-At 30 mm the strand is a stout bridge from the start, and a dropped ball lands on the twigs, so the blanks aren't expected. At 180 mm there are barely enough ants, and a strand can take minutes to become a bridge. The other tests of behavior are examples, with fixed seeds.
+At 30 mm the strand is a stout bridge from the start, so the blanks aren't expected. At 180 mm there are barely enough ants, and a strand can take minutes to become a bridge. The other tests of behavior are examples, with fixed seeds.
 
 ## Where the brief was silent
 
 - Two ants hook claw to claw, so a grip takes a leg of each. An ant that's walking or being pinched needs no grip for that.
 - An ant senses strain up to about nine body lengths away. With none to sense, a free ant roams, and at an edge it follows the edge. When it arrives, or has searched for 12 seconds, it steps to the nearest room and links up. It's gold, and counted as free, until it has.
 - The ants follow a few more habits, which were tuned by eye and aren't taken from real ones. They heave along a pull, and they trade grips faster when they're handled or afloat. Where a span is thin, a calm ant keeps a hold that bears weight. A free ant wades, but doesn't dive.
-- The ripples are only for show, and don't move the ants.
-- The pond follows the window's width, and takes a moment to catch up with a resize. It doesn't while the page is paused, so a narrowed window can hide some ants until Play.
+- Where the gap is under 70 mm, the ball is dropped from beneath the twigs, so that it doesn't catch on them.
+- The ripples are only for show, and don't move the ants, so one can wash over them.
+- The pond follows the window's width, and takes a moment to catch up with a resize. Until it has, the picture is drawn back to show all of it. While the page is paused, the edges and the twigs wait for Play.
 - For someone who has asked for reduced motion, the page starts paused.
 
 ## The code

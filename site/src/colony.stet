@@ -52,7 +52,7 @@ pub type Colony {
   // An ant holds only what its legs reach, and never holds itself.
   claim every grip in @grips { grip.is_in_reach(@places, @pond) }
   claim every grip in @grips { grip.hold != :ant(grip.ant) }
-  // No ant is lost from the picture, or sinks.
+  // No ant leaves the pond, or sinks.
   claim every place in @places { @pond.is_safe(place) }
 
 // The brief's limits again, in plain numbers. The claims above share their helpers and constants

@@ -61,7 +61,7 @@ pub fn Pond.nearest_twig_place(self, place: Point) -> Point { @place_of(@nearest
 
 pub fn is_wet(place: Point) -> Bool { place.y > water_level - 14.0 }
 
-// Whether an ant here is in the picture, and afloat if it's in the water.
+// Whether an ant here is inside the pond, and afloat if it's in the water.
 pub fn Pond.is_safe(self, place: Point) -> Bool {
   -@half_width <= place.x <= @half_width and top <= place.y <= deepest
 }
