@@ -16,10 +16,7 @@ It's written in Stet, whose pages are experimental. It has been tried only in Ch
 
 ## Questions for the owner
 
-- **Should the slider stop at 150 mm?** At its end, 180 mm, there are barely enough ants, as the rates below show. About one strand in fifteen also parts when that gap is closed again. At 150 mm, all 100 strands thickened and held, and 92 clumps could be drawn across.
-- **Should turning a phone move the twigs?** Until the slider is used, the gap follows the window, from 70 mm upright to 100 mm sideways. That can part a young strand, though rarely. The gap could stay as it opened, and only ever close to fit.
 - **Should the ants reach the top of a tall screen?** On an upright phone, the top two fifths of the picture is only sky. A pinch stops under it, and a press up there pinches at that ceiling. The pond could grow taller with the window.
-- **Should fingers be able to squeeze the ants?** Several that are pressed to one spot pack them up to three times as tightly as usual, until they let go. That isn't counted as hurt, since they spring back. The fingers could give way instead.
 - **Should a settling ant be gold?** About one gold ant in five has arrived or given up, and is stepping to the nearest room and not toward strain. It could have a color and a count of its own.
 
 ## The rules
@@ -59,6 +56,9 @@ At 30 mm the strand is a stout bridge from the start, so the blanks aren't expec
 - Two ants hook claw to claw, so a grip takes a leg of each. An ant that's walking or being pinched needs no grip for that.
 - An ant senses strain up to about nine body lengths away. With none to sense, a free ant roams, and at an edge it follows the edge. When it arrives, or has searched for 12 seconds, it steps to the nearest room and links up. It's gold, and counted as free, until it has.
 - The ants follow a few more habits, which were tuned by eye and aren't taken from real ones. They heave along a pull, and they trade grips faster when they're handled or afloat. Where a span is thin, a calm ant keeps a hold that bears weight. A free ant wades, but doesn't dive.
+- Squeezing isn't hurt, so long as the ants spring back within two seconds of being let go. Several fingers on one spot can pack them up to three times as tightly as usual.
+- The slider goes to 180 mm, as its hard end. There are barely enough ants for that, and about one strand in fifteen parts when that gap is closed again.
+- Until the slider is used, the gap follows the window, from 70 mm on an upright phone to 100 mm on a sideways one. That can part a young strand, though rarely.
 - Where the gap is under 70 mm, the ball is dropped from beneath the twigs, so that it doesn't catch on them.
 - The ripples are only for show, and don't move the ants, so one can wash over them.
 - The pond follows the window's width, and takes a moment to catch up with a resize. Until it has, the picture is drawn back to show all of it. While the page is paused, the edges and the twigs wait for Play.

@@ -141,7 +141,7 @@ fn tick_smoothly(edit world: World) {
 }
 
 fn expect_unhurt(edit world: World) {
-  for finger in [0, 1] { world.release(finger) }
+  for finger in world.pinches.map(fingers => fingers.id) { world.release(finger) }
   run(edit world, 2.0)
   linked = List.filled_by(ant_count, ant => ant).filter(ant => world.ants[ant].role == :linked)
   for ant, place in world.colony.places {
@@ -178,6 +178,21 @@ test "ants that are rammed into the water, a corner or each other come out unhur
   goal = each(Point { y: 9000.0 }, Point { x: -9000.0, y: 9000.0 }, Point { x: -260.0, y: 240.0 })
   for finger in [0, 1] { world.aim(finger, goal) }
   run(edit world, 3.0)
+  expect_unhurt(edit world)
+}
+
+test "ants that five fingers squeeze into one spot spring back within two seconds" {
+  set_time_limit(120s)
+  var world = world_after(2.0, :clump, seed: each(1..=3))
+  spot = each(Point { y: 9000.0 }, Point { x: -9000.0, y: 9000.0 })
+  for finger in 0..5 {
+    world.pinch(finger, Point { x: -255.0, y: 290.0 } + Point.at_angle(1.25 * F64(finger)) * 65.0)
+    world.aim(finger, spot)
+  }
+
+  run(edit world, 3.0)
+  places = world.colony.places
+  expect places.any(place => places.count(other => place.is_within(12.0, other)) > 12)
   expect_unhurt(edit world)
 }
 
