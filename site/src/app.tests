@@ -9,16 +9,17 @@ with test_tabs
 const canvas = "#ants"
 
 // At 20 frames a second the ants keep their real pace, with a third of the painting.
-fn open_toy() -> BrowserTab {
+fn open_toy_at(width: Int, height: Int) -> BrowserTab {
   tab = open_blank_tab()
   tab.set_frame_rate(20)
-
-  // With the toolbar under it, the canvas then has one pixel for each unit of the pond.
-  tab.resize(1220, 670 + 56)
+  tab.resize(width, height)
   tab.visit("/")
   wait(200ms)
   tab
 }
+
+// With the toolbar under it, the canvas has one pixel for each unit of the pond.
+fn open_toy() -> BrowserTab { open_toy_at(1220, 670 + 56) }
 
 // Whether any of a column of points has an ant's color, which is redder than a twig or a leaf.
 fn has_ants(tab: BrowserTab, x: F64, from_y: Int, to_y: Int) -> Bool {
@@ -170,6 +171,56 @@ test "the pointer is over what it seems to be, while the picture is drawn back" 
   wait(100ms)
   bark = tab.color_at(css(canvas), x, y - 12.0)
   expect bark.a == 255 and bark.b < 140
+}
+
+// Whether there are ants within about 15 pixels of one in the middle of the canvas's width.
+fn has_ants_at_height(tab: BrowserTab, y: Int) -> Bool {
+  middle = tab.bounding_box(css(canvas)).width / 2.0
+  [-8.0, -4.0, 0.0, 4.0, 8.0].any(x => has_ants(tab, middle + x - 610.0, y - 15, y + 15))
+}
+
+// In an upright window, draws the middle of the strand up to 60 pixels from the top.
+fn lift_strand_by_finger(tab: BrowserTab) {
+  box = tab.bounding_box(css(canvas))
+  tab.finger_down(css(canvas), box.width / 2.0, box.height - (670.0 - 300.0) * box.width / 600.0)
+  tab.finger_move(css(canvas), box.width / 2.0, 60.0)
+  wait(1s)
+}
+
+test "in an upright window, a finger carries ants to the top, and they fall when it lifts" {
+  set_time_limit(120s)
+  (width, height) = each((390, 800), (820, 1180))
+  tab = open_toy_at(width, height)
+  lift_strand_by_finger(tab)
+  expect has_ants_at_height(tab, 60)
+  tab.finger_up()
+  wait(3s)
+  expect not has_ants_at_height(tab, 60)
+}
+
+test "in an upright window, the keys carry ants to the top, and they fall when they're let go" {
+  set_time_limit(120s)
+  (width, height, climb) = each((390, 800, 4300ms), (820, 1180, 2800ms))
+  tab = open_toy_at(width, height)
+  tab.press("tab")
+  tab.press("space")
+  tab.key_down("up")
+  wait(climb)
+  tab.key_up("up")
+  wait(1s)
+  expect has_ants_at_height(tab, 60)
+  tab.press("space")
+  wait(3s)
+  expect not has_ants_at_height(tab, 60)
+}
+
+test "on an upright phone, a press on the sky doesn't catch the ball beneath it" {
+  set_time_limit(120s)
+  tab = open_toy_at(390, 800)
+  tab.click("Drop")
+  tab.finger_down(css(canvas), 195.0, 160.0)
+  wait(3s)
+  expect not has_ants(tab, 195.0 - 610.0, 100, 420) and has_ants_at_height(tab, 650)
 }
 
 // These are the ants that are holding, straining and free, and then the grips.
