@@ -1,4 +1,5 @@
 // Fits the pond to a canvas of any shape.
+import ./pinch { within_bounds }
 import ./point { Point }
 import ./pond { HalfWidth, Pond }
 
@@ -63,4 +64,16 @@ test "whatever the canvas's shape, it shows every place where an ant can be" (
   (first, last) = (camera.top_left(), camera.place_at(camera.width, camera.height))
   expect first.x < -camera.half_width() - 9.0 and last.x > camera.half_width() + 9.0
   expect first.y < pond.top - 9.0 and last.y > pond.deepest + 9.0
+}
+
+test "whatever the canvas's shape, a pinch gets as near to its top as on a laptop" (
+  width: u16,
+  height: u16,
+  half_width: HalfWidth,
+) {
+  // The pond can have any width, since it may not have caught up with the window.
+  camera = Camera { width: 50.0 + F64(width), height: 50.0 + F64(height) }
+  shown = Pond { half_width }
+  edge = camera.taking_in(shown).top_left()
+  expect (within_bounds(edge, shown).y - edge.y).is_near(46.0, 0.001)
 }
