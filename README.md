@@ -16,7 +16,6 @@ It's written in Stet, whose pages are experimental. It has been tried only in Ch
 
 ## Questions for the owner
 
-- **Should the ants reach the top of a tall screen?** On an upright phone, the top two fifths of the picture is only sky. A pinch stops under it, and a press up there pinches at that ceiling. The pond could grow taller with the window.
 - **Should a settling ant be gold?** About one gold ant in five has arrived or given up, and is stepping to the nearest room and not toward strain. It could have a color and a count of its own.
 
 ## The rules
@@ -29,8 +28,8 @@ The physics only proposes moves and grips. A small type, `Colony`, decides, so i
 | An ant holds only what its legs reach. | Every grip is in reach, and a move drops just those that no longer are. Each grip is posed with a foot on the twig, or with two feet that meet halfway between its ants. | The measuring of distances and of the twigs' places. The legs that are drawn aren't too long. |
 | An overloaded hold is released. | Before the ants move, every tick releases all the holds that it finds overloaded, on ants and on twigs. Letting go drops just the grips that it's asked to. | How a load is worked out, and its limit. A new hold isn't overloaded. One that a move overloads is gone a tick later. A lighter one isn't dropped as overloaded. |
 | Free ants head for the most strained place that they can sense. | The search finds the most strained ant in range, and finds none only if no strain there is strong enough to sense. Before the ants move, every tick turns each free ant that has a footing to face that one. | Finding a footing, and that the tick then takes the ant that way. A hanging strand is more strained than the heaps at its ends. |
-| The number of ants never changes. | There are always 400, and each is counted once, as holding, straining or free according to its state. The picture and the strain view each call their painter for every ant. Each frame's camera takes in both of the pond's edges, on a canvas from 50 to 100,000 pixels a side. | The page shows the counts. The camera takes in the pond's height. The painters put an ant where it is, with the free ones in gold. The magnifier shows those under it. |
-| No ant is hurt. | No ant leaves the pond's bounds, and its middle never goes more than half a millimeter below the water's level. Every tick leaves 25 mm of each twig inside those bounds. | Under rough handling, none jumps, and none is left crushed. The water bears a raft up. A strand stays on the twigs when the window is narrowed. |
+| The number of ants never changes. | There are always 400, and each is counted once, as holding, straining or free according to its state. The picture and the strain view each call their painter for every ant. Each frame's camera takes in the whole pond, from edge to edge and from its top to the water, on a canvas from 50 to 100,000 pixels a side. | The page shows the counts. The painters put an ant where it is, with the free ones in gold. The magnifier shows those under it. |
+| No ant is hurt. | No ant leaves the pond's bounds, and its middle never goes more than half a millimeter below the water's level. Every tick leaves 25 mm of each twig inside those bounds. Moving the pond's top moves no ant and breaks no grip. | Under rough handling, none jumps, and none is left crushed. The water bears a raft up. A strand stays on the twigs when the window is narrowed. Ants that are high up when it gets shorter fall just as they would have. |
 
 That no spot on a twig lies beyond its tip is checked at run time, wherever the compiler can't prove it. Everything else is only tested: the behaviors below, the captions, the rest of the drawing and the controls.
 
@@ -62,6 +61,7 @@ At 30 mm the strand is a stout bridge from the start, so the blanks aren't expec
 - Where the gap is under 70 mm, the ball is dropped from beneath the twigs, so that it doesn't catch on them.
 - The ripples are only for show, and don't move the ants, so one can wash over them.
 - The pond follows the window's width, and takes a moment to catch up with a resize. Until it has, the picture is drawn back to show all of it. While the page is paused, the edges and the twigs wait for Play.
+- The pond is as tall as the picture, so a pinch gets as near to the top in any window. The twigs, the water and the starts keep their height above the bottom. If the window gets shorter, the top waits for any ants that are above it, held or falling, and the picture is drawn back until they've come down.
 - For someone who has asked for reduced motion, the page starts paused.
 
 ## The code

@@ -223,6 +223,58 @@ test "on an upright phone, a press on the sky doesn't catch the ball beneath it"
   expect not has_ants(tab, 195.0 - 610.0, 100, 420) and has_ants_at_height(tab, 650)
 }
 
+// Whether there's an ant in the picture's first row, near its middle.
+fn is_cut_off_at_top(tab: BrowserTab) -> Bool {
+  middle = tab.bounding_box(css(canvas)).width / 2.0
+  for x in -16..=16 {
+    if has_ants(tab, middle + F64(x) - 610.0, 0, 1) { return true }
+  }
+
+  false
+}
+
+test "ants that are high up stay in the picture when the window gets shorter, paused or not" {
+  set_time_limit(120s)
+  tab = open_toy_at(390, 800)
+  lift_strand_by_finger(tab)
+  is_paused = each(true, false)
+  if is_paused { tab.press_in("Pause", "enter") }
+  tab.resize(800, 360)
+  wait(100ms)
+  expect tab.is_visible(if is_paused { "Play" } else { "Pause" })
+  expect has_ants_at_height(tab, 25) and not is_cut_off_at_top(tab)
+  if is_paused { tab.press_in("Play", "enter") }
+  wait(1s)
+  expect has_ants_at_height(tab, 25) and not is_cut_off_at_top(tab)
+
+  // Once they've fallen, the pond fills the picture again, so the right twig is back in place.
+  expect tab.color_at(css(canvas), 400.0 + 195.0, 117.0).a == 0
+  tab.finger_up()
+  wait(4s)
+  expect tab.color_at(css(canvas), 400.0 + 195.0, 117.0).a == 255
+}
+
+test "turning a paused phone doesn't draw the picture back for an empty sky" {
+  set_time_limit(120s)
+  tab = open_toy_at(390, 800)
+  tab.click("Pause")
+  tab.resize(800, 360)
+  wait(100ms)
+  expect tab.color_at(css(canvas), 400.0 + 195.0, 120.0).a == 255
+}
+
+test "the keys' ring comes down with the top of a window that gets shorter" {
+  set_time_limit(120s)
+  tab = open_toy_at(390, 800)
+  tab.press("tab")
+  tab.key_down("up")
+  wait(4s)
+  tab.key_up("up")
+  tab.resize(800, 360)
+  wait(200ms)
+  expect tab.color_at(css(canvas), 400.0, 37.0).a > 200
+}
+
 // These are the ants that are holding, straining and free, and then the grips.
 fn figures(tab: BrowserTab) -> List<Int> {
   tab.texts(css(".census dd"))

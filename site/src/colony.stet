@@ -1,7 +1,7 @@
 // Where every ant is, and what it holds. Other files can only propose a move or a grip, so the
 // claims on Colony hold whatever they do.
 import ./point { Point }
-import ./pond { Pond, Spot, twig_radius }
+import ./pond { Pond, Spot, Top, twig_radius }
 
 pub const ant_count = 400
 pub const leg_count = 6
@@ -73,7 +73,7 @@ pub proof fn keeps_to_the_brief(colony: Colony) {
   }
 
   claim every place in colony.places {
-    place.x.abs() <= colony.pond.half_width and 0.0 <= place.y <= pond.water_level + 2.0
+    place.x.abs() <= colony.pond.half_width and colony.pond.top <= place.y <= pond.water_level + 2.0
   }
 }
 
@@ -139,4 +139,15 @@ pub fn Colony.move(edit self, pond: Pond, places: [Point]) {
   safe_places = places.map(place => pond.nearest_safe_place(place))
   grips = @grips.filter(grip => grip.is_in_reach(safe_places, pond))
   self = Colony { pond, places: safe_places, grips }
+}
+
+// The top goes up at once, but comes down no farther than a leg's length above the highest ant.
+pub fn Colony.move_top(edit self, goal: Top) {
+  claim identical(self, Colony { ..old self, pond: Pond { ..old @pond, top: @pond.top } })
+  claim @pond.top <= goal
+  claim @pond.top == goal or any place in @places { place.y - leg_length <= @pond.top }
+
+  var top = goal
+  for place in @places { top = min(top, max(place.y - leg_length, @pond.top)) }
+  @pond.top = top
 }

@@ -55,7 +55,9 @@ fn toggle_pinch() {
 }
 
 pub fn advance(seconds: F64) {
-  if @held_arrows.is_empty() { return }
+  // A window that gets shorter can leave the ring above the pond, and it has to be brought in.
+  is_ring_lost = hands.device == :keys and hands.cursor.y < toy.world.colony.pond.top
+  if @held_arrows.is_empty() and not is_ring_lost { return }
   way = Point { x: axis("ArrowLeft", "ArrowRight"), y: axis("ArrowUp", "ArrowDown") }
   step = way.unit() * (speed * min(seconds, 0.05))
   hands.steer_by_keys(within_bounds(ring_place() + step, toy.world.colony.pond))

@@ -64,3 +64,8 @@ test "every layout has a place of its own for each ant, in the smallest pond and
   expect places.size == 400 and places.all(place => pond.is_safe(place))
   expect places.all(place => places.count(other => place.is_within(10.0, other)) == 1)
 }
+
+test "a taller pond has the same starts" {
+  layout = each(Layout.all)
+  expect layout.places(Pond { top: -430.0 }) == layout.places(Pond {})
+}

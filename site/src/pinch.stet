@@ -1,7 +1,7 @@
 // A pinch of ants between someone's fingers.
 import ./colony { AntId }
 import ./point { Point }
-import ./pond { Pond, top, water_level }
+import ./pond { Pond, water_level }
 
 pub const pinch_radius = 36.0
 const most_held = 30
@@ -32,7 +32,8 @@ pub fn Pinch.follow_aim(edit self, pond: Pond, seconds: F64) {
 // The fingers stay in the picture, and above the water.
 pub fn within_bounds(place: Point, pond: Pond) -> Point {
   side = pond.half_width - pinch_radius
-  Point { x: place.x.clamp(-side, side), y: place.y.clamp(top + pinch_radius, water_level - 25.0) }
+  top = pond.top + pinch_radius
+  Point { x: place.x.clamp(-side, side), y: place.y.clamp(top, water_level - 25.0) }
 }
 
 pub fn Pinch.has_room_for(self, place: Point) -> Bool {

@@ -1,13 +1,17 @@
 // The place where the ants live: two twigs above a puddle. An ant is about 17 units long. The
-// middle of the gap is at x = 0, and y counts down from the top of the picture.
+// middle of the gap is at x = 0, and y counts down from the top of a wide picture. A tall one has
+// more sky, where y is negative.
 import ./point { Point }
 
 pub const height = 670.0
 pub const water_level = 600.0
 pub const twig_radius = 10.0
 
-// No ant goes above the top. They repel water, so no weight or push takes one below the deepest.
-pub const top = 10.0
+// A pond's top is here in a wide window. No window is tall enough to reach the highest.
+pub const lowest_top = 10.0
+pub const highest_top = -1e9
+
+// Ants repel water, so no weight or push takes one below this.
 pub const deepest = water_level + 2.0
 
 pub const tip_level = 235.0
@@ -22,6 +26,7 @@ const gap_speed = 70.0
 const edge_speed = 250.0
 
 pub type HalfWidth = F64 where 290.0 <= it <= 1000.0
+pub type Top = F64 where highest_top <= it <= lowest_top
 pub type Gap = F64 where 0.0 <= it <= 1800.0
 
 pub table Side | direction: F64 {
@@ -32,14 +37,15 @@ pub table Side | direction: F64 {
 // A place on a twig's center line. It's measured from the tip, so it moves with the twig.
 pub data Spot { side: Side, from_tip: F64 } where from_tip >= 0.0
 
-// The pond is as wide as the window, and the gap is between the twigs' tips.
-pub data Pond { half_width: HalfWidth = 600.0, gap: Gap = 400.0 }
+// The pond is as wide and as tall as the window, and the gap is between the twigs' tips.
+pub data Pond { half_width: HalfWidth = 600.0, top: Top = lowest_top, gap: Gap = 400.0 }
 
-// The edges are quicker than the twigs, so they wait for them, or they'd sweep the ants off.
+// The edges are quicker than the twigs, so they wait for them, or they'd sweep the ants off. The
+// top is left to `Colony.move_top`.
 pub fn Pond.moved_toward(self, goal: Pond, seconds: F64) -> Pond {
   gap = approach(@gap, goal.gap, gap_speed * seconds)
   half_width = approach(@half_width, goal.half_width, edge_speed * seconds)
-  Pond { half_width: max(half_width, gap / 2.0 + shortest_twig), gap }
+  Pond { ..self, half_width: max(half_width, gap / 2.0 + shortest_twig), gap }
 }
 
 fn approach(value: F64, goal: F64, step: F64) -> F64 { goal.clamp(value - step, value + step) }
@@ -63,7 +69,7 @@ pub fn is_wet(place: Point) -> Bool { place.y > water_level - 14.0 }
 
 // Whether an ant here is inside the pond, and afloat if it's in the water.
 pub fn Pond.is_safe(self, place: Point) -> Bool {
-  -@half_width <= place.x <= @half_width and top <= place.y <= deepest
+  -@half_width <= place.x <= @half_width and @top <= place.y <= deepest
 }
 
 pub fn Pond.nearest_safe_place(self, place: Point) -> Point {
@@ -72,7 +78,7 @@ pub fn Pond.nearest_safe_place(self, place: Point) -> Point {
 
   Point {
     x: held_between(place.x, -@half_width, @half_width),
-    y: held_between(place.y, top, deepest),
+    y: held_between(place.y, @top, deepest),
   }
 }
 

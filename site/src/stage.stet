@@ -41,6 +41,7 @@ fn animate(canvas: HTMLCanvasElement) {
     sheet = bodies.Sheet(document.element("canvas#bodies"), fitted)
     var last_camera: Camera? = none
     while measure(canvas) == fitted {
+      toy.follow_window()
       world = toy.world
       camera = fitted.taking_in(world.colony.pond)
       if last_camera != camera { paint_backdrop(camera) }

@@ -27,7 +27,12 @@ var seconds_owed = 0.0
 // However narrow the window is, a stretch of each twig stays in view.
 pub live widest_gap_mm = min(room_mm(shortest_twig), 180)
 pub live gap_mm = min(@chosen_gap_mm else min(room_mm(150.0), 100), @widest_gap_mm)
-live wanted_pond = Pond { half_width: @camera.half_width(), gap: F64(@gap_mm) * units_per_mm }
+
+live wanted_pond = Pond {
+  half_width: @camera.half_width(),
+  top: @camera.top_for(@world.colony.pond),
+  gap: F64(@gap_mm) * units_per_mm,
+}
 
 fn room_mm(twig_length: F64) -> Int {
   (2.0 * (@camera.half_width() - twig_length) / units_per_mm).to_int_clamped()
@@ -56,6 +61,9 @@ pub fn fit(camera: Camera) {
   @is_paused = Window.matches_media("(prefers-reduced-motion: reduce)")
 }
 
+// Call this before each frame is painted, paused or not, so that the pond's top is the picture's.
+pub fn follow_window() { @world.reshape(@wanted_pond) }
+
 // The place that's drawn at a pixel of the canvas.
 pub fn place_at(x: F64, y: F64) -> Point { @camera.taking_in(@world.colony.pond).place_at(x, y) }
 
@@ -78,7 +86,6 @@ pub fn toggle_pause() {
 pub fn advance(seconds: F64) {
   if @is_paused { return }
   @seconds_owed = min(@seconds_owed + seconds, most_ticks_per_frame * tick_seconds)
-  @world.reshape(@wanted_pond)
 
   // Rounding keeps a screen that runs at about the tick's rate to one tick in every frame.
   while @seconds_owed >= tick_seconds / 2.0 {

@@ -8,7 +8,7 @@ import ./crawling
 import ./gripping
 import ./layouts { Layout }
 import ./motion
-import ./pinch { Held, Pinch, within_bounds }
+import ./pinch { Held, Pinch, pinch_radius, within_bounds }
 import ./point { Point }
 import ./pond { Pond, is_wet }
 import ./ripples { Ripples }
@@ -90,8 +90,23 @@ fn World.ripple(edit self) {
   @ripples.advance(tick_seconds)
 }
 
-// The twigs and the edges take a while to get there, so the ants have time to follow.
-pub fn World.reshape(edit self, pond: Pond) { @wanted_pond = pond }
+// The twigs and the edges take a while to get there, so the ants have time to follow. The top goes
+// at once, as far as it can without disturbing any, so call this again as they come down.
+pub fn World.reshape(edit self, pond: Pond) {
+  claim identical(@colony.places, old @colony.places)
+  claim identical(@colony.grips, old @colony.grips)
+  claim @colony.pond.top <= pond.top
+
+  @wanted_pond = pond
+  var top = pond.top
+  for fingers in @pinches {
+    if fingers.held.is_empty() { continue }
+    just_above = fingers.place.y - pinch_radius - 1.0
+    if just_above < top { top = min(top, max(just_above, @colony.pond.top)) }
+  }
+
+  @colony.move_top(top)
+}
 
 pub fn World.pinch(edit self, id: Int, place: Point) {
   @release(id)

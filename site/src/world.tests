@@ -109,15 +109,48 @@ test "a long strand stays on the twigs when the window is narrowed to a phone's"
   expect pieces.of(world.colony).any(piece => piece.twigs.size == 2 and piece.places.size > 300)
 }
 
+test "a shorter window moves no ant, and the pond's top follows them down as they fall" {
+  set_time_limit(120s)
+  short = Pond { half_width: 290.0, gap: 280.0 }
+  var world = World(:strand, Pond { ..short, top: each(-430.0, -2000.0) }, 1)
+  drag(edit world, Point { y: 300.0 }, Point { y: world.colony.pond.top }, 1.0)
+  run(edit world, 2.0)
+  expect world.colony.places.count(place => place.y < world.colony.pond.top + 72.0) > 10
+
+  // They're held for a second more, and then let go.
+  var undisturbed = copy world
+  for tick in 0..480 {
+    if tick == 60 {
+      world.release(1)
+      undisturbed.release(1)
+    }
+
+    world.reshape(short)
+    tick_smoothly(edit world)
+    undisturbed.tick()
+    expect world.colony.places == undisturbed.colony.places
+  }
+
+  expect world.colony.pond == short
+  expect_unhurt(edit world)
+}
+
+test "the pond's top doesn't wait for an empty pinch" {
+  var world = World(:strand, Pond { top: -430.0 }, 1)
+  world.pinch(1, Point { y: -350.0 })
+  world.reshape(Pond {})
+  expect world.colony.pond == Pond {}
+}
+
 // The numbers are scaled to places, some of which are well outside the picture.
 type Handling =
   | pinch(finger: Bool, x: i8, y: u8)
   | aim(finger: Bool, x: i8, y: u8)
   | release(finger: Bool)
   | tap(x: i8, y: u8)
-  | reshape(gap: u8, is_narrow: Bool)
+  | reshape(gap: u8, is_narrow: Bool, sky: u8)
 
-fn place_at(x: i8, y: u8) -> Point { Point { x: 6.0 * F64(x), y: 3.5 * F64(y) - 50.0 } }
+fn place_at(x: i8, y: u8) -> Point { Point { x: 6.0 * F64(x), y: 842.5 - 7.0 * F64(y) } }
 
 fn handle(edit world: World, handling: Handling) {
   match handling {
@@ -126,8 +159,9 @@ fn handle(edit world: World, handling: Handling) {
     :aim(finger, x, y) => world.aim(Int(finger), place_at(x, y))
     :release(finger) => world.release(Int(finger))
     :tap(x, y) => world.tap(place_at(x, y))
-    :reshape(gap, is_narrow) => world.reshape(Pond {
+    :reshape(gap, is_narrow, sky) => world.reshape(Pond {
       half_width: if is_narrow { 290.0 } else { 1000.0 },
+      top: 10.0 - 4.0 * F64(sky),
       gap: 120.0 + 2.0 * F64(gap),
     })
   }

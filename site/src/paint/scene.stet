@@ -20,7 +20,7 @@ pub data Options { shows_strain: Bool, ring: Point?, magnifier: Magnifier? }
 pub data Magnifier { focus: Point, center: Point, radius: F64 }
 
 pub fn paint(pen: Pen, sheet: Sheet, world: World, camera: Camera, options: Options) {
-  // No ant is off to the side of a frame, even if the pond hasn't caught up with the window.
+  // No ant is outside a frame, even if the pond hasn't caught up with the window.
   proved require camera.shows(world.colony.pond)
   claim if options.shows_strain { strain.paint called } else { ants.paint called }
 
