@@ -300,6 +300,21 @@ test "the figures account for all 400 ants, and the caption follows what they do
   expect tab.is_visible("Paused.")
 }
 
+test "the settling ants are counted as linking, and the four counts always come to 400" {
+  set_time_limit(300s)
+  tab = open_toy()
+  expect tab.texts(css(".census dt")) == ["holding", "straining", "free", "linking", "grips"]
+  var most_linking = 0
+  for _ in 0..50 {
+    wait(500ms)
+    counts = figures(tab)
+    expect counts[..4].sum() == 400
+    most_linking = max(most_linking, counts[3])
+  }
+
+  expect most_linking > 0
+}
+
 // Whether any of a column of points is mainly blue, as an ant at ease is in the strain view.
 fn has_blue(tab: BrowserTab, x: F64, from_y: Int, to_y: Int) -> Bool {
   for y in from_y..to_y by 2 {

@@ -71,3 +71,4 @@ fn coat_of(ant: Ant) -> Coat {
 expect coat_of(Ant { radius: 5.0, strain: 0.39 }) == :red
 expect coat_of(Ant { radius: 5.0, strain: 0.4 }) == :flushed
 expect coat_of(Ant { radius: 5.0, role: :free }) == :golden
+expect coat_of(Ant { radius: 5.0, role: :settling }) != :golden
