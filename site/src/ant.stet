@@ -63,6 +63,9 @@ pub fn Ant.turn_toward(edit self, way: Point, most: F64) {
 }
 
 pub fn Ant.effort(self) -> Effort {
+  // The page calls an ant free only if it's one of those that `crawling.steer` turns toward strain.
+  claim (result == :free) == (@role == :free)
+
   if @role != :linked { :free } else if @strain >= straining_from { :straining } else { :holding }
 }
 

@@ -61,6 +61,8 @@ fn trace_legs(pen: Pen, index: AntId, all_legs: [List<Leg>]) {
 }
 
 fn coat_of(ant: Ant) -> Coat {
+  claim (result == :golden) == (ant.role == :free)
+
   match ant.effort() {
     :holding => if ant.size() > 1.0 { :dark } else { :red }
     :straining => :flushed
