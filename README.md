@@ -14,10 +14,6 @@ It's written in Stet, whose pages are experimental. It has been tried only in Ch
     stet test           # runs the tests, some of them in Chromium
     stet release        # writes the site to site/dist
 
-## Questions for the owner
-
-- **Should a settling ant be gold?** About one gold ant in five has arrived or given up, and is stepping to the nearest room and not toward strain. It could have a color and a count of its own.
-
 ## The rules
 
 The physics only proposes moves and grips. A small type, `Colony`, decides, so its rules hold after every tick, whatever anyone does to the ants.
@@ -28,7 +24,7 @@ The physics only proposes moves and grips. A small type, `Colony`, decides, so i
 | An ant holds only what its legs reach. | Every grip is in reach, and a move drops just those that no longer are. Each grip is posed with a foot on the twig, or with two feet that meet halfway between its ants. | The measuring of distances and of the twigs' places. The legs that are drawn aren't too long. |
 | An overloaded hold is released. | Before the ants move, every tick releases all the holds that it finds overloaded, on ants and on twigs. Letting go drops just the grips that it's asked to. | How a load is worked out, and its limit. A new hold isn't overloaded. One that a move overloads is gone a tick later. A lighter one isn't dropped as overloaded. |
 | Free ants head for the most strained place that they can sense. | The search finds the most strained ant in range, and finds none only if no strain there is strong enough to sense. Before the ants move, every tick turns each free ant that has a footing to face that one. | Finding a footing, and that the tick then takes the ant that way. A hanging strand is more strained than the heaps at its ends. |
-| The number of ants never changes. | There are always 400, and each is counted once, as holding, straining or free according to its state. The picture and the strain view each call their painter for every ant. Each frame's camera takes in the whole pond, from edge to edge and from its top to the water, on a canvas from 50 to 100,000 pixels a side. | The page shows the counts. The painters put an ant where it is, with the free ones in gold. The magnifier shows those under it. |
+| The number of ants never changes. | There are always 400, and each is counted once, as holding, straining, free or linking according to its state. In the picture and the magnifier, each is given the coat of its count, so only the free ones are gold. The picture and the strain view each call their painter for every ant. Each frame's camera takes in the whole pond, from edge to edge and from its top to the water, on a canvas from 50 to 100,000 pixels a side. | The page shows the counts, and all five figures fit on a phone. The painters put an ant where it is, in its color, and the strain view's colors follow the counts. The magnifier shows those under it. |
 | No ant is hurt. | No ant leaves the pond's bounds, and its middle never goes more than half a millimeter below the water's level. Every tick leaves 25 mm of each twig inside those bounds. Moving the pond's top moves no ant and breaks no grip. | Under rough handling, none jumps, and none is left crushed. The water bears a raft up. A strand stays on the twigs when the window is narrowed. Ants that are high up when it gets shorter fall just as they would have. |
 
 That no spot on a twig lies beyond its tip is checked at run time, wherever the compiler can't prove it. Everything else is only tested: the behaviors below, the captions, the rest of the drawing and the controls.
@@ -53,7 +49,8 @@ At 30 mm the strand is a stout bridge from the start, so the blanks aren't expec
 ## Where the brief was silent
 
 - Two ants hook claw to claw, so a grip takes a leg of each. An ant that's walking or being pinched needs no grip for that.
-- An ant senses strain up to about nine body lengths away. With none to sense, a free ant roams, and at an edge it follows the edge. When it arrives, or has searched for 12 seconds, it steps to the nearest room and links up. It's gold, and counted as free, until it has.
+- An ant senses strain up to about nine body lengths away. With none to sense, a free ant roams, and at an edge it follows the edge. When it arrives, or has searched for 12 seconds, it steps to the nearest room and links up. Meanwhile it's violet, and counted as linking.
+- The figures are counted twice a second, and at Pause, so they can be a moment behind the colors.
 - The ants follow a few more habits, which were tuned by eye and aren't taken from real ones. They heave along a pull, and they trade grips faster when they're handled or afloat. Where a span is thin, a calm ant keeps a hold that bears weight. A free ant wades, but doesn't dive.
 - Squeezing isn't hurt, so long as the ants spring back within two seconds of being let go. Several fingers on one spot can pack them up to three times as tightly as usual.
 - The slider goes to 180 mm, as its hard end. There are barely enough ants for that, and about one strand in fifteen parts when that gap is closed again.

@@ -27,8 +27,8 @@ body { margin: 0; }
 .caption strong { color: var(--accent-ink); }
 
 /* The counts double as a key to the ants' colors. */
-.census { display: flex; gap: 0.5rem; margin: 0.2rem 0 0; }
-.census div { display: flex; flex-direction: column-reverse; align-items: end; width: 4.6rem; }
+.census { display: flex; gap: clamp(0.7rem, 1.6vw, 1.25rem); margin: 0.2rem 0 0; }
+.census div { display: flex; flex-direction: column-reverse; align-items: end; min-width: 3.5rem; }
 .census dd { margin: 0; font-size: 1.3rem; font-weight: 600; line-height: 1.2; font-variant-numeric: tabular-nums; }
 .census dt { font-size: 0.8rem; color: var(--soft-ink); white-space: nowrap; }
 .census [class] dt::before {
@@ -43,6 +43,7 @@ body { margin: 0; }
 .census .holding { --coat: #62240f; }
 .census .straining { --coat: #d63c10; }
 .census .free { --coat: #e8991c; }
+.census .linking { --coat: #8f4be0; }
 
 /* The diagram's colors need a dark ground. */
 .shows-strain { color: #eef5f2; background: #0d1c23; --soft-ink: #b9cdd0; --accent-ink: #ffd84d; }
@@ -50,6 +51,7 @@ body { margin: 0; }
 .shows-strain .holding { --coat: #45b4cf; }
 .shows-strain .straining { --coat: #ff6347; }
 .shows-strain .free { --coat: #ffd84d; }
+.shows-strain .linking { --coat: #c77dff; }
 
 /* The toolbar is the color of the puddle's depths, so the water seems to run on under it. */
 .toolbar {
@@ -94,8 +96,9 @@ body { margin: 0; }
 @media (max-width: 40rem) {
   .stage header { inset: 0.75rem 1rem auto; flex-direction: column; }
   .stage .caption { min-height: 3em; font-size: 0.875rem; }
-  .census { gap: 0; margin: 0; }
-  .census div { align-items: start; width: 5rem; }
+  .census { gap: 0; width: min(100%, 25rem); margin: 0; }
+  .census div { flex: auto; align-items: start; min-width: 0; }
+  .census div:last-child { flex: 0 0 2.9rem; }
   .census dd { font-size: 1.05rem; }
   .layouts { gap: 0.3rem; }
   .layouts button { padding-inline: 0.6rem; }

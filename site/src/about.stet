@@ -13,6 +13,10 @@ pub view About(on.close) {
       <li>"Each ant has at most six grips, and holds only what its legs reach."</li>
       <li>"It lets go of a hold that's overloaded."</li>
       <li>"Free ants, in gold, head for the most strained place that they can sense nearby."</li>
+      <li>
+        "Linking ants, in violet, have arrived or given up the search. They step to the nearest "
+        "room, and take hold there."
+      </li>
       <li>"There are always {ant_count} of them, and none is hurt."</li>
     </ul>
     <h3>"Handling them"</h3>

@@ -8,7 +8,7 @@ import ./point { Point }
 pub type Role = linked | free | settling
 
 // What an ant is doing, as the page shows it.
-pub type Effort = holding | straining | free
+pub type Effort = holding | straining | free | linking
 
 pub const straining_from = 0.4
 
@@ -66,7 +66,11 @@ pub fn Ant.effort(self) -> Effort {
   // The page calls an ant free only if it's one of those that `crawling.steer` turns toward strain.
   claim (result == :free) == (@role == :free)
 
-  if @role != :linked { :free } else if @strain >= straining_from { :straining } else { :holding }
+  match @role {
+    :linked => if @strain >= straining_from { :straining } else { :holding }
+    :free => :free
+    :settling => :linking
+  }
 }
 
 // This is 1 for an average ant.

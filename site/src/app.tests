@@ -1,4 +1,4 @@
-import test_tabs { BrowserTab, css, open_blank_tab, wait }
+import test_tabs { BrowserTab, TestColor, css, open_blank_tab, wait }
 
 import ./layouts { Layout }
 import ./pond { Pond }
@@ -275,7 +275,7 @@ test "the keys' ring comes down with the top of a window that gets shorter" {
   expect tab.color_at(css(canvas), 400.0, 37.0).a > 200
 }
 
-// These are the ants that are holding, straining and free, and then the grips.
+// These are the ants that are holding, straining, free and linking, and then the grips.
 fn figures(tab: BrowserTab) -> List<Int> {
   tab.texts(css(".census dd"))
     .map(text => text.replace(",", "").to_int() else panic("not a number"))
@@ -285,15 +285,15 @@ test "the figures account for all 400 ants, and the caption follows what they do
   set_time_limit(120s)
   tab = open_toy()
   wait(2s)
-  expect tab.texts(css(".census dt")) == ["holding", "straining", "free", "grips"]
-  [holding, straining, free, grips] = figures(tab) else panic("there should be four")
-  expect holding + straining + free == 400 and holding > 250 and 10 < free <= 70
-  expect 2 * (400 - free) < grips < 3 * 400 + 100
+  [holding, straining, free, linking, grips] = figures(tab) else panic("there should be five")
+  expect holding + straining + free + linking == 400 and holding > 250
+  expect 10 < free and free + linking <= 70
+  expect 2 * (holding + straining) < grips < 3 * 400 + 100
   expect tab.is_visible("A sagging strand.")
 
   // In a ball that has just been let go, every ant is linked and none bears any weight.
   tab.click("Drop")
-  expect figures(tab)[..3] == [400, 0, 0] and tab.is_visible("In the air.")
+  expect figures(tab)[..4] == [400, 0, 0, 0] and tab.is_visible("In the air.")
   wait(2500ms)
   expect tab.is_visible("A clump afloat.")
   tab.click("Pause")
@@ -339,31 +339,56 @@ test "the strain view shows a falling ball as unstrained, and can be turned off 
   expect has_ants(tab, 0.0, 130, 170) and not has_blue(tab, 0.0, 130, 170)
 }
 
-// Whether any point on the strand or its heaps has a free ant's color. An ant that's linked is
-// never as yellow.
-fn has_gold(tab: BrowserTab) -> Bool {
+// No other ant is as yellow as a free one, or as purple as one that's linking.
+fn is_gold(color: TestColor) -> Bool { color.r > color.g > color.b + 90 }
+fn is_violet(color: TestColor) -> Bool { color.b > color.r + 20 and color.r > color.g + 20 }
+
+// Whether any point on the strand or its heaps has such a color.
+fn has_color(tab: BrowserTab, is_wanted: fn(TestColor) -> Bool) -> Bool {
   for y in 190..340 by 7 {
     for x in -330..330 by 7 {
       color = tab.color_at(css(canvas), 610.0 + F64(x), F64(y))
-      if color.a > 200 and color.r > color.g > color.b + 90 { return true }
+      if color.a > 200 and is_wanted(color) { return true }
     }
   }
 
   false
 }
 
-test "free ants are drawn in gold, in the picture and in the strain view" {
+fn play_for(tab: BrowserTab, time: Duration) {
+  tab.click("Play")
+  wait(time)
+  tab.click("Pause")
+  wait(100ms)
+}
+
+test "free ants are gold and linking ones violet, in the picture and in the strain view" {
   set_time_limit(300s)
   tab = open_toy()
   if each(false, true) { tab.click("Strain") }
   tab.click("Pause")
   wait(100ms)
-  expect figures(tab)[2] == 0 and not has_gold(tab)
-  tab.click("Play")
-  wait(6s)
-  tab.click("Pause")
-  wait(100ms)
-  expect figures(tab)[2] > 20 and has_gold(tab)
+  expect figures(tab)[2..4] == [0, 0]
+  expect not has_color(tab, color => is_gold(color) or is_violet(color))
+
+  // The first to come free haven't arrived yet.
+  play_for(tab, 1s)
+  expect figures(tab)[2] > 0 and has_color(tab, is_gold)
+  expect figures(tab)[3] == 0 and not has_color(tab, is_violet)
+  play_for(tab, 5s)
+  expect figures(tab)[2] > 20 and has_color(tab, is_gold)
+  expect figures(tab)[3] > 0 and has_color(tab, is_violet)
+}
+
+test "all five figures fit on a phone, side by side" {
+  set_time_limit(120s)
+  (width, height) = each((360, 740), (320, 568), (667, 375))
+  tab = open_toy_at(width, height)
+  boxes = tab.bounding_boxes(css(".census div"))
+  expect boxes.size == 5 and boxes.all(box => box.x >= 0.0 and box.x + box.width <= F64(width))
+  expect boxes.all(box => boxes.count(other => other.overlaps(box)) == 1)
+  expect not tab.overflows_horizontally(css(".census div"))
+  expect not tab.overflows_horizontally(css("html"))
 }
 
 test "there's an ant in the picture at each of the 400 places, and in the strain view too" {
@@ -463,6 +488,7 @@ test "About explains the ants, and closes again" {
   tab = open_toy()
   tab.click("About")
   expect tab.has_text(css("dialog"), "six grips")
+  expect tab.has_text(css("dialog"), "Linking ants, in violet")
   tab.click("Back to the ants")
   expect tab.count(css("dialog")) == 0
 }
@@ -489,8 +515,8 @@ test "a pull shows in the count of straining ants, before any has had time to co
 
   tab.pointer_up()
   tab.click("Pause")
-  [holding, straining, free, _] = figures(tab) else panic("there should be four")
-  expect straining > 10 and holding == 400 - straining and free == 0
+  [holding, straining, free, linking, _] = figures(tab) else panic("there should be five")
+  expect straining > 10 and holding == 400 - straining and free == 0 and linking == 0
 }
 
 test "Enter taps the strand" {

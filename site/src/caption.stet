@@ -20,6 +20,7 @@ pub view Caption() {
       <div class="holding"><dt>"holding"</dt><dd>{toy.census.holding}</dd></div>
       <div class="straining"><dt>"straining"</dt><dd>{toy.census.straining}</dd></div>
       <div class="free"><dt>"free"</dt><dd>{toy.census.free}</dd></div>
+      <div class="linking"><dt>"linking"</dt><dd>{toy.census.linking}</dd></div>
       <div><dt>"grips"</dt><dd>{toy.census.grips.with_commas()}</dd></div>
     </dl>
   </header>

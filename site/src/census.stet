@@ -19,24 +19,26 @@ const bridge_thickness = 4.0
 const ant_spacing = 11.0
 const tallest_raft = 130.0
 
-pub data Census { holding: Int, straining: Int, free: Int, grips: Int, sight: Sight }
+pub data Census { holding: Int, straining: Int, free: Int, linking: Int, grips: Int, sight: Sight }
 
 pub fn Census.new(colony: Colony, ants: [Ant]) -> Census {
-  claim result.holding + result.straining + result.free == ants.size
-  claim result.free == ants.count(ant => ant.role != :linked)
+  claim result.holding + result.straining + result.free + result.linking == ants.size
+  claim result.free == ants.count(ant => ant.role == :free)
+  claim result.linking == ants.count(ant => ant.role == :settling)
   claim result.straining == ants.count(ant => ant.role == :linked and ant.strain >= straining_from)
   claim result.grips == colony.grips.size
 
-  var holding = 0, straining = 0, free = 0
+  var holding = 0, straining = 0, free = 0, linking = 0
   for ant in ants {
     match ant.effort() {
       :holding => holding += 1
       :straining => straining += 1
       :free => free += 1
+      :linking => linking += 1
     }
   }
 
-  Census { holding, straining, free, grips: colony.grips.size, sight: sight_of(colony) }
+  Census { holding, straining, free, linking, grips: colony.grips.size, sight: sight_of(colony) }
 }
 
 // Anything that joins two places is named first. Otherwise it goes by where most of the ants are.

@@ -24,7 +24,7 @@ test "one row of ants between the twigs is a strand, until any grip in it is gon
   })
 
   expect Census(colony, ants)
-    == Census { holding: 16, straining: 5, free: 379, grips: 22, sight: :strand }
+    == Census { holding: 16, straining: 5, free: 370, linking: 9, grips: 22, sight: :strand }
   broken = each(0, 7, 20)
   colony.let_go(grip => grip.ant == broken)
   expect Census(colony, ants).sight == :raft

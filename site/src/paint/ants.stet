@@ -1,7 +1,7 @@
 // The ants as they really look.
 import browser
 
-import ../ant { Ant }
+import ../ant { Ant, Role }
 import ../colony { AntId, ant_count }
 import ../legs { Leg }
 import ../point { Point }
@@ -17,33 +17,40 @@ pub fn paint(pen: Pen, world: World, paint_body: fn(Coat, Ant, Point)) {
   all_legs = legs.pose(world.colony, world.ants)
 
   // The linked ants go first, since the others crawl over them.
-  paint_layer(pen, true, world, all_legs, paint_body)
-  paint_layer(pen, false, world, all_legs, paint_body)
+  paint_layer(pen, :linked, world, all_legs, paint_body)
+  paint_layer(pen, :settling, world, all_legs, paint_body)
+  paint_layer(pen, :free, world, all_legs, paint_body)
+}
+
+table leg_color(role: Role) -> Str {
+  :linked   => "#4d2210"
+  :free     => "#8a4a0c"
+  :settling => "#4f2391"
 }
 
 fn paint_layer(
   pen: Pen,
-  is_linked: Bool,
+  role: Role,
   world: World,
   all_legs: [List<Leg>],
   paint_body: fn(Coat, Ant, Point),
 ) {
   claim every index: AntId {
-    if (world.ants[index].role == :linked) == is_linked { paint_ant(index: index) called }
+    if world.ants[index].role == role { paint_ant(index: index) called }
   }
 
   claim every index: AntId {
-    if (world.ants[index].role == :linked) == is_linked { trace_legs(index: index) called }
+    if world.ants[index].role == role { trace_legs(index: index) called }
   }
 
   pen.begin_path()
   for index, ant in world.ants {
-    if (ant.role == :linked) == is_linked { trace_legs(pen, index, all_legs) }
+    if ant.role == role { trace_legs(pen, index, all_legs) }
   }
 
-  stroke(pen, if is_linked { "#4d2210" } else { "#8a4a0c" }, 0.65)
+  stroke(pen, leg_color(role), 0.65)
   for index, ant in world.ants {
-    if (ant.role == :linked) == is_linked { paint_ant(index, world, paint_body) }
+    if ant.role == role { paint_ant(index, world, paint_body) }
   }
 }
 
@@ -62,15 +69,18 @@ fn trace_legs(pen: Pen, index: AntId, all_legs: [List<Leg>]) {
 
 fn coat_of(ant: Ant) -> Coat {
   claim (result == :golden) == (ant.role == :free)
+  claim (result == :violet) == (ant.role == :settling)
+  claim (result == :flushed) == (ant.effort() == :straining)
 
   match ant.effort() {
     :holding => if ant.size() > 1.0 { :dark } else { :red }
     :straining => :flushed
     :free => :golden
+    :linking => :violet
   }
 }
 
 expect coat_of(Ant { radius: 5.0, strain: 0.39 }) == :red
 expect coat_of(Ant { radius: 5.0, strain: 0.4 }) == :flushed
 expect coat_of(Ant { radius: 5.0, role: :free }) == :golden
-expect coat_of(Ant { radius: 5.0, role: :settling }) != :golden
+expect coat_of(Ant { radius: 5.0, role: :settling }) == :violet

@@ -12,6 +12,7 @@ pub table Coat | shine: Str | shell: Str | shade: Str {
   red          | "#d9824a"  | "#82300f"  | "#3b1207"
   flushed      | "#ffa060"  | "#c23a12"  | "#611506"
   golden       | "#ffe9a8"  | "#e8991c"  | "#87480a"
+  violet       | "#e6ccff"  | "#8f4be0"  | "#3f1a78"
 }
 
 // The sheet has a row for each coat and a column for each angle. Turning each ant as it's stamped

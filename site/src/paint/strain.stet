@@ -10,6 +10,8 @@ import ./strokes { Pen, circle, fill, line, move, stroke }
 // The first three are for ants that are holding, and the rest for those that are straining.
 const colors = ["#3f7fb8", "#45b4cf", "#a5e3dc", "#ff9a6b", "#ff6347", "#ff2d55"]
 const free_color = "#ffd84d"
+const linking_color = "#c77dff"
+const outline_color = "#10222b"
 
 fn band_of(strain: F64) -> Int {
   (3.0 * strain / straining_from).floor().to_int_clamped(0, colors.size - 1)
@@ -38,9 +40,12 @@ pub fn paint(pen: Pen, world: World) {
   }
 
   paint_headings(pen, world)
-  trace_dots(pen, world, ant => ant.role != :linked)
+  trace_dots(pen, world, ant => ant.role == :settling)
+  fill(pen, linking_color)
+  stroke(pen, outline_color, 0.8)
+  trace_dots(pen, world, ant => ant.role == :free)
   fill(pen, free_color)
-  stroke(pen, "#10222b", 0.8)
+  stroke(pen, outline_color, 0.8)
 }
 
 spec fn is_below(band: Int, ant: Ant) -> Bool { ant.role == :linked and band_of(ant.strain) < band }
@@ -80,3 +85,6 @@ fn paint_headings(pen: Pen, world: World) {
 }
 
 expect [-0.3, 0.0, 0.39, 0.41, 9.0].map(band_of) == [0, 0, 2, 3, 5]
+
+// The colors change at the very strain where the counts do.
+expect [0.39999999999999997, straining_from].map(band_of) == [2, 3]
