@@ -77,10 +77,16 @@ fn has_heavy_load(ant: AntId, colony: Colony) -> Bool {
 pub fn steer(edit ants: [Ant], colony: Colony, survey: Survey, edit rng: Rng, seconds: F64) {
   require ants.size == ant_count
   claim every index: AntId { is_heading_for_strain(index, old ants, ants[index], colony) }
+  claim every index: AntId {
+    has_found_footing(index, old ants, ants[index], colony, survey)
+  }
 
   strains = ants.map(ant => ant.strain)
   for index in 0..ant_count {
     invariant every done in 0..index { is_heading_for_strain(done, old ants, ants[done], colony) }
+    invariant every done in 0..index {
+      has_found_footing(done, old ants, ants[done], colony, survey)
+    }
 
     if ants[index].role == :linked { continue }
     found = footing.find(index, ants, colony, survey)
@@ -109,6 +115,21 @@ spec fn is_heading_for_strain(index: AntId, before: [Ant], steered: Ant, colony:
       and steered.has_footing
       and most_strained(colony.places, before.map(ant => ant.strain), place) is some(target) {
     identical(steered.heading, (colony.places[target] - place).angle())
+  } else {
+    true
+  }
+}
+
+// A free ant that has something underfoot has a footing, so the rule above applies to it.
+spec fn has_found_footing(
+  index: AntId,
+  before: [Ant],
+  steered: Ant,
+  colony: Colony,
+  survey: Survey,
+) -> Bool {
+  if before[index].role == :free and footing.has_something_underfoot(index, colony, survey) {
+    steered.has_footing
   } else {
     true
   }

@@ -2,7 +2,7 @@
 import ./ant { Ant }
 import ./colony { AntId, Colony }
 import ./point { Point }
-import ./pond { twig_radius, water_level }
+import ./pond { Pond, twig_radius, water_level }
 import ./survey { Survey }
 
 // An ant walks up to this far out from the middle of another, and falls if it's a step beyond that.
@@ -17,17 +17,37 @@ pub data Footing {
 }
 
 pub fn find(ant: AntId, ants: [Ant], colony: Colony, survey: Survey) -> Footing? {
+  claim if has_something_underfoot(ant, colony, survey) { result is not none }
+
   place = colony.places[ant]
   var best = footing_on(Point { y: water_level - 3.0 - place.y }, 1.0, Point {})
   twig = footing_on(colony.pond.nearest_twig_place(place) - place, twig_radius + 3.0, Point {})
   if twig.overhang < best.overhang { best = twig }
-  for other in survey.around[ant].near {
+  for done, other in survey.around[ant].near {
+    invariant if is_by_ground(place, colony.pond) { not (best.overhang > longest_step) }
+    invariant every seen in survey.around[ant].near[..done] {
+      if is_by_back(place, colony.places[seen]) { not (best.overhang > longest_step) }
+    }
+
     back = footing_on(colony.places[other] - place, back_radius, ants[other].velocity)
     if back.overhang < best.overhang { best = back }
   }
 
   if best.overhang > longest_step { none } else { best }
 }
+
+// Whether an ant is on or just beside the water, a twig or a linked neighbor's back.
+pub spec fn has_something_underfoot(ant: AntId, colony: Colony, survey: Survey) -> Bool {
+  place = colony.places[ant]
+  is_by_ground(place, colony.pond)
+    or any other in survey.around[ant].near { is_by_back(place, colony.places[other]) }
+}
+
+spec fn is_by_ground(place: Point, pond: Pond) -> Bool {
+  place.y >= water_level - 18.0 or (pond.nearest_twig_place(place) - place).length() <= 27.0
+}
+
+spec fn is_by_back(place: Point, back: Point) -> Bool { (back - place).length() <= 24.0 }
 
 fn footing_on(offset: Point, radius: F64, velocity: Point) -> Footing {
   Footing { velocity, overhang: offset.length() - radius, inward: offset.unit() }

@@ -78,6 +78,37 @@ test "once a ball has landed, no ant walks down under the raft" {
   }
 }
 
+// Ant 0 is free, and ant 1 is the only one that's strained. The rest are afloat, far to the left.
+fn world_with_lone_ant(place: Point, strained_place: Point) -> World {
+  var places = List.filled_by(ant_count, ant => {
+    Point { x: -590.0 + 12.0 * F64(ant % 20), y: 595.0 - 12.0 * F64(ant / 20) }
+  })
+
+  var ants = List.filled(ant_count, Ant { radius: 5.5 })
+  (places[0], places[1]) = (place, strained_place)
+  ants[0].role = :free
+  ants[1].strain = 0.8
+  World { colony: Colony(Pond {}, places), ants, wanted_pond: Pond {}, rng: random.new(1) }
+}
+
+test "a free ant on a bare twig, or on open water, walks straight toward the strain" {
+  (start, target) = each(
+    (Point { x: 320.0, y: 236.0 }, Point { x: 220.0, y: 226.0 }),
+    (Point { x: 100.0, y: 597.0 }, Point { x: 0.0, y: 590.0 }),
+  )
+  var world = world_with_lone_ant(start, target)
+  world.tick()
+  walk = (world.colony.places[0] - start) / tick_seconds
+  expect world.ants[0].has_footing and walk.is_within(0.01, (target - start).unit() * 62.0)
+}
+
+test "a free ant in the air has no footing, and falls past the strain" {
+  var world = world_with_lone_ant(Point { x: 100.0, y: 400.0 }, Point { x: 0.0, y: 400.0 })
+  run(edit world, 0.5)
+  expect not world.ants[0].has_footing
+  expect world.colony.places[0].x == 100.0 and world.colony.places[0].y > 425.0
+}
+
 test "the puddle is still until the ants land in it, or it's tapped" {
   var world = world_after(0.5, :ball)
   expect world.ripples.surface().all(point => point.y == water_level)
