@@ -559,3 +559,45 @@ test "leaving the tab in the middle of a drag lets go" {
   wait(2s)
   expect not has_ants(tab, 0.0, 100, 140)
 }
+
+fn open_menu(tab: BrowserTab) { tab.fire_event(css(canvas), "contextmenu") }
+
+test "a context menu ends the mouse's pinch" {
+  set_time_limit(120s)
+  tab = open_toy()
+  point_at(tab, 0.0, 325.0)
+  tab.pointer_down()
+  wait(100ms)
+  open_menu(tab)
+  point_at(tab, 0.0, 120.0)
+  wait(1s)
+  expect not has_ants(tab, 0.0, 100, 140) and has_ants(tab, 0.0, 300, 350)
+}
+
+test "a click that opens a context menu doesn't tap" {
+  set_time_limit(120s)
+  tab = open_toy()
+  point_at(tab, 0.0, 325.0)
+  tab.pointer_down()
+  wait(50ms)
+  open_menu(tab)
+  tab.pointer_up()
+  wait(150ms)
+  expect not has_ants(tab, 0.0, 365, 410)
+}
+
+test "a finger keeps its pinch when a context menu opens, and so do the keys" {
+  set_time_limit(120s)
+  tab = open_toy()
+  tab.press("tab")
+  tab.press("space")
+  tab.finger_down(css(canvas), 860.0, 205.0)
+  wait(600ms)
+  open_menu(tab)
+  tab.finger_move(css(canvas), 860.0, 70.0)
+  tab.key_down("up")
+  wait(1300ms)
+  tab.key_up("up")
+  wait(500ms)
+  expect has_ants(tab, 250.0, 55, 90) and has_ants(tab, 0.0, 105, 150)
+}
