@@ -59,6 +59,7 @@ At 30 mm the strand is a stout bridge from the start, so the blanks aren't expec
 - The ripples are only for show, and don't move the ants, so one can wash over them.
 - The pond follows the window's width, and takes a moment to catch up with a resize. Until it has, the picture is drawn back to show all of it. While the page is paused, the edges and the twigs wait for Play.
 - The pond is as tall as the picture, so a pinch gets as near to the top in any window. The twigs, the water and the starts keep their height above the bottom. If the window gets shorter, the top waits for any ants that are above it, held or falling, and the picture is drawn back until they've come down.
+- A context menu ends the mouse's pinch with no tap, and so does a move with no button down. A pen counts as a mouse. The fingers and the keys keep their pinches, and a finger's long press on the picture opens no menu.
 - For someone who has asked for reduced motion, the page starts paused.
 
 ## The code

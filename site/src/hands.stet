@@ -1,4 +1,6 @@
 // Turns the mouse and the fingers into pinches and taps.
+import browser
+
 import ./point { Point }
 import ./toy
 
@@ -11,6 +13,9 @@ data Press { pixel: Point, time: F64 }
 
 // These are the pointers that are down, and might yet be taps.
 var presses = Map<Int, Press>()
+
+// These are the pointers that are down, and aren't fingers. A pen counts as a mouse.
+var mice = Set<Int>()
 
 pub type Device = mouse | finger | keys
 
@@ -42,11 +47,13 @@ fn follow(event: PointerEvent) {
 pub fn press(event: PointerEvent) {
   if event.button != 0 { return }
   @presses[event.id] = Press { pixel: Point { x: event.x, y: event.y }, time: event.time_stamp }
+  if not event.touch { @mice.add(event.id) }
   follow(event)
   toy.pinch(event.id, @cursor)
 }
 
 pub fn move(event: PointerEvent) {
+  if @mice.has(event.id) and has_no_button_down(event) { cancel(event.id) }
   follow(event)
   toy.aim(event.id, @cursor)
   start = @presses.get(event.id) else return
@@ -55,15 +62,33 @@ pub fn move(event: PointerEvent) {
   }
 }
 
-pub fn lift(event: PointerEvent) {
-  toy.release(event.id)
-  start = @presses.swap_remove(event.id) else return
-  if event.time_stamp - start.time <= longest_tap { toy.tap(toy.place_at(event.x, event.y)) }
+fn has_no_button_down(event: PointerEvent) -> Bool {
+  browser.event_of(event.handle)?.as<MouseEvent>()?.buttons == 0
 }
 
-pub fn cancel(event: PointerEvent) {
-  toy.release(event.id)
-  @presses.swap_remove(event.id)
+pub fn lift(event: PointerEvent) {
+  is_tap = @presses.get(event.id) is some(start) and event.time_stamp - start.time <= longest_tap
+  cancel(event.id)
+  if is_tap { toy.tap(toy.place_at(event.x, event.y)) }
+}
+
+// Ends a pointer's pinch, with no tap.
+pub fn cancel(id: Int) {
+  toy.release(id)
+  @presses.swap_remove(id)
+  @mice.swap_remove(id)
+}
+
+// A menu can swallow the release of a button.
+pub fn make_way_for_menu() {
+  for id in copy @mice { cancel(id) }
+}
+
+// A menu would cancel the touch of a finger that's resting on its ants.
+pub fn refuse_menu_for_finger(event: PointerEvent) {
+  if not event.touch { return }
+  event.prevent_default()
+  event.stop_propagation()
 }
 
 // A button that's let go in another window may never be reported.
@@ -71,6 +96,7 @@ task let_go_on_leaving {
   loop {
     await Window.wait_for(["blur"])
     @presses.clear()
+    @mice.clear()
     toy.release_all()
   }
 }

@@ -25,7 +25,8 @@ pub view Stage() {
     on.pointerdown={hands.press(event)}
     on.pointermove={hands.move(event)}
     on.pointerup={hands.lift(event)}
-    on.pointercancel={hands.cancel(event)}
+    on.pointercancel={hands.cancel(event.id)}
+    on.contextmenu={hands.refuse_menu_for_finger(event)}
     on.keydown={keys.press(event)}
     on.keyup={keys.lift(event)}
     on.focus={if document.element("canvas#ants").matches(":focus-visible") { keys.arrive() }}
