@@ -18,6 +18,23 @@ async function take_picture(tab) {
   return (await tab.send("Page.captureScreenshot", { clip })).data
 }
 
+// A browser can lose just one canvas, so this wipes each in turn, as a loss would.
+await with_toy([], async tab => {
+  await tab.click("Pause")
+  const before = await take_picture(tab)
+  const ids = await tab.run(() => [...document.querySelectorAll("canvas")].map(canvas => canvas.id))
+  for (const id of ids) {
+    await tab.run(id => {
+      const canvas = document.getElementById(id)
+      canvas.dispatchEvent(new Event("contextlost", { cancelable: true }))
+      canvas.getContext("2d").reset()
+      canvas.dispatchEvent(new Event("contextrestored"))
+    }, id)
+
+    assert.ok(await take_picture(tab) === before, `the picture comes back after #${id} is lost`)
+  }
+})
+
 await with_toy(gpu_flags, async tab => {
   await tab.click("Pause")
   const before = await take_picture(tab)
