@@ -11,7 +11,7 @@ It's written in Stet, whose pages are experimental. It has been tried only in Ch
 
     stet run --watch    # serves it at http://127.0.0.1:8080
     stet prove          # proves the claims
-    stet test           # runs the tests, some of them in Chromium
+    stet test           # runs the tests, some of them in Chromium. Add --scripts for those in test/
     stet release        # writes the site to site/dist
 
 ## The rules
@@ -27,7 +27,7 @@ The physics only proposes moves and grips. A small type, `Colony`, decides, so i
 | The number of ants never changes. | There are always 400, and each is counted once, as holding, straining, free or linking according to its state. In the picture and the magnifier, each is given the coat of its count, so only the free ones are gold. The picture and the strain view each call their painter for every ant. Each frame's camera takes in the whole pond, from edge to edge and from its top to the water, on a canvas from 50 to 100,000 pixels a side. | The page shows the counts, and all five figures fit on a phone. The painters put an ant where it is, in its color, and the strain view's colors follow the counts. The magnifier shows those under it. |
 | No ant is hurt. | No ant leaves the pond's bounds, and its middle never goes more than half a millimeter below the water's level. Every tick leaves 25 mm of each twig inside those bounds. Moving the pond's top moves no ant and breaks no grip. | Under rough handling, none jumps, and none is left crushed. The water bears a raft up. A strand stays on the twigs when the window is narrowed. Ants that are high up when it gets shorter fall just as they would have. |
 
-That no spot on a twig lies beyond its tip is checked at run time, wherever the compiler can't prove it. Everything else is only tested: the behaviors below, the captions, the rest of the drawing and the controls.
+That no spot on a twig lies beyond its tip is checked at run time, wherever the compiler can't prove it. Everything else is only tested: the behaviors below, the captions, the rest of the drawing and the controls. The scripts in test/ show in Chromium that the picture comes back after its GPU crashes, and that the mouse lets go at a right click or a move with no button down. A finger's long press is tested only with a made-up event, so that's untested on a real phone.
 
 ## How often the behaviors show
 
@@ -60,11 +60,12 @@ At 30 mm the strand is a stout bridge from the start, so the blanks aren't expec
 - The pond follows the window's width, and takes a moment to catch up with a resize. Until it has, the picture is drawn back to show all of it. While the page is paused, the edges and the twigs wait for Play.
 - The pond is as tall as the picture, so a pinch gets as near to the top in any window. The twigs, the water and the starts keep their height above the bottom. If the window gets shorter, the top waits for any ants that are above it, held or falling, and the picture is drawn back until they've come down.
 - A context menu ends the mouse's pinch with no tap, and so does a move with no button down. A pen counts as a mouse. The fingers and the keys keep their pinches, and a finger's long press on the picture opens no menu.
+- If the browser loses the canvases and restores them, the picture is painted afresh, even while it's paused.
 - For someone who has asked for reduced motion, the page starts paused.
 
 ## The code
 
-It's all in site/src.
+It's all in site/src. The scripts in test/ drive Chromium directly, for what a page test has no step for.
 
 | Files | What they have |
 |-|-|

@@ -37,6 +37,11 @@ await with_toy([], async tab => {
 
 await with_toy(gpu_flags, async tab => {
   await tab.click("Pause")
+
+  // On a GPU, Chromium shades the bodies a little differently the first time, so they're repainted.
+  await tab.set_width(1221)
+  await tab.wait_frames(3)
+  await tab.set_width(1220)
   const before = await take_picture(tab)
   await tab.run(() => {
     window.restored = Promise.all([...document.querySelectorAll("canvas")].map(canvas =>

@@ -13,6 +13,9 @@ import ./toy
 
 const magnifier_radius = 135.0
 
+// A canvas that the browser loses and restores is blank, and only one is painted at every frame.
+var is_wiped = false
+
 pub view Stage() {
   <canvas id="bodies" hidden></canvas>
   <canvas id="backdrop" aria-hidden="true"></canvas>
@@ -35,13 +38,16 @@ pub view Stage() {
 }
 
 fn animate(canvas: HTMLCanvasElement) {
+  // The event doesn't bubble, so it's captured on its way to any of the canvases.
+  document.on_contextrestored(_ => @is_wiped = true, capture: true)
   var last_frame = await Window.next_frame()
   loop {
     fitted = measure(canvas)
     toy.fit(fitted)
+    @is_wiped = false
     sheet = bodies.Sheet(document.element("canvas#bodies"), fitted)
     var last_camera: Camera? = none
-    while measure(canvas) == fitted {
+    while measure(canvas) == fitted and not @is_wiped {
       toy.follow_window()
       world = toy.world
       camera = fitted.taking_in(world.colony.pond)

@@ -69,14 +69,18 @@ async function open_tab(send_to_browser, address) {
   }, label)
 
   // With the toolbar under it, the canvas has one pixel for each unit of the pond.
-  const size = { width: 1220, height: 670 + 56, deviceScaleFactor: 1, mobile: false }
-  await send("Emulation.setDeviceMetricsOverride", size)
+  const set_width = width => send(
+    "Emulation.setDeviceMetricsOverride",
+    { width, height: 670 + 56, deviceScaleFactor: 1, mobile: false },
+  )
+
+  await set_width(1220)
   await send("Page.navigate", { url: address })
   while (!await run(() => document.querySelector("#ants")?.width === 1220)) {
     await new Promise(resolve => setTimeout(resolve, 50))
   }
 
-  return { send, send_to_browser, run, wait_frames, click }
+  return { send, send_to_browser, run, wait_frames, click, set_width }
 }
 
 export async function with_toy(flags, steps) {
@@ -100,7 +104,8 @@ export async function with_toy(flags, steps) {
       exit.then(() => { throw Error("Chromium stopped, or ran out of time.") }),
     ])
   } finally {
-    browser.kill()
+    // Unlike a signal, this waits for its helpers, which would go on writing to the profile.
+    if (browser.exitCode === null && browser.signalCode === null) send("Browser.close")
     await exit
     server.close()
     rmSync(profile, { recursive: true, force: true, maxRetries: 10 })
