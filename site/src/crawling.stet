@@ -75,7 +75,7 @@ fn has_heavy_load(ant: AntId, colony: Colony) -> Bool {
 
 // Sets the heading and the velocity of each ant that isn't linked, unless it's falling.
 pub fn steer(edit ants: [Ant], colony: Colony, survey: Survey, edit rng: Rng, seconds: F64) {
-  require ants.size == ant_count
+  require ants.size == ant_count, survey.around.size == ant_count
   claim every index: AntId { is_heading_for_strain(index, old ants, ants[index], colony) }
   claim every index: AntId {
     has_found_footing(index, old ants, ants[index], colony, survey)
@@ -84,9 +84,6 @@ pub fn steer(edit ants: [Ant], colony: Colony, survey: Survey, edit rng: Rng, se
   strains = ants.map(ant => ant.strain)
   for index in 0..ant_count {
     invariant every done in 0..index { is_heading_for_strain(done, old ants, ants[done], colony) }
-    invariant every done in 0..index {
-      has_found_footing(done, old ants, ants[done], colony, survey)
-    }
 
     if ants[index].role == :linked { continue }
     found = footing.find(index, ants, colony, survey)
