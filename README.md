@@ -24,10 +24,10 @@ The physics only proposes moves and grips. A small type, `Colony`, decides, so i
 | An ant holds only what its legs reach. | Every grip is in reach, and a move drops just those that no longer are. Each grip is posed with a foot on the twig, or with two feet that meet halfway between its ants. | The measuring of distances and of the twigs' places. The legs that are drawn aren't too long. |
 | An overloaded hold is released. | Before the ants move, every tick releases all the holds that it finds overloaded, on ants and on twigs. Letting go drops just the grips that it's asked to. | How a load is worked out, and its limit. A new hold isn't overloaded. One that a move overloads is gone a tick later. A lighter one isn't dropped as overloaded. |
 | Free ants head for the most strained place that they can sense. | The search finds the most strained ant in range, and finds none only if no strain there is strong enough to sense. Before the ants move, every tick turns each free ant that has a footing to face that one. It has a footing if it's on or just beside a twig, the water or one of its linked neighbors. | Finding those neighbors, and the nearest place on a twig. The tick then takes the ant that way, and one in the air falls. A hanging strand is more strained than the heaps at its ends. |
-| The number of ants never changes. | There are always 400, and each is counted once, as holding, straining, free or linking according to its state. In the picture and the magnifier, each is given the coat of its count, so only the free ones are gold. The picture and the strain view each call their painter for every ant. Each frame's camera takes in the whole pond, from edge to edge and from its top to the water, on a canvas from 50 to 100,000 pixels a side. | The page shows the counts, and all five figures fit on a phone. The painters put an ant where it is, in its color, and the strain view's colors follow the counts. The magnifier shows those under it. |
-| No ant is hurt. | No ant leaves the pond's bounds, and its middle never goes more than half a millimeter below the water's level. Every tick leaves 25 mm of each twig inside those bounds. Moving the pond's top moves no ant and breaks no grip. | Under rough handling, none jumps, and none is left crushed. The water bears a raft up. A strand stays on the twigs when the window is narrowed. Ants that are high up when it gets shorter fall just as they would have. |
+| The number of ants never changes. | There are always 400, and each is counted once, as holding, straining, free or linking according to its state. The coat that's chosen for an ant, in the picture and the magnifier, goes by its count, so it's gold only for a free one. The picture and the strain view each call their painter for every ant. Each frame's camera takes in the whole pond, from edge to edge and from its top to the water, on a canvas from 50 to 100,000 pixels a side. | The page shows the counts, and all five figures fit on a phone. The painters put an ant where it is, in its color, and the strain view's colors follow the counts. The magnifier shows those under it. |
+| No ant is hurt. | No ant leaves the pond's bounds, and its middle never goes more than half a millimeter below the water's level. Every tick leaves 25 mm of each twig inside those bounds. No tick moves the pond's top, and fitting it to the window moves no ant and breaks no grip. | Under rough handling, none jumps, and none is left crushed. The water bears a raft up. A strand stays on the twigs when the window is narrowed. Ants that are high up when it gets shorter fall just as they would have. |
 
-That no spot on a twig lies beyond its tip is checked at run time, wherever the compiler can't prove it. Everything else is only tested: the behaviors below, the captions, the rest of the drawing and the controls. The scripts in test/ show in Chromium that the picture comes back after its GPU crashes, and that the mouse lets go at a right click or a move with no button down. A finger's long press is tested only with a made-up event, so that's untested on a real phone.
+That no spot on a twig lies beyond its tip is checked at run time, wherever the compiler can't prove it. Everything else is only tested: the behaviors below, how high a pinch reaches, the captions, the rest of the drawing and the controls. The scripts in test/ show in Chromium that the picture comes back after its GPU crashes, and that the mouse lets go at a right click or a move with no button down. No real menu is shown there, and a finger's long press is only a made-up event, so that fix is untested on a real phone.
 
 ## How often the behaviors show
 

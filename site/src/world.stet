@@ -63,6 +63,9 @@ pub fn World.tick(edit self) {
   // However the window changes, the ants are left about six body lengths of each twig to hold.
   claim @colony.pond.gap / 2.0 + 100.0 <= @colony.pond.half_width
 
+  // Only `reshape` moves the top, so it never comes down on an ant.
+  claim @colony.pond.top == old @colony.pond.top
+
   for index in 0..@pinches.size {
     @pinches[index].follow_aim(@colony.pond, tick_seconds)
     @gather(index)
