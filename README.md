@@ -29,6 +29,17 @@ The physics only proposes moves and grips. A small type, `Colony`, decides, so i
 
 That no spot on a twig lies beyond its tip is checked at run time, wherever the compiler can't prove it. Everything else is only tested: the behaviors below, how high a pinch reaches, the captions, the rest of the drawing and the controls. The scripts in test/ show in Chromium that the picture comes back after its GPU crashes, and that the mouse lets go at a right click or a move with no button down. No real menu is shown there, and a finger's long press is only a made-up event, so that fix is untested on a real phone.
 
+## The pebbles
+
+There are six, two of each size: 7 mm across and as heavy as 25 ants, 11 mm and 100, and 16 mm and 300. Each is either out or at its button. With none out, the ants behave as if there were none.
+
+- A button sets one down in the middle of the gap, on the topmost ants or pebble there, or else drops it from the twigs' height. It's disabled when none is left, and while paused. One that sinks returns to its button, and starting over returns them all.
+- A press on a pebble picks it up, and no ants. A tap knocks it. Pebbles rest on ants, twigs and each other, and stay in the picture.
+- A linked ant grips a pebble with one of its six legs, within its reach, and lets go when that's overloaded or the pebble is sinking. Free ants walk over pebbles. Ants that are joined through one are one piece.
+- No pebble hurts an ant, drags it under or hides it.
+- **Load** is the weight of the pebbles that rest on, or are gripped by, ants that are joined to a twig or afloat, and of those that rest on a pebble that counts. One never counts while it's pinched, touching a twig, directly above a twig or wholly under water.
+- **Best** is the most that the load has stayed at or above for five seconds of play, with nothing pinched. Starting over keeps it, and a change of gap clears it. Both figures show while a pebble is out or there's a best.
+
 ## How often the behaviors show
 
 The material is chaotic, and the page picks a new seed each time. This is how many of 100 seeds showed each behavior. `stet test` tries six of them, and `stet build slow/trials.stet -o tmp/trials && tmp/trials` tries them all, in about ten minutes on four cores. Run that after a change to how the ants behave.
@@ -57,6 +68,7 @@ At 30 mm the strand is a stout bridge from the start, so the blanks aren't expec
 - Until the slider is used, the gap follows the window, from 70 mm on an upright phone to 100 mm on a sideways one. That can part a young strand, though rarely.
 - Where the gap is under 70 mm, the ball is dropped from beneath the twigs, so that it doesn't catch on them.
 - The ripples are only for show, and don't move the ants, so one can wash over them.
+- The pond is 500 mm wide at most, so in a wider window a pinch stops short of the sides.
 - The pond follows the window's width, and takes a moment to catch up with a resize. Until it has, the picture is drawn back to show all of it. While the page is paused, the edges and the twigs wait for Play.
 - The pond is as tall as the picture, so a pinch gets as near to the top in any window. The twigs, the water and the starts keep their height above the bottom. If the window gets shorter, the top waits for any ants that are above it, held or falling, and the picture is drawn back until they've come down.
 - A context menu ends the mouse's pinch with no tap, and so does a move with no button down. A pen counts as a mouse. The fingers and the keys keep their pinches, and a finger's long press on the picture opens no menu.
