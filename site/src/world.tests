@@ -282,3 +282,21 @@ test "pressing a heap down into the puddle holds no ant under water" {
   drag(edit world, Point { y: 480.0 }, Point { y: 660.0 }, 1.5)
   expect longest_dunking(edit world) < 3.0
 }
+
+// The material is chaotic, so the least change to a force or a random draw alters these sums. A
+// change that's meant to alter how the ants behave has to record them afresh.
+test "with no pebble out, the ants go exactly where they did before there were pebbles" {
+  set_time_limit(120s)
+  (layout, expected) = each(
+    (Layout.strand, "95075.504685"),
+    (Layout.clump, "15972.934216"),
+    (Layout.ball, "242893.752811"),
+  )
+  var world = world_after(6.0, layout)
+  world.tap(copy world.colony.places[0])
+  drag(edit world, copy world.colony.places[200], Point { x: 100.0, y: 150.0 }, 1.0)
+  world.release(1)
+  world.reshape(Pond { half_width: 500.0, gap: 460.0 })
+  run(edit world, 3.0)
+  expect world.colony.places.sum(place => place.x + place.y).to_fixed(6) == expected
+}
