@@ -1,5 +1,6 @@
-// Where every ant is, and what it holds. Other files can only propose a move or a grip, so the
-// claims on Colony hold whatever they do.
+// Where every ant and pebble is, and what each ant holds. Other files can only propose a move or a
+// grip, so the claims on Colony hold whatever they do.
+import ./pebble { Kind, Pebble, PebbleId, find }
 import ./point { Point }
 import ./pond { Pond, Spot, Top, twig_radius }
 
@@ -44,6 +45,8 @@ pub type Colony {
   pub readonly pond: Pond,
   pub readonly places: List<Point>,
   pub readonly grips: List<Grip>,
+  // These are the ones that are out.
+  pub readonly pebbles: List<Pebble> = [],
 }
   // The number of ants never changes.
   claim @places.size == ant_count
@@ -54,6 +57,9 @@ pub type Colony {
   claim every grip in @grips { grip.hold != :ant(grip.ant) }
   // No ant leaves the pond, or sinks.
   claim every place in @places { @pond.is_safe(place) }
+  // No pebble is out twice, and the whole of each is in the pond.
+  claim every id: PebbleId { @pebbles.count(pebble => pebble.id == id) <= 1 }
+  claim every pebble in @pebbles { pebble.is_in(@pond) }
 
 // The brief's limits again, in plain numbers. The claims above share their helpers and constants
 // with the code, so a slip in one of those would leave them true.
@@ -126,8 +132,21 @@ pub fn Colony.let_go(edit self, is_released: fn(Grip) -> Bool) {
   @grips.retain(grip => not is_released(grip))
 }
 
-// Moves the twigs and the ants, as far as is safe. A grip that no longer reaches is let go.
-pub fn Colony.move(edit self, pond: Pond, places: [Point]) {
+// The pebbles of one size that are at their button.
+pub fn Colony.spares(self, kind: Kind) -> List<PebbleId> {
+  PebbleId.all.filter(id => id.kind == kind and find(id, @pebbles) is none)
+}
+
+// Brings out a pebble, unless it's out already.
+pub fn Colony.bring_out(edit self, pebble: Pebble) {
+  claim identical(self, Colony { ..old self, pebbles: @pebbles })
+
+  if find(pebble.id, @pebbles) is none { @pebbles.push(pebble.kept_in(@pond)) }
+}
+
+// Moves the twigs, the ants and any of the pebbles, as far as is safe. A pebble that has sunk goes
+// back to its button, and a grip that no longer reaches is let go.
+pub fn Colony.move(edit self, pond: Pond, places: [Point], moved: [Pebble] = []) {
   require places.size == ant_count
   claim @pond == pond
   claim every ant in 0..ant_count {
@@ -137,17 +156,27 @@ pub fn Colony.move(edit self, pond: Pond, places: [Point]) {
   claim identical(@grips, (old @grips).filter(grip => grip.is_in_reach(@places, pond)))
 
   safe_places = places.map(place => pond.nearest_safe_place(place))
+  pebbles = @pebbles
+    .map(pebble => (find(pebble.id, moved) else pebble).kept_in(pond))
+    .filter(pebble => not pebble.has_sunk())
   grips = @grips.filter(grip => grip.is_in_reach(safe_places, pond))
-  self = Colony { pond, places: safe_places, grips }
+  self = Colony { pond, places: safe_places, grips, pebbles }
 }
 
-// The top goes up at once, but comes down no farther than a leg's length above the highest ant.
+// The top goes up at once, but comes down no farther than a leg's length above the highest ant
+// or pebble.
 pub fn Colony.move_top(edit self, goal: Top) {
   claim identical(self, Colony { ..old self, pond: Pond { ..old @pond, top: @pond.top } })
   claim @pond.top <= goal
-  claim @pond.top == goal or any place in @places { place.y - leg_length <= @pond.top }
+  claim @pond.top == goal
+    or (any place in @places { place.y - leg_length <= @pond.top })
+    or any pebble in @pebbles { pebble.place.y - pebble.radius() - leg_length <= @pond.top }
 
   var top = goal
   for place in @places { top = min(top, max(place.y - leg_length, @pond.top)) }
+  for pebble in @pebbles {
+    top = min(top, max(pebble.place.y - pebble.radius() - leg_length, @pond.top))
+  }
+
   @pond.top = top
 }

@@ -1,16 +1,18 @@
-// The forces on the ants, and where those take them.
+// The forces on the ants and the pebbles, and where those take them.
 import ./ant { Ant }
 import ./colony { Colony, Grip }
 import ./gripping
 import ./neighbors { Pair }
+import ./pebble { Pebble }
 import ./pinch { Pinch }
 import ./point { Point }
 import ./pond { Pond, twig_radius, water_level }
 import ./survey { Survey }
+import ./tumbling
 
 // Every ant has a mass of 1, so a force is an acceleration. Gravity is gentle, as in slow motion.
-const gravity = 250.0
-const air_drag = 0.5
+pub const gravity = 250.0
+pub const air_drag = 0.5
 const firmness = 16_000.0
 const leg_damping = 14.0
 const buoyancy = 500.0
@@ -24,7 +26,7 @@ const finger_damping = 40.0
 const full_load = 500_000.0
 const strain_memory = 0.4
 
-const top_speed = 1200.0
+pub const top_speed = 1200.0
 
 // The springs are too stiff to follow in one step a tick.
 const steps_per_tick = 4
@@ -39,14 +41,17 @@ data Body {
   line_of_pull: Point = Point {},
 }
 
-// Updates each ant's velocity, and returns the places that the ants would move to.
+// Updates each ant's velocity, and returns where the ants and the pebbles would move to, while the
+// gap widens at this speed.
 pub fn advance(
   edit ants: [Ant],
   colony: Colony,
   survey: Survey,
   pinches: [Pinch],
+  widening: F64,
   seconds: F64,
-) -> List<Point> {
+) -> (List<Point>, List<Pebble>) {
+  var pebbles = copy colony.pebbles
   var bodies = List.filled_by(ants.size, index => Body {
     place: colony.places[index],
     velocity: ants[index].velocity,
@@ -63,11 +68,12 @@ pub fn advance(
     for pair in close_pairs { push_apart(edit bodies, pair, step) }
     for pinch in pinches { carry(edit bodies, pinch, step) }
     for edit body in bodies { body.drift(colony.pond, step) }
+    tumbling.advance(edit pebbles, colony.pond, widening, step)
   }
 
   for index, body in bodies { ants[index].velocity = body.velocity }
   feel_strain(edit ants, bodies, survey, seconds)
-  bodies.map(body => body.place)
+  (bodies.map(body => body.place), pebbles)
 }
 
 // An ant feels how much more it's pulled than pushed. It feels that in the ants around it too,

@@ -3,6 +3,9 @@
 // more sky, where y is negative.
 import ./point { Point }
 
+// Lengths are shown in millimeters, at the size of real fire ants.
+pub const units_per_mm = 4.0
+
 pub const height = 670.0
 pub const water_level = 600.0
 pub const twig_radius = 10.0
@@ -79,6 +82,19 @@ pub fn Pond.nearest_safe_place(self, place: Point) -> Point {
   Point {
     x: held_between(place.x, -@half_width, @half_width),
     y: held_between(place.y, @top, deepest),
+  }
+}
+
+// Whether the whole of a circle is inside the pond, which for a pebble includes the water.
+pub fn Pond.has_room_for(self, radius: F64, place: Point) -> Bool {
+  radius - @half_width <= place.x <= @half_width - radius
+    and @top + radius <= place.y <= height - radius
+}
+
+pub fn Pond.nearest_room_for(self, radius: F64, place: Point) -> Point {
+  Point {
+    x: held_between(place.x, radius - @half_width, @half_width - radius),
+    y: held_between(place.y, @top + radius, height - radius),
   }
 }
 

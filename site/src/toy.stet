@@ -3,14 +3,12 @@ import ./camera { Camera }
 import ./census { Census }
 import ./layouts { Layout }
 import ./point { Point }
-import ./pond { Pond, shortest_twig }
+import ./pond { Pond, shortest_twig, units_per_mm }
 import ./world { World, tick_seconds }
 
 // A slow device runs the ants slowly, and doesn't fall ever further behind.
 const most_ticks_per_frame = 3.0
 
-// The gap is shown in millimeters, at the size of real fire ants.
-const units_per_mm = 4.0
 pub const narrowest_gap_mm = 30
 
 pub var world = new_world(:strand, Pond {})

@@ -8,9 +8,10 @@ import ./crawling
 import ./gripping
 import ./layouts { Layout }
 import ./motion
+import ./pebble { Kind, Pebble }
 import ./pinch { Held, Pinch, pinch_radius, within_bounds }
 import ./point { Point }
-import ./pond { Pond, is_wet }
+import ./pond { Pond, Top, is_wet, tip_level, water_level }
 import ./ripples { Ripples }
 import ./stirring
 import ./survey { Survey }
@@ -57,13 +58,13 @@ pub fn World.new(layout: Layout, pond: Pond, seed: Int) -> World {
 pub fn World.tick(edit self) {
   // No tick goes by without overloaded holds being released, before they can pull on anything.
   claim gripping.release called
-  claim before motion.advance(_, _, _, _, _) { gripping.release called }
-  claim before motion.advance(_, _, _, _, _) { crawling.steer called }
+  claim before motion.advance(_, _, _, _, _, _) { gripping.release called }
+  claim before motion.advance(_, _, _, _, _, _) { crawling.steer called }
 
   // However the window changes, the ants are left about six body lengths of each twig to hold.
   claim @colony.pond.gap / 2.0 + 100.0 <= @colony.pond.half_width
 
-  // Only `reshape` moves the top, so it never comes down on an ant.
+  // Only `reshape` lowers the top, so it never comes down on an ant.
   claim @colony.pond.top == old @colony.pond.top
 
   for index in 0..@pinches.size {
@@ -76,8 +77,10 @@ pub fn World.tick(edit self) {
   stirring.spread(edit @ants, @colony.places, @pinches, @wanted_pond.gap > @colony.pond.gap, survey)
   gripping.relink(@ants, edit @colony, edit survey, edit @rng, tick_seconds)
   crawling.steer(edit @ants, @colony, survey, edit @rng, tick_seconds)
-  places = motion.advance(edit @ants, @colony, survey, @pinches, tick_seconds)
-  @colony.move(@colony.pond.moved_toward(@wanted_pond, tick_seconds), places)
+  pond = @colony.pond.moved_toward(@wanted_pond, tick_seconds)
+  widening = (pond.gap - @colony.pond.gap) / tick_seconds
+  (places, pebbles) = motion.advance(edit @ants, @colony, survey, @pinches, widening, tick_seconds)
+  @colony.move(pond, places, moved: pebbles)
   crawling.free_idle_ants(edit @ants, edit @colony, survey, edit @rng, tick_seconds)
   for edit ant in @ants { ant.pass_time(tick_seconds) }
   @ripple()
@@ -88,6 +91,11 @@ pub fn World.tick(edit self) {
 fn World.ripple(edit self) {
   for ant, place in @colony.places {
     if is_wet(place) { @ripples.push(place.x, 0.12 * @ants[ant].velocity.y) }
+  }
+
+  for pebble in @colony.pebbles {
+    is_at_surface = (pebble.place.y - water_level).abs() < pebble.radius()
+    if is_at_surface { @ripples.push(pebble.place.x, 0.5 * pebble.velocity.y) }
   }
 
   @ripples.advance(tick_seconds)
@@ -109,6 +117,40 @@ pub fn World.reshape(edit self, pond: Pond) {
   }
 
   @colony.move_top(top)
+}
+
+// Sets a pebble down in the middle of the gap, if there's one of that size left. If the pile there
+// is too high for it, the top goes up to make room.
+pub fn World.set_down(edit self, kind: Kind) {
+  id = @colony.spares(kind).first() else return
+  y = @resting_level(kind.radius()) else tip_level
+  top = @colony.pond.top
+  @colony.move_top(Top.of(min(y - kind.radius() - 1.0, top)) else top)
+  @colony.bring_out(Pebble { id, place: Point { y } })
+}
+
+// Where a circle that's lowered down the middle of the gap first touches something. Only linked
+// ants can bear it.
+fn World.resting_level(self, radius: F64) -> F64? {
+  var levels = List<F64?>()
+  for index, ant in @ants {
+    if ant.role == :linked {
+      levels.push(level_on(@colony.places[index], radius + ant.radius))
+    }
+  }
+
+  for pebble in @colony.pebbles {
+    if not pebble.is_under_water() {
+      levels.push(level_on(pebble.place, radius + pebble.radius()))
+    }
+  }
+
+  levels.filter_map(level => level).min()
+}
+
+fn level_on(place: Point, distance: F64) -> F64? {
+  if place.x.abs() >= distance { return none }
+  place.y - (distance * distance - place.x * place.x).sqrt()
 }
 
 pub fn World.pinch(edit self, id: Int, place: Point) {

@@ -1,5 +1,6 @@
 import ./experiments { column_at, drag, mean_y, run }
 import ./helpers { world_after }
+import ./pebble { PebbleId }
 import ./pieces
 import ./point { Point }
 import ./pond { water_level }
@@ -299,4 +300,41 @@ test "with no pebble out, the ants go exactly where they did before there were p
   world.reshape(Pond { half_width: 500.0, gap: 460.0 })
   run(edit world, 3.0)
   expect world.colony.places.sum(place => place.x + place.y).to_fixed(6) == expected
+}
+
+test "each size has two pebbles, which fall from the twigs' height, sink and come back" {
+  kind = each(Kind.all)
+  var world = world_after(0.0, :clump), alone = copy world
+  world.set_down(kind)
+  expect world.colony.pebbles.map(pebble => pebble.place) == [Point { y: 235.0 }]
+  expect world.colony.spares(kind).size == 1
+  for _ in 0..2 { world.set_down(kind) }
+  expect world.colony.pebbles.size == 2
+  expect Kind.all.all(other => world.colony.spares(other).size == if other == kind { 0 } else { 2 })
+
+  run(edit world, 2.3)
+  expect world.ripples.surface().any(point => point.y > water_level + 3.0)
+  run(edit world, 3.7)
+  expect world.colony.pebbles.is_empty() and world.colony.spares(kind).size == 2
+
+  // They touched no ant, so they made no difference to any.
+  run(edit alone, 6.0)
+  expect world.colony.places == alone.colony.places
+}
+
+test "a pebble is set down just touching the topmost ant or pebble, however high that is" {
+  var world = world_after(0.0, each(Layout.strand, Layout.ball))
+  for id in PebbleId.all.reversed() {
+    before = copy world.colony
+    world.set_down(id.kind)
+    pebble = world.colony.pebbles.last() else panic("it should be out")
+    gaps = List.filled_by(
+      ant_count,
+      ant => pebble.clearance(before.places[ant]) - world.ants[ant].radius,
+    ) + before.pebbles.map(other => pebble.clearance(other.place) - other.radius())
+    expect (gaps.min() else 9.0).is_near(0.0, 0.001)
+    expect pebble.place.x == 0.0 and pebble.velocity == Point {}
+    expect before.places.all(place => place.x.abs() > 10.0 or place.y > pebble.place.y)
+    expect before.pebbles.all(other => other.place.y > pebble.place.y)
+  }
 }
