@@ -25,6 +25,8 @@ pub data Ant {
   strain: F64 = 0.0,
   // This is the line along which it's pulled, in the form that `Point.line` gives.
   line_of_pull: Point = Point {},
+  // This is how hard pebbles have lately pressed on it.
+  burden: F64 = 0.0,
   // These run from 0 to 1, and stirring.stet explains them.
   stir: F64 = 0.0,
   runniness: F64 = 0.0,
@@ -40,6 +42,7 @@ pub fn Ant.take_role(edit self, role: Role) {
   @role = role
   @seconds_in_role = 0.0
   @strain = 0.0
+  @burden = 0.0
   @line_of_pull = Point {}
 }
 

@@ -1,6 +1,7 @@
 import ./colony { Grip }
 import ./experiments { drag, run }
 import ./helpers { world_after }
+import ./pebble { Pebble, PebbleId }
 import ./point { Point }
 import ./pond { Spot }
 import ./world { World }
@@ -67,4 +68,27 @@ test "a clump on one twig can be drawn across to the other" {
   world.release(1)
   run(edit world, 4.0)
   expect sight(world) is :strand | :bridge
+}
+
+test "two rows of ants that grip one pebble are a strand, but not if they grip two" {
+  places = List.filled_by(ant_count, ant => {
+    if ant <= 20 and ant != 10 {
+      Point { x: 20.0 * F64(ant - 10), y: 240.0 }
+    } else {
+      Point { y: 597.0 }
+    }
+  })
+
+  var colony = Colony(Pond {}, places)
+  colony.bring_out(Pebble { id: :first_small, place: Point { y: 226.0 } })
+  colony.bring_out(Pebble { id: :second_small, place: Point { y: 254.0 } })
+  colony.take_hold(Grip { ant: 0, hold: :twig(Spot { side: :left, from_tip: 0.0 }) })
+  colony.take_hold(Grip { ant: 20, hold: :twig(Spot { side: :right, from_tip: 0.0 }) })
+  for ant in 0..20 { colony.take_hold(Grip { ant: ant + 1, hold: :ant(ant) }) }
+  (other, expected) =
+    each((PebbleId.first_small, Sight.strand), (PebbleId.second_small, Sight.raft))
+  expect colony.take_hold(Grip { ant: 9, hold: :pebble(:first_small) })
+  expect colony.take_hold(Grip { ant: 11, hold: :pebble(other) })
+  census = Census(colony, List.filled(ant_count, Ant { radius: 5.0 }))
+  expect census.sight == expected and census.grips == 22
 }

@@ -13,7 +13,7 @@ pub const leg_length = 13.0
 pub type AntId = Int where 0 <= it < ant_count
 
 // What a grip is on. Two ants hook claw to claw, so a grip between them takes a leg of each.
-pub type Hold = ant(AntId) | twig(Spot)
+pub type Hold = ant(AntId) | twig(Spot) | pebble(PebbleId)
 
 // A grip is at ease when its two ends are `rest_length` apart.
 pub data Grip { ant: AntId, hold: Hold, rest_length: F64 = 0.0 }
@@ -22,23 +22,26 @@ pub fn Grip.takes_leg_of(self, ant: Int) -> Bool {
   @ant == ant or (@hold is :ant(other) and other == ant)
 }
 
-// The farthest that an ant can be from the middle of an ant or a twig, and still hold it.
+// The farthest that an ant can be from the middle of an ant, a twig or a pebble, and still hold it.
 pub fn Hold.reach(self) -> F64 {
   match self {
     :ant(_) => 2.0 * leg_length
     :twig(_) => leg_length + twig_radius
+    :pebble(id) => leg_length + id.kind.radius()
   }
 }
 
-pub fn Hold.place(self, places: [Point], pond: Pond) -> Point {
+fn Hold.place(self, places: [Point], pebbles: [Pebble], pond: Pond) -> Point? {
   match self {
     :ant(other) => places[other]
     :twig(spot) => pond.place_of(spot)
+    :pebble(id) => find(id, pebbles)?.place
   }
 }
 
-fn Grip.is_in_reach(self, places: [Point], pond: Pond) -> Bool {
-  places[@ant].is_within(@hold.reach(), @hold.place(places, pond))
+// A pebble that's at its button is out of every ant's reach.
+fn Grip.is_in_reach(self, places: [Point], pebbles: [Pebble], pond: Pond) -> Bool {
+  @hold.place(places, pebbles, pond) is some(end) and places[@ant].is_within(@hold.reach(), end)
 }
 
 pub type Colony {
@@ -53,7 +56,7 @@ pub type Colony {
   // No ant has more than six grips, counting those that other ants have on it.
   claim every ant in 0..ant_count { @grips.count(grip => grip.takes_leg_of(ant)) <= 6 }
   // An ant holds only what its legs reach, and never holds itself.
-  claim every grip in @grips { grip.is_in_reach(@places, @pond) }
+  claim every grip in @grips { grip.is_in_reach(@places, @pebbles, @pond) }
   claim every grip in @grips { grip.hold != :ant(grip.ant) }
   // No ant leaves the pond, or sinks.
   claim every place in @places { @pond.is_safe(place) }
@@ -75,6 +78,11 @@ pub proof fn keeps_to_the_brief(colony: Colony) {
         colony.places[grip.ant].squared_distance_to(colony.places[other]) <= 26.0 * 26.0
       :twig(spot) =>
         colony.places[grip.ant].squared_distance_to(colony.pond.place_of(spot)) <= 23.0 * 23.0
+      :pebble(id) => any pebble in colony.pebbles {
+        reach = 13.0 + pebble.radius()
+        pebble.id == id
+          and colony.places[grip.ant].squared_distance_to(pebble.place) <= reach * reach
+      }
     }
   }
 
@@ -103,24 +111,28 @@ pub fn Colony.new(pond: Pond, places: [Point]) -> Colony {
 
 pub fn Colony.grip_count(self, ant: Int) -> Int { @grips.count(grip => grip.takes_leg_of(ant)) }
 
+pub fn Colony.place_of(self, hold: Hold) -> Point {
+  hold.place(@places, @pebbles, @pond) else panic("that pebble isn't out")
+}
+
 pub fn Colony.length_of(self, grip: Grip) -> F64 {
-  @places[grip.ant].distance_to(grip.hold.place(@places, @pond))
+  @places[grip.ant].distance_to(@place_of(grip.hold))
 }
 
 fn Colony.has_legs_for(self, grip: Grip) -> Bool {
   @grip_count(grip.ant) < leg_count and match grip.hold {
     :ant(other) => other != grip.ant and @grip_count(other) < leg_count
-    :twig(_) => true
+    :twig(_) | :pebble(_) => true
   }
 }
 
 // Makes a grip if there are legs to spare and they reach, and returns whether it did.
 pub fn Colony.take_hold(edit self, grip: Grip) -> ignorable Bool {
-  claim result == old (@has_legs_for(grip) and grip.is_in_reach(@places, @pond))
+  claim result == old (@has_legs_for(grip) and grip.is_in_reach(@places, @pebbles, @pond))
   claim identical(@grips, if result { old @grips + [grip] } else { old @grips })
   claim identical(self, Colony { ..old self, grips: @grips })
 
-  if not grip.is_in_reach(@places, @pond) or not @has_legs_for(grip) { return false }
+  if not grip.is_in_reach(@places, @pebbles, @pond) or not @has_legs_for(grip) { return false }
   @grips.push(grip)
   true
 }
@@ -130,6 +142,11 @@ pub fn Colony.let_go(edit self, is_released: fn(Grip) -> Bool) {
   claim identical(self, Colony { ..old self, grips: @grips })
 
   @grips.retain(grip => not is_released(grip))
+}
+
+// The pebble whose face an ant here would be on, if there is one.
+pub fn Colony.pebble_behind(self, place: Point) -> Pebble? {
+  @pebbles.first_where(pebble => pebble.clearance(place) < 2.0)
 }
 
 // The pebbles of one size that are at their button.
@@ -153,13 +170,13 @@ pub fn Colony.move(edit self, pond: Pond, places: [Point], moved: [Pebble] = [])
     if pond.is_safe(places[ant]) { @places[ant] == places[ant] }
   }
 
-  claim identical(@grips, (old @grips).filter(grip => grip.is_in_reach(@places, pond)))
+  claim identical(@grips, (old @grips).filter(grip => grip.is_in_reach(@places, @pebbles, pond)))
 
   safe_places = places.map(place => pond.nearest_safe_place(place))
   pebbles = @pebbles
     .map(pebble => (find(pebble.id, moved) else pebble).kept_in(pond))
     .filter(pebble => not pebble.has_sunk())
-  grips = @grips.filter(grip => grip.is_in_reach(safe_places, pond))
+  grips = @grips.filter(grip => grip.is_in_reach(safe_places, pebbles, pond))
   self = Colony { pond, places: safe_places, grips, pebbles }
 }
 

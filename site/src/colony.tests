@@ -47,3 +47,33 @@ test "an ant that's thrown anywhere stays in the picture" {
   colony.move_one(1, Point { x: F64.nan(), y: -5.0 })
   expect colony.places[..2] == [Point { x: 600.0, y: 602.0 }, Point { x: -600.0, y: 10.0 }]
 }
+
+fn with_pebble(id: PebbleId, place: Point) -> Colony {
+  var colony = huddle()
+  colony.bring_out(Pebble { id, place })
+  colony
+}
+
+test "a grip on a pebble is one of an ant's six" {
+  var colony = with_pebble(:first_small, Point { y: 280.0 })
+  expect colony.take_hold(Grip { ant: 0, hold: :pebble(:first_small) })
+  for other in 1..=5 { expect colony.take_hold(Grip { ant: 0, hold: :ant(other) }) }
+  expect not colony.take_hold(Grip { ant: 0, hold: :ant(6) })
+  for other in 7..=11 { expect colony.take_hold(Grip { ant: 1, hold: :ant(other) }) }
+  expect not colony.take_hold(Grip { ant: 1, hold: :pebble(:first_small) })
+}
+
+test "an ant holds a pebble up to a leg from its surface, and not one that's at its button" {
+  (id, reach) = each((PebbleId.first_small, 27.0), (PebbleId.second_large, 45.0))
+  var colony = with_pebble(id, Point { x: reach, y: 300.0 })
+  expect not colony.take_hold(Grip { ant: 0, hold: :pebble(:first_medium) })
+  expect colony.take_hold(Grip { ant: 0, hold: :pebble(id) })
+  colony.move_one(0, Point { x: -0.1, y: 300.0 })
+  expect colony.grips.is_empty()
+}
+
+test "a pebble can't be brought out twice, or be thrown out of the picture" {
+  var colony = with_pebble(:first_large, Point { x: 1e9, y: F64.nan() })
+  colony.bring_out(Pebble { id: :first_large, place: Point {} })
+  expect colony.pebbles.map(pebble => pebble.place) == [Point { x: 568.0, y: 42.0 }]
+}

@@ -92,13 +92,17 @@ pub fn steer(edit ants: [Ant], colony: Colony, survey: Survey, edit rng: Rng, se
     ground = found else continue
     place = colony.places[index]
     crowd = survey.around[index].near.map(other => colony.places[other])
-    if ant.role == :settling {
+    pebble = colony.pebble_behind(place)
+    if ant.role == :settling and pebble is some(behind) {
+      // There's no room inside a pebble, so it makes for the rim.
+      ant.heading = (place - behind.place).angle()
+    } else if ant.role == :settling {
       settle(edit ant, place, crowd, colony.pond)
     } else if most_strained(colony.places, strains, place) is some(target) {
       head_for(edit ant, place, colony.places[target])
     } else {
       ant.heading += 1.2 * rng.normal() * seconds.sqrt()
-      wander(edit ant, place, crowd)
+      wander(edit ant, place, crowd, pebble is not none)
     }
 
     ant.velocity = ground.carry(Point.at_angle(ant.heading) * (walking_speed * ant.size()))
@@ -141,12 +145,12 @@ fn head_for(edit ant: Ant, place: Point, target: Point) {
 
 // With no strain to go to, a lone ant makes for the middle, where it's likeliest to find company.
 // One on a heap roams downhill, and stops at the water's edge, which is how a raft spreads.
-fn wander(edit ant: Ant, place: Point, crowd: [Point]) {
+fn wander(edit ant: Ant, place: Point, crowd: [Point], is_on_pebble: Bool) {
   if ant.seconds_in_role > longest_search {
     ant.take_role(:settling)
   } else if crowd.is_empty() {
     ant.turn_toward(Point { x: -place.x }, 0.05)
-  } else if is_wet(place) and has_room(place, crowd) {
+  } else if is_wet(place) and has_room(place, crowd) and not is_on_pebble {
     ant.take_role(:linked)
   } else {
     ant.turn_toward(Point { y: 1.0 }, 0.02)

@@ -1,4 +1,4 @@
-// What a free ant is standing on: other ants, a twig or the water.
+// What a free ant is standing on: other ants, a pebble, a twig or the water.
 import ./ant { Ant }
 import ./colony { AntId, Colony }
 import ./point { Point }
@@ -31,6 +31,11 @@ pub fn find(ant: AntId, ants: [Ant], colony: Colony, survey: Survey) -> Footing?
 
     back = footing_on(colony.places[other] - place, back_radius, ants[other].velocity)
     if back.overhang < best.overhang { best = back }
+  }
+
+  for pebble in colony.pebbles {
+    stone = footing_on(pebble.place - place, pebble.radius() + 5.0, pebble.velocity)
+    if not pebble.is_sinking() and stone.overhang < best.overhang { best = stone }
   }
 
   if best.overhang > longest_step { none } else { best }

@@ -5,6 +5,7 @@ import random { Rng }
 import ./ant { Ant }
 import ./colony { AntId, Colony, Grip, Hold }
 import ./point { Point }
+import ./pond
 import ./survey { Survey }
 
 // Forces are per ant, so they're in the same units as gravity.
@@ -14,9 +15,15 @@ const light_load = 8000.0
 pub const heavy_load = 30_000.0
 pub const overload = 70_000.0
 
+// An ant that a pebble presses on harder than this squirms, so too great a weight works through.
+const bearable_burden = 10_000.0
+
 // An ant takes a new hold only well within its reach, so that the hold has room to stretch.
 const ant_grab_range = 24.0
 const twig_grab_range = 20.0
+
+// This one is from the pebble's surface.
+const pebble_grab_range = 10.0
 
 // A calm ant with a leg to spare feels about for a hold this many times a second.
 const reaches_per_second = 24.0
@@ -24,14 +31,21 @@ const reaches_per_second = 24.0
 // How hard a grip pulls at a given length. A leg resists any change from its rest length, and it
 // also hauls on anything that isn't snug against its body.
 pub fn tension(grip: Grip, length: F64) -> F64 {
-  snug_length = if grip.hold is :twig(_) { 15.0 } else { 11.0 }
+  snug_length = match grip.hold {
+    :ant(_) => 11.0
+    :twig(_) => 15.0
+    :pebble(id) => id.kind.radius() + 5.0
+  }
+
   stiffness * (length - grip.rest_length) + hauling * max(length - snug_length, 0.0)
 }
 
 pub fn release(ants: [Ant], edit colony: Colony, edit rng: Rng, seconds: F64) {
-  // No overloaded hold is kept, whether it's on an ant or on a twig.
+  // No overloaded hold is kept, whether it's on an ant, a twig or a pebble.
   claim every grip in colony.grips { not (load_on(grip, colony) > overload) }
+  claim every grip in colony.grips { not is_on_sinking_pebble(grip, colony) }
   claim identical(colony.places, old colony.places) and identical(colony.pond, old colony.pond)
+  claim identical(colony.pebbles, old colony.pebbles)
 
   released = colony.grips.filter(grip => {
     load = load_on(grip, colony)
@@ -44,7 +58,16 @@ pub fn release(ants: [Ant], edit colony: Colony, edit rng: Rng, seconds: F64) {
     can_be_found_again(grip, colony)
   }
 
-  colony.let_go(grip => released.has(grip))
+  sinking = colony.pebbles.filter(pebble => pebble.is_sinking())
+  colony.let_go(
+    grip => released.has(grip) or sinking.any(pebble => grip.hold == :pebble(pebble.id))
+  )
+}
+
+spec fn is_on_sinking_pebble(grip: Grip, colony: Colony) -> Bool {
+  any pebble in colony.pebbles {
+    grip.hold == :pebble(pebble.id) and pebble.place.y > pond.water_level
+  }
 }
 
 // A grip with a NaN in it wouldn't equal itself, but then its load wouldn't be a number either.
@@ -54,15 +77,17 @@ proof fn can_be_found_again(grip: Grip, colony: Colony) {
 
 pub fn load_on(grip: Grip, colony: Colony) -> F64 { tension(grip, colony.length_of(grip)) }
 
-// Bark is a better hold than an ant, and a calm ant keeps a hold that others hang by. An ant that's
-// sat on wriggles, which makes a heap slump.
+// Bark and stone are better holds than an ant, and a calm ant keeps a hold that others hang by. An
+// ant that's sat on wriggles, which makes a heap slump.
 fn trades_per_second(grip: Grip, load: F64, ants: [Ant], colony: Colony) -> F64 {
   if grip.hold is :twig(_) { return 0.05 }
   ant = ants[grip.ant]
+  if grip.hold is :pebble(_) { return 0.05 + 18.0 * ant.runniness }
   is_lifeline = load > light_load and is_in_thin_span(grip, ants, colony)
   fidgeting = if is_lifeline { 0.0 } else if load > heavy_load { 0.1 } else { 0.75 }
   squeeze = (-ant.strain / 0.04).clamp(0.0, 1.0)
-  fidgeting + 2.0 * squeeze + 18.0 * ant.runniness
+  squirming = 3.0 * max(ant.burden / bearable_burden - 1.0, 0.0)
+  fidgeting + 2.0 * squeeze + 18.0 * ant.runniness + squirming
 }
 
 // Out between the twigs, a few modest holds may be all that join one side to the other. Ants along
@@ -98,7 +123,7 @@ fn borrow_a_leg(ant: AntId, edit colony: Colony, edit survey: Survey) {
 pub fn grip_nearest(ant: AntId, ants: [Ant], edit colony: Colony, edit survey: Survey) {
   if not survey.around[ant].has_spare_leg() { return }
   hold = nearest_hold(ant, colony, survey) else return
-  offset = hold.place(colony.places, colony.pond) - colony.places[ant]
+  offset = colony.place_of(hold) - colony.places[ant]
   grip = Grip { ant, hold, rest_length: offset.length() - heave(ants[ant], offset) }
   if colony.take_hold(grip) { survey.note(grip) }
 }
@@ -113,13 +138,18 @@ fn heave(ant: Ant, offset: Point) -> F64 {
   effort * resolve * alignment
 }
 
-// An ant that's on a twig keeps two feet on it.
+// An ant that's on a twig keeps two feet on it, and one that's beside a pebble keeps one on that.
 fn nearest_hold(ant: AntId, colony: Colony, survey: Survey) -> Hold? {
   place = colony.places[ant]
   spot = colony.pond.nearest_spot(place)
   feet_on_twig = survey.around[ant].holds.count(hold => hold is :twig(_))
   if feet_on_twig < 2 and place.is_within(twig_grab_range, colony.pond.place_of(spot)) {
     return :twig(spot)
+  }
+
+  for pebble in colony.pebbles {
+    if pebble.is_sinking() or survey.around[ant].holds.has(:pebble(pebble.id)) { continue }
+    if pebble.clearance(place) <= pebble_grab_range { return :pebble(pebble.id) }
   }
 
   :ant(try nearest_stranger(ant, colony, survey, other => survey.around[other].has_spare_leg()))

@@ -1,6 +1,7 @@
 import random
 
 import ./colony { ant_count }
+import ./pebble { Pebble }
 import ./point { Point }
 import ./pond { Pond, Side, Spot }
 
@@ -79,4 +80,33 @@ test "an ant grips its nearest neighbor first, and nobody twice" {
   var survey = Survey(ants(), colony)
   for _ in 0..6 { grip_nearest(0, ants(), edit colony, edit survey) }
   expect colony.grips.map(grip => grip.hold) == [:ant(2), :ant(1)]
+}
+
+// At 12 from the surface, the load is 4,000 for each unit of stretch and 17,500 of hauling.
+test "a hold on a pebble is kept up to a load of 70,000, and no further" {
+  (rest_length, is_kept) = each((20.9, true), (20.8, false))
+  var colony = row([34.0]), rng = random.new(1)
+  colony.bring_out(Pebble { id: :first_medium, place: Point { y: 100.0 } })
+  expect colony.take_hold(Grip { ant: 0, hold: :pebble(:first_medium), rest_length })
+  release(ants(), edit colony, edit rng, 0.0)
+  expect colony.grips.size == if is_kept { 1 } else { 0 }
+}
+
+test "an ant grips a pebble with just one leg, and lets go for good once it's sinking" {
+  var colony = Colony(Pond {}, List.filled_by(ant_count, ant => Point {
+    x: if ant == 0 { 20.0 } else { -500.0 },
+    y: 597.0,
+  }))
+
+  var rng = random.new(1)
+  colony.bring_out(Pebble { id: :first_small, place: Point { y: 599.0 } })
+  for (y, grips) in [(599.0, 1), (601.0, 0)] {
+    colony.move(Pond {}, copy colony.places, moved: [
+      Pebble { id: :first_small, place: Point { y } },
+    ])
+    release(ants(), edit colony, edit rng, 0.0)
+    var survey = Survey(ants(), colony)
+    for _ in 0..6 { grip_nearest(0, ants(), edit colony, edit survey) }
+    expect colony.grips.size == grips
+  }
 }

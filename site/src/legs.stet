@@ -26,7 +26,7 @@ pub fn pose(colony: Colony, ants: [Ant]) -> List<List<Leg>> {
     invariant every earlier in colony.grips[..done] { is_shown(earlier, colony, legs) }
 
     hip = colony.places[grip.ant]
-    end = grip.hold.place(colony.places, colony.pond)
+    end = colony.place_of(grip.hold)
     match grip.hold {
       :ant(other) => {
         claws = (hip + end) / 2.0
@@ -36,6 +36,10 @@ pub fn pose(colony: Colony, ants: [Ant]) -> List<List<Leg>> {
       :twig(_) => {
         bark = end + (hip - end).limited_to(twig_radius)
         legs[grip.ant].push(reach_for(bark, hip, ants[grip.ant]))
+      }
+      :pebble(id) => {
+        stone = end + (hip - end).limited_to(id.kind.radius())
+        legs[grip.ant].push(reach_for(stone, hip, ants[grip.ant]))
       }
     }
   }
@@ -52,7 +56,8 @@ pub fn pose(colony: Colony, ants: [Ant]) -> List<List<Leg>> {
   legs
 }
 
-// Two ants' claws meet halfway between them, and a foot on a twig is on the bark nearest its ant.
+// Two ants' claws meet halfway between them, and a foot on a twig or a pebble is on the part of its
+// surface that's nearest the ant.
 spec fn is_shown(grip: Grip, colony: Colony, legs: [List<Leg>]) -> Bool {
   hip = colony.places[grip.ant]
   match grip.hold {
@@ -63,6 +68,10 @@ spec fn is_shown(grip: Grip, colony: Colony, legs: [List<Leg>]) -> Bool {
     :twig(spot) => {
       core = colony.pond.place_of(spot)
       has_foot_at(core + (hip - core).limited_to(twig_radius), legs[grip.ant])
+    }
+    :pebble(id) => {
+      core = colony.place_of(grip.hold)
+      has_foot_at(core + (hip - core).limited_to(id.kind.radius()), legs[grip.ant])
     }
   }
 }

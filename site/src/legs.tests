@@ -1,8 +1,15 @@
+import ./experiments { run }
 import ./helpers { world_after }
 import ./pond { Pond, Spot }
 
 test "every ant is drawn with six legs, none too long, and each grip has a foot on it" {
-  world = world_after(3.0, each(:strand, :ball))
+  var world = world_after(3.0, each(:strand, :ball))
+  if each(false, true) {
+    world.set_down(:medium)
+    run(edit world, 2.0)
+    expect world.colony.grips.any(grip => grip.hold is :pebble(_))
+  }
+
   places = world.colony.places
   legs = pose(world.colony, world.ants)
   for ant, place in places {
@@ -16,6 +23,9 @@ test "every ant is drawn with six legs, none too long, and each grip has a foot 
         expect legs[grip.ant].any(mine => legs[other].any(theirs => mine.foot == theirs.foot))
       :twig(spot) => expect legs[grip.ant].any(
         leg => leg.foot.is_within(10.001, world.colony.pond.place_of(spot))
+      )
+      :pebble(id) => expect legs[grip.ant].any(
+        leg => leg.foot.is_within(id.kind.radius() + 0.001, world.colony.place_of(grip.hold))
       )
     }
   }

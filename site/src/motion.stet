@@ -3,7 +3,7 @@ import ./ant { Ant }
 import ./colony { Colony, Grip }
 import ./gripping
 import ./neighbors { Pair }
-import ./pebble { Pebble }
+import ./pebble { Pebble, find }
 import ./pinch { Pinch }
 import ./point { Point }
 import ./pond { Pond, twig_radius, water_level }
@@ -21,6 +21,9 @@ const water_drag = 30.0
 const finger_stiffness = 2000.0
 const finger_damping = 40.0
 
+// This is the most that fingers speed a pebble up, whatever it weighs.
+const strongest_heft = 20_000.0
+
 // An ant's load adds up each force on it, times the distance that it acts over. This much is a
 // strain of 1, and it's averaged over about this many seconds.
 const full_load = 500_000.0
@@ -35,9 +38,11 @@ data Body {
   place: Point,
   velocity: Point,
   radius: F64,
+  is_linked: Bool,
   is_walking: Bool,
   is_held: Bool,
   load: F64 = 0.0,
+  burden: F64 = 0.0,
   line_of_pull: Point = Point {},
 }
 
@@ -56,6 +61,7 @@ pub fn advance(
     place: colony.places[index],
     velocity: ants[index].velocity,
     radius: ants[index].bulk(),
+    is_linked: ants[index].role == :linked,
     is_walking: ants[index].role != :linked and ants[index].has_footing,
     is_held: ants[index].is_held,
   })
@@ -64,11 +70,22 @@ pub fn advance(
   close_pairs = survey.pairs.filter(pair => pair.distance < 18.0)
   step = seconds / F64(steps_per_tick)
   for _ in 0..steps_per_tick {
-    for grip in colony.grips { pull_together(edit bodies, grip, colony.pond, step) }
+    for grip in colony.grips {
+      pull_together(edit bodies, edit pebbles, grip, colony.pond, step)
+    }
+
     for pair in close_pairs { push_apart(edit bodies, pair, step) }
-    for pinch in pinches { carry(edit bodies, pinch, step) }
+    for edit pebble in pebbles {
+      for edit body in bodies { press_on(edit body, edit pebble, step) }
+    }
+
+    for pinch in pinches {
+      carry(edit bodies, pinch, step)
+      for edit pebble in pebbles { carry_pebble(edit pebble, pinch, step) }
+    }
+
     for edit body in bodies { body.drift(colony.pond, step) }
-    tumbling.advance(edit pebbles, colony.pond, widening, step)
+    tumbling.advance(edit pebbles, colony.pond, pinches, widening, step)
   }
 
   for index, body in bodies { ants[index].velocity = body.velocity }
@@ -90,6 +107,7 @@ fn feel_strain(edit ants: [Ant], bodies: [Body], survey: Survey, seconds: F64) {
     scale = full_load * F64((around.near.size + 1) * steps_per_tick)
     edit ant = ants[index]
     ant.strain += (load / scale - ant.strain) * (seconds / strain_memory)
+    ant.burden += (bodies[index].burden - ant.burden) * (seconds / strain_memory)
     ant.line_of_pull += (line / scale - ant.line_of_pull) * (seconds / strain_memory)
   }
 }
@@ -100,10 +118,14 @@ fn Body.bear(edit self, offset: Point, force: F64, length: F64, step: F64) {
   @line_of_pull += offset.line() * (force * length)
 }
 
-fn pull_together(edit bodies: [Body], grip: Grip, pond: Pond, step: F64) {
+fn pull_together(edit bodies: [Body], edit pebbles: [Pebble], grip: Grip, pond: Pond, step: F64) {
   (end, end_velocity) = match grip.hold {
     :ant(other) => (bodies[other].place, bodies[other].velocity)
     :twig(spot) => (pond.place_of(spot), Point {})
+    :pebble(id) => {
+      pebble = find(id, pebbles) else panic("only a pebble that's out can be gripped")
+      (pebble.place, pebble.velocity)
+    }
   }
 
   offset = end - bodies[grip.ant].place
@@ -112,6 +134,23 @@ fn pull_together(edit bodies: [Body], grip: Grip, pond: Pond, step: F64) {
   force = min(gripping.tension(grip, length), gripping.overload) + leg_damping * parting
   bodies[grip.ant].bear(offset, force, length, step)
   if grip.hold is :ant(other) { bodies[other].bear(-offset, force, length, step) }
+  if grip.hold is :pebble(id) {
+    for edit pebble in pebbles {
+      if pebble.id == id { pebble.push(offset * (-force * step / length)) }
+    }
+  }
+}
+
+// An ant that isn't linked walks over a pebble's face, and bears none of it.
+fn press_on(edit body: Body, edit pebble: Pebble, step: F64) {
+  if not body.is_linked { return }
+  offset = pebble.place - body.place
+  length = max(offset.length(), 0.01)
+  overlap = body.radius + pebble.radius() - length
+  if overlap <= 0.0 { return }
+  body.bear(offset, -firmness * overlap, length, step)
+  body.burden += firmness * overlap / F64(steps_per_tick)
+  pebble.push(offset * (firmness * overlap * step / length))
 }
 
 fn push_apart(edit bodies: [Body], pair: Pair, step: F64) {
@@ -131,6 +170,14 @@ fn carry(edit bodies: [Body], pinch: Pinch, step: F64) {
     force = lag * finger_stiffness + (pinch.velocity - body.velocity) * finger_damping
     body.velocity += force.limited_to(gripping.overload) * step
   }
+}
+
+fn carry_pebble(edit pebble: Pebble, pinch: Pinch, step: F64) {
+  held = pinch.pebble else return
+  if held.id != pebble.id { return }
+  lag = pinch.place_for(held) - pebble.place
+  heft = lag * finger_stiffness + (pinch.velocity - pebble.velocity) * finger_damping
+  pebble.velocity += heft.limited_to(strongest_heft) * step
 }
 
 fn Body.drift(edit self, pond: Pond, step: F64) {

@@ -20,14 +20,25 @@ pub table PebbleId | kind: Kind {
   second_large     | :large
 }
 
-pub data Pebble { id: PebbleId, place: Point, velocity: Point = Point {} }
+pub data Pebble {
+  id: PebbleId,
+  place: Point,
+  velocity: Point = Point {},
+  // This share of its weight is still in the hand that sets it down.
+  easing: F64 = 0.0,
+}
 
 pub fn Pebble.radius(self) -> F64 { @id.kind.radius() }
 
 pub fn Pebble.mass(self) -> F64 { F64(@id.kind.weight) }
 
+pub fn Pebble.push(edit self, impulse: Point) { @velocity += impulse / @mass() }
+
 // How far a place is outside the pebble, which is negative if it's inside.
 pub fn Pebble.clearance(self, place: Point) -> F64 { @place.distance_to(place) - @radius() }
+
+// The water has reached its middle, so any ant that held on would be dragged under.
+pub fn Pebble.is_sinking(self) -> Bool { @place.y > water_level }
 
 pub fn Pebble.is_under_water(self) -> Bool { @place.y - @radius() >= water_level }
 

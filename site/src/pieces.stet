@@ -1,4 +1,5 @@
-// Sorts the ants into pieces, each of which is held together by grips.
+// Sorts the ants into pieces, each of which is held together by grips. Ants that grip the same
+// pebble are joined through it.
 import ./colony { AntId, Colony, Hold, ant_count }
 import ./point { Point }
 import ./pond { Side }
@@ -31,6 +32,8 @@ fn explore(first: AntId, colony: Colony, holds: [List<Hold>], edit seen: Set<Int
       match hold {
         :ant(other) => waiting.push(other)
         :twig(spot) => piece.twigs.add(spot.side)
+        :pebble(_) =>
+          waiting.extend(colony.grips.filter(grip => grip.hold == hold).map(grip => grip.ant))
       }
     }
   }

@@ -1,6 +1,8 @@
 import ./gripping
 import ./experiments { column_at, drag, mean_y, run }
 import ./helpers { world_after }
+import ./pebble { Kind }
+import ./pond { twig_radius }
 import ./world { World }
 
 fn middle_of(world: World) -> Point { Point { y: mean_y(column_at(0.0, world)) } }
@@ -66,4 +68,87 @@ test "two pinches never share an ant, and letting go of one leaves the other" {
   expect second.held.size > 10 and not second.held.any(held => first.holds(held.ant))
   world.release(1)
   expect world.ants.count(ant => ant.is_held) == second.held.size
+}
+
+fn strand_with(kind: Kind) -> World {
+  var world = world_after(5.0, :strand)
+  world.set_down(kind)
+  run(edit world, 3.0)
+  world
+}
+
+fn pebble_place(world: World) -> Point { world.colony.pebbles[0].place }
+
+test "a press on a pebble picks up no ants, even as it's swept through them" {
+  kind = each(Kind.small, Kind.medium)
+  var world = strand_with(kind)
+  rim = Point { y: kind.radius() }
+  drag(edit world, pebble_place(world) + rim, Point { x: 260.0, y: 190.0 }, 1.0)
+  run(edit world, 0.5)
+  expect world.pinches[0].held.is_empty() and not world.ants.any(ant => ant.is_held)
+  expect pebble_place(world).is_within(5.0, Point { x: 260.0, y: 190.0 } - rim)
+}
+
+test "a press beside a pebble picks up ants, and not the pebble" {
+  var world = strand_with(:medium)
+  world.pinch(1, pebble_place(world) + Point { y: 29.0 })
+  expect world.pinches[0].pebble is none and world.pinches[0].held.size > 3
+}
+
+test "the ants that grip a pebble come along, and it falls when it's let go" {
+  var world = strand_with(:medium)
+  (start, grips) = (pebble_place(world), world.colony.grips.filter(grip => grip.hold is :pebble(_)))
+  before = mean_y(grips.map(grip => world.colony.places[grip.ant]))
+  drag(edit world, start, start - Point { y: 100.0 }, 0.7)
+  expect mean_y(grips.map(grip => world.colony.places[grip.ant])) < before - 80.0
+  world.release(1)
+  run(edit world, 1.0)
+  expect pebble_place(world).y > start.y - 30.0
+}
+
+test "a second finger takes a pebble from the first, and each can carry its own" {
+  var world = world_after(0.0, :clump)
+  for _ in 0..2 { world.set_down(:large) }
+  [lower, upper] = copy world.colony.pebbles else panic("there should be two")
+  world.pinch(1, lower.place)
+  world.pinch(2, upper.place - Point { y: 30.0 })
+  world.pinch(3, lower.place + Point { y: 30.0 })
+  expect world.pinches.map(fingers => fingers.id) == [2, 3]
+  world.aim(2, Point { x: 100.0, y: 70.0 })
+  world.aim(3, Point { x: 300.0, y: 430.0 })
+  run(edit world, 1.0)
+  expect world.colony.pebbles[0].place.is_within(1.0, Point { x: 300.0, y: 400.0 })
+  expect world.colony.pebbles[1].place.is_within(1.0, Point { x: 100.0, y: 100.0 })
+}
+
+test "a pebble is carried in front of a twig, and ends up on top if it's let go on the wood" {
+  kind = each(Kind.all)
+  var world = world_after(0.0, :clump)
+  world.set_down(kind)
+  drag(edit world, pebble_place(world), Point { x: 400.0, y: 400.0 }, 0.5)
+  world.aim(1, Point { x: 400.0, y: each(150.0, 255.0, 263.0) })
+  run(edit world, 1.0)
+  world.release(1)
+  run(edit world, 3.0)
+  expect pebble_place(world)
+    .is_within(6.0, Point { x: 402.0, y: 255.0 - twig_radius - kind.radius() })
+}
+
+test "a pebble can't be pushed under water, and one that's sinking can be rescued" {
+  var world = world_after(0.0, :clump)
+  world.set_down(:large)
+  if each(true, false) {
+    while not world.colony.pebbles[0].is_sinking() { world.tick() }
+  }
+
+  drag(edit world, pebble_place(world) - Point { y: 37.0 }, Point { y: 9000.0 }, 2.0)
+  expect pebble_place(world).is_within(1.0, Point { y: 575.0 })
+}
+
+test "a tap knocks a pebble as it does an ant" {
+  var world = world_after(0.0, :clump)
+  world.set_down(each(Kind.all))
+  (distance, speed) = each((0.0, 360.0), (47.5, 270.0), (96.0, 0.0))
+  world.tap(pebble_place(world) + Point { x: distance })
+  expect world.colony.pebbles[0].velocity == Point { y: speed }
 }

@@ -2,7 +2,13 @@ import ./pebble { PebbleId }
 
 fn run(edit pebbles: [Pebble], seconds: Int, widening: F64 = 0.0) {
   for step in 0..240 * seconds {
-    advance(edit pebbles, Pond { gap: 400.0 + widening * F64(step) / 240.0 }, widening, 1.0 / 240.0)
+    advance(
+      edit pebbles,
+      Pond { gap: 400.0 + widening * F64(step) / 240.0 },
+      [],
+      widening,
+      1.0 / 240.0,
+    )
   }
 }
 
@@ -19,7 +25,7 @@ test "a pebble that's dropped on a twig stays there, however far it fell" {
   ]
   start = copy pebbles[0].place
   for _ in 0..2400 {
-    advance(edit pebbles, Pond { top: -4000.0 }, 0.0, 1.0 / 240.0)
+    advance(edit pebbles, Pond { top: -4000.0 }, [], 0.0, 1.0 / 240.0)
   }
 
   rest = copy pebbles[0].place

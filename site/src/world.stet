@@ -111,7 +111,7 @@ pub fn World.reshape(edit self, pond: Pond) {
   @wanted_pond = pond
   var top = pond.top
   for fingers in @pinches {
-    if fingers.held.is_empty() { continue }
+    if fingers.is_empty() { continue }
     just_above = fingers.place.y - pinch_radius - 1.0
     if just_above < top { top = min(top, max(just_above, @colony.pond.top)) }
   }
@@ -123,10 +123,15 @@ pub fn World.reshape(edit self, pond: Pond) {
 // is too high for it, the top goes up to make room.
 pub fn World.set_down(edit self, kind: Kind) {
   id = @colony.spares(kind).first() else return
-  y = @resting_level(kind.radius()) else tip_level
+  level = @resting_level(kind.radius())
+  y = level else tip_level
   top = @colony.pond.top
   @colony.move_top(Top.of(min(y - kind.radius() - 1.0, top)) else top)
-  @colony.bring_out(Pebble { id, place: Point { y } })
+  @colony.bring_out(Pebble {
+    id,
+    place: Point { y },
+    easing: if level is none { 0.0 } else { 1.0 },
+  })
 }
 
 // Where a circle that's lowered down the middle of the gap first touches something. Only linked
@@ -153,9 +158,13 @@ fn level_on(place: Point, distance: F64) -> F64? {
   place.y - (distance * distance - place.x * place.x).sqrt()
 }
 
+// A press on a pebble picks up just that, and takes it from any other pinch.
 pub fn World.pinch(edit self, id: Int, place: Point) {
   @release(id)
-  @pinches.push(Pinch { id, aim: place, place: within_bounds(place, @colony.pond) })
+  var fingers = Pinch { id, aim: place, place: within_bounds(place, @colony.pond) }
+  fingers.pick_from(@colony.pebbles)
+  if fingers.pebble is some(held) { @pinches.retain(other => not other.holds_pebble(held.id)) }
+  @pinches.push(fingers)
   @gather(@pinches.size - 1)
 }
 
@@ -164,6 +173,9 @@ fn World.gather(edit self, index: Int) {
   edit fingers = @pinches[index]
   for ant, place in @colony.places {
     if @ants[ant].is_held or not fingers.has_room_for(place) { continue }
+
+    // One that's walking over a pebble would be linked up inside it.
+    if @ants[ant].role != :linked and @colony.pebble_behind(place) is not none { continue }
     fingers.held.push(Held { ant, offset: place - fingers.place })
     if @ants[ant].role != :linked { @ants[ant].take_role(:linked) }
     @ants[ant].is_held = true
@@ -183,12 +195,17 @@ pub fn World.release(edit self, id: Int) {
   }
 }
 
-// Knocks the ants near a place downward, and the nearest hardest.
+// Knocks the ants and the pebbles near a place downward, and the nearest hardest.
 pub fn World.tap(edit self, place: Point) {
   @taps.push(Tap { place })
   if is_wet(place) { @ripples.push(place.x, tap_speed) }
-  for ant, there in @colony.places {
-    nearness = 1.0 - place.squared_distance_to(there) / (tap_radius * tap_radius)
-    if nearness > 0.0 { @ants[ant].velocity.y += tap_speed * nearness }
-  }
+  for ant, there in @colony.places { @ants[ant].velocity.y += knock_at(there, place) }
+  var knocked = copy @colony.pebbles
+  for edit pebble in knocked { pebble.velocity.y += knock_at(pebble.place, place) }
+  @colony.move(@colony.pond, copy @colony.places, moved: knocked)
+}
+
+fn knock_at(place: Point, tap: Point) -> F64 {
+  nearness = 1.0 - tap.squared_distance_to(place) / (tap_radius * tap_radius)
+  if nearness > 0.0 { tap_speed * nearness } else { 0.0 }
 }

@@ -1,6 +1,6 @@
 import ./experiments { column_at, drag, mean_y, run }
 import ./helpers { world_after }
-import ./pebble { PebbleId }
+import ./pebble { PebbleId, find }
 import ./pieces
 import ./point { Point }
 import ./pond { water_level }
@@ -201,9 +201,12 @@ fn handle(edit world: World, handling: Handling) {
 
 // The claims would let an ant jump anywhere in the pond, as a NaN in its forces would make it do.
 fn tick_smoothly(edit world: World) {
-  before = copy world.colony.places
+  before = copy world.colony
   world.tick()
-  for ant, place in world.colony.places { expect place.is_within(25.0, before[ant]) }
+  for ant, place in world.colony.places { expect place.is_within(25.0, before.places[ant]) }
+  for pebble in world.colony.pebbles {
+    expect find(pebble.id, before.pebbles) is some(was) and pebble.place.is_within(50.0, was.place)
+  }
 }
 
 fn expect_unhurt(edit world: World) {
@@ -216,6 +219,10 @@ fn expect_unhurt(edit world: World) {
 
     // Packed as closely as is comfortable, an ant has about 7 within this range, itself included.
     expect linked.count(other => place.is_within(12.0, world.colony.places[other])) <= 12
+  }
+
+  for pebble in world.colony.pebbles {
+    expect linked.all(ant => pebble.clearance(world.colony.places[ant]) > -4.0)
   }
 }
 
@@ -337,4 +344,137 @@ test "a pebble is set down just touching the topmost ant or pebble, however high
     expect before.places.all(place => place.x.abs() > 10.0 or place.y > pebble.place.y)
     expect before.pebbles.all(other => other.place.y > pebble.place.y)
   }
+}
+
+test "a pebble's weight strains a bridge, and free ants come to help" {
+  set_time_limit(120s)
+  var bare = world_after(30.0, :strand, seed: each(1, 2)), laden = copy bare
+  laden.set_down(:large)
+  run(edit bare, 15.0)
+  var helpers = 0
+  for _ in 0..900 {
+    before = copy laden.ants
+    laden.tick()
+    for ant, place in laden.colony.places {
+      has_arrived = before[ant].role == :free and laden.ants[ant].role == :settling
+      if has_arrived and place.x.abs() < 200.0 { helpers += 1 }
+    }
+  }
+
+  expect mean_strain(laden, 0.0, 150.0) > 1.3 * mean_strain(bare, 0.0, 150.0)
+  expect helpers > 50
+}
+
+test "a free ant walks straight over a pebble, and doesn't move it" {
+  var world = world_with_lone_ant(Point { x: 340.0, y: 225.0 }, Point { x: 230.0, y: 222.0 })
+  world.colony.bring_out(Pebble { id: :first_large, place: Point { x: 300.0, y: 203.0 } })
+  var has_crossed_face = false
+  for _ in 0..40 {
+    world.ants[1].strain = 0.8
+    world.tick()
+    has_crossed_face =
+      has_crossed_face or world.colony.pebbles[0].clearance(world.colony.places[0]) < -8.0
+    expect world.ants[0].has_footing
+  }
+
+  expect has_crossed_face and world.colony.pebbles[0].place.x.is_near(300.0, 0.1)
+}
+
+test "an ant that settles on a pebble walks to its rim before it links up" {
+  var world = world_with_lone_ant(Point { x: 302.0, y: 195.0 }, Point { x: -500.0, y: 597.0 })
+  world.colony.bring_out(Pebble { id: :first_large, place: Point { x: 300.0, y: 203.0 } })
+  world.ants[0].take_role(:settling)
+  for _ in 0..60 {
+    world.tick()
+    clearance = world.colony.pebbles[0].clearance(world.colony.places[0])
+    expect world.ants[0].role == :settling or clearance > 0.0
+  }
+
+  expect world.colony.grips.any(grip => grip.ant == 0 and grip.hold == :pebble(:first_large))
+}
+
+type Play = set_down(Kind) | carry(finger: Bool, which: u8, x: i8, y: u8) | handle(Handling)
+
+test "after any play with pebbles, no ant is left under water, crushed or inside one" (
+  layout: Layout,
+  steps: [Play; 5],
+) {
+  set_time_limit(300s)
+  var world = world_after(0.0, layout)
+  for kind in Kind.all { world.set_down(kind) }
+  for step in steps {
+    match step {
+      :set_down(kind) => world.set_down(kind)
+      :carry(finger, which, x, y) => {
+        pebbles = copy world.colony.pebbles
+        if pebbles.get(which % 3) is some(pebble) { world.pinch(Int(finger), pebble.place) }
+        world.aim(Int(finger), place_at(x, y))
+      }
+      :handle(handling) => handle(edit world, handling)
+    }
+
+    for _ in 0..18 { tick_smoothly(edit world) }
+  }
+
+  expect_unhurt(edit world)
+}
+
+test "ants that pebbles are rammed into spring back within two seconds of their removal" {
+  set_time_limit(300s)
+  (layout, goal) = each(
+    (Layout.ball, Point { y: 9000.0 }),
+    (Layout.ball, Point { x: -9000.0, y: 9000.0 }),
+    (Layout.clump, Point { x: -9000.0, y: 290.0 }),
+    (Layout.strand, Point { x: 200.0, y: 225.0 }),
+  )
+
+  var world = World(layout, Pond { half_width: 290.0, gap: 280.0 }, each(1, 2))
+  run(edit world, 4.0)
+  for id in PebbleId.all { world.set_down(id.kind) }
+  for finger, pebble in copy world.colony.pebbles {
+    world.pinch(finger, pebble.place)
+    world.aim(finger, goal)
+  }
+
+  for _ in 0..180 { tick_smoothly(edit world) }
+  for finger in 0..6 {
+    world.aim(finger, Point { x: 80.0 * F64(finger) - 200.0, y: 50.0 })
+  }
+
+  run(edit world, 0.1)
+  expect_unhurt(edit world)
+}
+
+test "a shorter window moves no pebble, and the pond's top follows it down" {
+  short = Pond { half_width: 290.0, gap: 280.0 }
+  var world = World(:clump, Pond { ..short, top: -430.0 }, 1)
+  world.set_down(:large)
+  drag(edit world, Point { y: 265.0 }, Point { x: 40.0, y: -330.0 }, 1.0)
+  run(edit world, 0.5)
+  var undisturbed = copy world
+  for tick in 0..180 {
+    if tick == 30 {
+      world.release(1)
+      undisturbed.release(1)
+    }
+
+    world.reshape(short)
+    world.tick()
+    undisturbed.tick()
+    expect world.colony.pebbles == undisturbed.colony.pebbles
+  }
+
+  expect world.colony.pond == short
+}
+
+test "pebbles on a twig are swept in by a narrower window, and stay whole in the pond" {
+  var world = world_after(0.0, :ball)
+  for index, id in [PebbleId.first_large, PebbleId.first_small] {
+    world.colony.bring_out(Pebble { id, place: Point { x: 560.0 - 60.0 * F64(index), y: 220.0 } })
+  }
+
+  world.reshape(Pond { half_width: 290.0, gap: 280.0 })
+  for _ in 0..120 { tick_smoothly(edit world) }
+  expect world.colony.pebbles.size == 2
+  expect world.colony.pebbles.all(pebble => pebble.place.x + pebble.radius() <= 290.0)
 }

@@ -31,7 +31,7 @@ pub fn paint(pen: Pen, world: World) {
     for grip in colony.grips {
       if band_of(strain_of(grip, world)) != band { continue }
       move(pen, colony.places[grip.ant])
-      line(pen, grip.hold.place(colony.places, colony.pond))
+      line(pen, colony.place_of(grip.hold))
     }
 
     stroke(pen, color, 0.9 + 0.15 * F64(band))
