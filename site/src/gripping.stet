@@ -4,6 +4,7 @@ import random { Rng }
 
 import ./ant { Ant }
 import ./colony { AntId, Colony, Grip, Hold }
+import ./pebble { PebbleId }
 import ./point { Point }
 import ./pond
 import ./survey { Survey }
@@ -104,17 +105,26 @@ pub fn relink(ants: [Ant], edit colony: Colony, edit survey: Survey, edit rng: R
     is_slipping = survey.around[index].holds.size < 2
     if is_slipping { borrow_a_leg(index, edit colony, edit survey) }
     if is_slipping or rng.chance(reaches_per_second * (1.0 + 1.5 * ant.stir) * seconds) {
+      if pebble_to_grip(index, colony, survey) is not none {
+        free_a_leg(index, edit colony, edit survey)
+      }
+
       grip_nearest(index, ants, edit colony, edit survey)
     }
   }
 }
 
-// If an ant is about to fall and its nearest neighbor has no leg to spare, that one frees the leg
-// that bears least. Freeing one that bears much could part a thin strand.
+// If an ant is about to fall, its nearest neighbor frees a leg for it.
 fn borrow_a_leg(ant: AntId, edit colony: Colony, edit survey: Survey) {
   helper = nearest_stranger(ant, colony, survey, _ => true) else return
-  if survey.around[helper].has_spare_leg() { return }
-  grips = colony.grips.filter(grip => grip.takes_leg_of(helper) and grip.hold is :ant(_))
+  free_a_leg(helper, edit colony, edit survey)
+}
+
+// An ant with no leg to spare frees the one that bears least. Freeing one that bears much could
+// part a thin strand.
+fn free_a_leg(ant: AntId, edit colony: Colony, edit survey: Survey) {
+  if survey.around[ant].has_spare_leg() { return }
+  grips = colony.grips.filter(grip => grip.takes_leg_of(ant) and grip.hold is :ant(_))
   easiest = grips.min_by(grip => load_on(grip, colony).ordered_bits()) else return
   colony.let_go(grip => grip == easiest)
   survey.forget(easiest)
@@ -147,12 +157,18 @@ fn nearest_hold(ant: AntId, colony: Colony, survey: Survey) -> Hold? {
     return :twig(spot)
   }
 
+  if pebble_to_grip(ant, colony, survey) is some(id) { return :pebble(id) }
+  :ant(try nearest_stranger(ant, colony, survey, other => survey.around[other].has_spare_leg()))
+}
+
+// A pebble that an ant can reach, and doesn't hold yet.
+fn pebble_to_grip(ant: AntId, colony: Colony, survey: Survey) -> PebbleId? {
   for pebble in colony.pebbles {
     if pebble.is_sinking() or survey.around[ant].holds.has(:pebble(pebble.id)) { continue }
-    if pebble.clearance(place) <= pebble_grab_range { return :pebble(pebble.id) }
+    if pebble.clearance(colony.places[ant]) <= pebble_grab_range { return pebble.id }
   }
 
-  :ant(try nearest_stranger(ant, colony, survey, other => survey.around[other].has_spare_leg()))
+  none
 }
 
 // The nearest suitable neighbor that an ant isn't linked to yet.

@@ -110,3 +110,20 @@ test "an ant grips a pebble with just one leg, and lets go for good once it's si
     expect colony.grips.size == grips
   }
 }
+
+test "an ant with no leg to spare frees the one that bears least, to grip a pebble" {
+  var colony = row([0.0, 11.0, 11.0, 11.0, 11.0, 11.0, 11.0]), rng = random.new(1)
+  for other in 1..=6 {
+    colony.take_hold(Grip {
+      ant: 0,
+      hold: :ant(other),
+      rest_length: if other == 4 { 11.0 } else { 9.0 },
+    })
+  }
+
+  colony.bring_out(Pebble { id: :first_small, place: Point { x: -20.0, y: 100.0 } })
+  var survey = Survey(ants(), colony)
+  relink(ants()[..1], edit colony, edit survey, edit rng, 1.0)
+  expect colony.grips.map(grip => grip.hold)
+    == [:ant(1), :ant(2), :ant(3), :ant(5), :ant(6), :pebble(:first_small)]
+}

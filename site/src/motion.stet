@@ -24,6 +24,9 @@ const finger_damping = 40.0
 // This is the most that fingers speed a pebble up, whatever it weighs.
 const strongest_heft = 20_000.0
 
+// A pebble that's set down on the ants takes this many seconds to put its whole weight on them.
+const easing_time = 2.0
+
 // An ant's load adds up each force on it, times the distance that it acts over. This much is a
 // strain of 1, and it's averaged over about this many seconds.
 const full_load = 500_000.0
@@ -75,10 +78,7 @@ pub fn advance(
     }
 
     for pair in close_pairs { push_apart(edit bodies, pair, step) }
-    for edit pebble in pebbles {
-      for edit body in bodies { press_on(edit body, edit pebble, step) }
-    }
-
+    for edit pebble in pebbles { press_on(edit bodies, edit pebble, step) }
     for pinch in pinches {
       carry(edit bodies, pinch, step)
       for edit pebble in pebbles { carry_pebble(edit pebble, pinch, step) }
@@ -142,15 +142,22 @@ fn pull_together(edit bodies: [Body], edit pebbles: [Pebble], grip: Grip, pond: 
 }
 
 // An ant that isn't linked walks over a pebble's face, and bears none of it.
-fn press_on(edit body: Body, edit pebble: Pebble, step: F64) {
-  if not body.is_linked { return }
-  offset = pebble.place - body.place
-  length = max(offset.length(), 0.01)
-  overlap = body.radius + pebble.radius() - length
-  if overlap <= 0.0 { return }
-  body.bear(offset, -firmness * overlap, length, step)
-  body.burden += firmness * overlap / F64(steps_per_tick)
-  pebble.push(offset * (firmness * overlap * step / length))
+fn press_on(edit bodies: [Body], edit pebble: Pebble, step: F64) {
+  var is_borne = false
+  for edit body in bodies {
+    if not body.is_linked { continue }
+    offset = pebble.place - body.place
+    length = max(offset.length(), 0.01)
+    force = firmness * (body.radius + pebble.radius() - length)
+    if force <= 0.0 { continue }
+    body.bear(offset, -force, length, step)
+    body.burden += force / F64(steps_per_tick)
+    pebble.push(offset * (force * step / length))
+    is_borne = true
+  }
+
+  if is_borne { pebble.velocity.y -= gravity * pebble.easing * step }
+  pebble.easing = max(pebble.easing - step / easing_time, 0.0)
 }
 
 fn push_apart(edit bodies: [Body], pair: Pair, step: F64) {

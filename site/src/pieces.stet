@@ -4,8 +4,8 @@ import ./colony { AntId, Colony, Hold, ant_count }
 import ./point { Point }
 import ./pond { Side }
 
-// A piece has the places of its ants, and the twigs that they hold.
-pub data Piece { places: List<Point> = [], twigs: Set<Side> = Set() }
+// A piece has its ants, their places, and the twigs that they hold.
+pub data Piece { ants: List<AntId> = [], places: List<Point> = [], twigs: Set<Side> = Set() }
 
 pub fn of(colony: Colony) -> List<Piece> {
   var holds = List.filled_by(ant_count, _ => List<Hold>())
@@ -27,6 +27,7 @@ fn explore(first: AntId, colony: Colony, holds: [List<Hold>], edit seen: Set<Int
   while waiting.pop() is some(ant) {
     if seen.has(ant) { continue }
     seen.add(ant)
+    piece.ants.push(ant)
     piece.places.push(colony.places[ant])
     for hold in holds[ant] {
       match hold {

@@ -8,9 +8,6 @@ import ./pond { Pond, twig_radius, water_level }
 
 const friction = 0.9
 
-// A pebble that's set down takes this many seconds to put its whole weight on what's under it.
-const easing_time = 2.0
-
 // Stone is this many times as dense as water.
 const density = 2.6
 const water_drag = 6.0
@@ -49,11 +46,8 @@ pub fn advance(edit pebbles: [Pebble], pond: Pond, pinches: [Pinch], widening: F
 
 fn fall(edit pebble: Pebble, step: F64) {
   wetness = (0.5 + (pebble.place.y - water_level) / (2.0 * pebble.radius())).clamp(0.0, 1.0)
-  pebble.easing = max(pebble.easing - step / easing_time, 0.0)
   drag = pebble.velocity * (air_drag + water_drag * wetness)
-  pebble.velocity += (
-    Point { y: gravity * (1.0 - pebble.easing) * (1.0 - wetness / density) } - drag
-  ) * step
+  pebble.velocity += (Point { y: gravity * (1.0 - wetness / density) } - drag) * step
 }
 
 fn move_to(wanted: Point, edit pebble: Pebble, pond: Pond) {

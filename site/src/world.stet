@@ -3,10 +3,12 @@ import math { tau }
 import random { Rng }
 
 import ./ant { Ant }
+import ./best { Best }
 import ./colony { Colony, ant_count }
 import ./crawling
 import ./gripping
 import ./layouts { Layout }
+import ./load
 import ./motion
 import ./pebble { Kind, Pebble }
 import ./pinch { Held, Pinch, pinch_radius, within_bounds }
@@ -32,6 +34,7 @@ pub type World {
   pub readonly pinches: List<Pinch> = [],
   pub readonly taps: List<Tap> = [],
   pub readonly ripples: Ripples = Ripples(),
+  pub readonly best: Best = Best(),
   wanted_pond: Pond,
   rng: Rng,
 }
@@ -54,6 +57,16 @@ pub fn World.new(layout: Layout, pond: Pond, seed: Int) -> World {
 
   World { colony, ants, wanted_pond: pond, rng }
 }
+
+// Returns every pebble to its button. The best is kept, so that two tries can be compared.
+pub fn World.start_over(edit self, layout: Layout, seed: Int) {
+  claim @colony.pebbles.is_empty() and @best.weight == old @best.weight
+
+  @best.interrupt()
+  self = World { ..World(layout, @wanted_pond, seed), best: @best }
+}
+
+pub fn World.load(self) -> Int { load.of(@colony, @ants, @pinches) }
 
 pub fn World.tick(edit self) {
   // No tick goes by without overloaded holds being released, before they can pull on anything.
@@ -83,6 +96,8 @@ pub fn World.tick(edit self) {
   @colony.move(pond, places, moved: pebbles)
   crawling.free_idle_ants(edit @ants, edit @colony, survey, edit @rng, tick_seconds)
   for edit ant in @ants { ant.pass_time(tick_seconds) }
+  is_fair_try = @pinches.all(fingers => fingers.is_empty()) and pond.gap == @wanted_pond.gap
+  if is_fair_try { @best.note(@load()) } else { @best.interrupt() }
   @ripple()
   for edit tap in @taps { tap.age += tick_seconds }
   @taps.retain(tap => tap.age < tap_seconds)
@@ -107,7 +122,9 @@ pub fn World.reshape(edit self, pond: Pond) {
   claim identical(@colony.places, old @colony.places)
   claim identical(@colony.grips, old @colony.grips)
   claim @colony.pond.top <= pond.top
+  claim @best.weight == if pond.gap == old @wanted_pond.gap { old @best.weight } else { 0 }
 
+  if pond.gap != @wanted_pond.gap { @best = Best() }
   @wanted_pond = pond
   var top = pond.top
   for fingers in @pinches {
@@ -123,15 +140,10 @@ pub fn World.reshape(edit self, pond: Pond) {
 // is too high for it, the top goes up to make room.
 pub fn World.set_down(edit self, kind: Kind) {
   id = @colony.spares(kind).first() else return
-  level = @resting_level(kind.radius())
-  y = level else tip_level
+  y = @resting_level(kind.radius()) else tip_level
   top = @colony.pond.top
   @colony.move_top(Top.of(min(y - kind.radius() - 1.0, top)) else top)
-  @colony.bring_out(Pebble {
-    id,
-    place: Point { y },
-    easing: if level is none { 0.0 } else { 1.0 },
-  })
+  @colony.bring_out(Pebble { id, place: Point { y }, easing: 1.0 })
 }
 
 // Where a circle that's lowered down the middle of the gap first touches something. Only linked

@@ -1,0 +1,192 @@
+import ./colony { AntId, Grip }
+import ./experiments { drag, run }
+import ./helpers { world_after }
+import ./pebble { PebbleId }
+import ./pinch { HeldPebble }
+import ./world { World }
+
+fn ants() -> List<Ant> { List.filled(ant_count, Ant { radius: 5.0 }) }
+
+// The first 21 ants make a chain that starts here and runs along this step. The rest are far away.
+fn chain(start: Point, step: Point, is_on_twig: Bool = true) -> Colony {
+  places = List.filled_by(ant_count, ant => {
+    if ant <= 20 { start + step * F64(ant) } else { Point { x: 590.0, y: 20.0 } }
+  })
+
+  var colony = Colony(Pond {}, places)
+  if is_on_twig {
+    colony.take_hold(Grip { ant: 0, hold: :twig(colony.pond.nearest_spot(start)) })
+  }
+
+  for ant in 0..20 { colony.take_hold(Grip { ant: ant + 1, hold: :ant(ant) }) }
+  colony
+}
+
+// This is level, and ant 10 is in the middle of the gap.
+fn span(is_on_twig: Bool = true) -> Colony {
+  chain(Point { x: -200.0, y: 250.0 }, Point { x: 20.0 }, is_on_twig: is_on_twig)
+}
+
+fn load_with(take colony: Colony, pebbles: [(PebbleId, F64, F64)]) -> Int {
+  for (id, x, y) in pebbles { colony.bring_out(Pebble { id, place: Point { x, y } }) }
+  of(colony, ants(), [])
+}
+
+test "a pebble counts if it rests on ants that are joined to a twig or afloat" {
+  expect load_with(span(), [(:first_medium, 0.0, 223.0)]) == 100
+  expect load_with(span(), [(:first_medium, 0.0, 220.0)]) == 0
+  expect load_with(span(is_on_twig: false), [(:first_medium, 0.0, 223.0)]) == 0
+  column = chain(Point { y: 597.0 }, Point { y: -10.0 }, is_on_twig: false)
+  expect load_with(column, [(:first_small, 0.0, 378.0)]) == 25
+}
+
+test "one that's under the ants or beside them only counts if it's gripped" {
+  (ant, place) = each((10, Point { x: -100.0, y: 277.0 }), (20, Point { x: 26.5, y: 248.0 }))
+  var colony = chain(Point { x: -200.0, y: 250.0 }, Point { x: 10.0 })
+  colony.bring_out(Pebble { id: :first_medium, place })
+  expect of(colony, ants(), []) == 0
+  expect colony.take_hold(Grip { ant, hold: :pebble(:first_medium) })
+  expect of(colony, ants(), []) == 100
+  colony.let_go(grip => grip.hold is :twig(_))
+  expect of(colony, ants(), []) == 0
+}
+
+test "a free ant on the water holds nothing up" {
+  var colony = Colony(Pond {}, List.filled(ant_count, Point { y: 597.0 }))
+  colony.bring_out(Pebble { id: :first_small, place: Point { y: 578.0 } })
+  expect of(colony, ants(), []) == 25
+  expect of(colony, List.filled(ant_count, Ant { radius: 5.0, role: :free }), []) == 0
+}
+
+test "each pebble in a pile counts once, in any order, down to one that's pinched" {
+  pile: List<(PebbleId, F64, F64)> = [
+    (:first_large, 0.0, 213.0), (:second_medium, 0.0, 159.0), (:first_small, 0.0, 123.0),
+  ]
+  var colony = span()
+  for (id, x, y) in each(pile, pile.reversed()) {
+    colony.bring_out(Pebble { id, place: Point { x, y } })
+  }
+
+  for ant in 9..=11 {
+    expect colony.take_hold(Grip { ant, hold: :pebble(:first_large) })
+  }
+
+  expect of(colony, ants(), []) == 425
+  (id, load) =
+    each((PebbleId.first_small, 400), (PebbleId.second_medium, 300), (PebbleId.first_large, 0))
+  fingers = Pinch {
+    id: 1,
+    aim: Point {},
+    place: Point {},
+    pebble: HeldPebble { id, offset: Point {} },
+  }
+
+  expect of(colony, ants(), [fingers]) == load
+}
+
+test "a pebble doesn't count above a twig or touching one, but does if it hangs beneath" {
+  side = each(-1.0, 1.0)
+
+  // The twig is at 245 here, and the chain is 20 above or below that.
+  (y, pebble_y, load) = each((225.0, 206.0, 0), (265.0, 284.0, 25), (265.0, 269.0, 0))
+  var colony = chain(Point { x: 300.0 * side, y }, Point { x: side })
+  colony.bring_out(Pebble { id: :first_small, place: Point { x: 300.0 * side, y: pebble_y } })
+  expect colony.take_hold(Grip { ant: 0, hold: :pebble(:first_small) })
+  expect of(colony, ants(), []) == load
+}
+
+test "a pebble is above a twig once its middle is past the end of the wood" {
+  (x, load) = each((-189.0, 25), (-191.0, 0))
+  column = chain(Point { x: -190.0, y: 220.0 }, Point { y: -5.0 })
+  expect load_with(column, [(:first_small, x, 101.0)]) == load
+}
+
+test "a pebble that's wholly under water doesn't count, even if it's gripped" {
+  (y, load) = each((613.0, 25), (614.0, 0))
+  var colony = Colony(Pond {}, List.filled(ant_count, Point { y: 597.0 }))
+  colony.bring_out(Pebble { id: :first_small, place: Point { y } })
+  expect colony.take_hold(Grip { ant: 0, hold: :pebble(:first_small) })
+  expect of(colony, ants(), []) == load
+}
+
+// The slow way: spread the word along every grip, until it reaches nobody new.
+fn anchored_by_rumor(colony: Colony) -> List<Bool> {
+  var has_heard = colony.places.map(place => place.y > 586.0)
+  loop {
+    before = copy has_heard
+    for grip in colony.grips {
+      others: List<AntId> = match grip.hold {
+        :ant(other) => [other]
+        :twig(_) => []
+        :pebble(_) => colony.grips.filter(one => one.hold == grip.hold).map(one => one.ant)
+      }
+
+      if grip.hold is :twig(_) or has_heard[grip.ant] or others.any(other => has_heard[other]) {
+        has_heard[grip.ant] = true
+        for other in others { has_heard[other] = true }
+      }
+    }
+
+    if has_heard == before { return has_heard }
+  }
+}
+
+test "the anchored ants are those that a chain of grips joins to a twig or the water" {
+  set_time_limit(120s)
+  var world = world_after(1.0, each(:strand, :ball), seed: each(1, 2))
+  for id in PebbleId.all.reversed() {
+    world.set_down(id.kind)
+    for _ in 0..6 {
+      run(edit world, 0.25)
+      expect anchored(world.colony) == anchored_by_rumor(world.colony)
+    }
+  }
+}
+
+fn strand_with_small_pebble() -> World {
+  var world = world_after(5.0, :strand)
+  world.set_down(:small)
+  world
+}
+
+test "a load is the best after five seconds, unless something is pinched meanwhile" {
+  var world = strand_with_small_pebble()
+  run(edit world, 2.0)
+  (place, is_on_time) =
+    each((Point { x: 400.0, y: 60.0 }, true), (Point { x: 260.0, y: 210.0 }, false))
+  world.pinch(1, place)
+  run(edit world, 1.0)
+  world.release(1)
+  run(edit world, 1.9)
+  expect world.load() == 25 and world.best.weight == 0
+  run(edit world, 0.2)
+  expect world.best.weight == if is_on_time { 25 } else { 0 }
+  run(edit world, 3.0)
+  expect world.best.weight == 25
+}
+
+test "starting over returns the pebbles and keeps the best, but not a part of five seconds" {
+  var world = strand_with_small_pebble()
+  (seconds, best) = each((5.1, 25), (4.9, 0))
+  run(edit world, seconds)
+  world.start_over(:strand, 2)
+  expect world.colony.pebbles.is_empty() and world.load() == 0
+  world.set_down(:small)
+  run(edit world, 1.0)
+  expect world.best.weight == best
+}
+
+test "a change of gap clears the best, and its five seconds start when the twigs have stopped" {
+  var world = strand_with_small_pebble()
+  run(edit world, 6.0)
+  world.reshape(Pond { half_width: 500.0, top: -100.0 })
+  expect world.best.weight == 25
+
+  // The twigs take a second to get there.
+  world.reshape(Pond { gap: 330.0 })
+  expect world.best.weight == 0
+  run(edit world, 5.9)
+  expect world.best.weight == 0
+  run(edit world, 0.2)
+  expect world.best.weight == 25
+}
