@@ -22,3 +22,15 @@ pub fn drag(edit world: World, from: Point, to: Point, seconds: F64) {
     world.tick()
   }
 }
+
+// Whether a linked ant is inside a pebble, or any ant is packed in. Packed as closely as is
+// comfortable, an ant has about 7 within 12 of it, itself included.
+pub fn is_any_crushed(world: World) -> Bool {
+  var linked = List<Point>()
+  for ant, place in world.colony.places {
+    if world.ants[ant].role == :linked { linked.push(place) }
+  }
+
+  world.colony.places.any(place => linked.count(other => place.is_within(12.0, other)) > 12)
+    or world.colony.pebbles.any(pebble => linked.any(place => pebble.clearance(place) < -4.0))
+}

@@ -1,9 +1,10 @@
-// The brief's behaviors, as trials that can be run with any seed. The material is chaotic, so what
-// matters is how often each one shows. trials.tests runs a few seeds and slow/trials.stet runs
-// many.
+// The brief's behaviors and the pebbles', as trials that can be run with any seed. The material is
+// chaotic, so what matters is how often each one shows. trials.tests runs a few seeds and
+// slow/trials.stet runs many.
 import ./census { Census, Sight }
-import ./experiments { column_at, drag, mean_y, run }
+import ./experiments { column_at, drag, is_any_crushed, mean_y, run }
 import ./layouts { Layout }
+import ./pebble { Kind, PebbleId }
 import ./point { Point }
 import ./pond { Pond, Spot, water_level }
 import ./world { World }
@@ -23,8 +24,13 @@ pub table Behavior | layout: Layout {
   thickens         | :strand
   springs          | :strand
   flows            | :strand
+  bears_medium     | :strand
+  bears_large      | :strand
+  gives_way        | :strand
   rafts            | :ball
   chains           | :ball
+  floats_small     | :ball
+  sinks_large      | :ball
   spans            | :clump
 }
 
@@ -35,6 +41,9 @@ pub table least_percent(setting: Setting, behavior: Behavior) -> Int? {
   // There are barely enough ants for this gap.
   :widest    | :spans              => 70
   :widest    | :thickens           => 80
+  // The pebbles' rates are only promised for a laptop.
+  :laptop    | :bears_medium or :bears_large or :gives_way or :floats_small or :sinks_large => 90
+  _          | :bears_medium or :bears_large or :gives_way or :floats_small or :sinks_large => none
   _          | :spans              => 90
   _          | _                   => 95
 }
@@ -53,7 +62,8 @@ pub fn run_trial(layout: Layout, setting: Setting, seed: Int) -> List<Behavior> 
 
 data Outcome { behavior: Behavior, has_shown: Bool }
 
-// It's left alone for 30 seconds. Halfway through, one copy is tapped and another is pulled.
+// It's left alone for 30 seconds. Halfway through, one copy is tapped and another is pulled. At
+// the end, three more are given pebbles.
 fn try_strand(take world: World) -> List<Outcome> {
   thin = count_in_gap(world)
   has_held = holds_for(15, edit world)
@@ -64,6 +74,11 @@ fn try_strand(take world: World) -> List<Outcome> {
   still_holds = holds_for(15, edit world)
   outcomes.push(Outcome { behavior: :holds, has_shown: has_held and still_holds })
   outcomes.push(Outcome { behavior: :thickens, has_shown: count_in_gap(world) >= thin * 5 / 4 })
+  (medium, large) = (level_with(:medium, world), level_with(:large, world))
+  sags_farther = large is some(lower) and medium is some(higher) and lower > higher
+  outcomes.push(Outcome { behavior: :bears_medium, has_shown: medium is not none })
+  outcomes.push(Outcome { behavior: :bears_large, has_shown: sags_farther })
+  outcomes.push(Outcome { behavior: :gives_way, has_shown: gives_way(world) })
   outcomes
 }
 
@@ -102,13 +117,64 @@ fn flows(take world: World) -> Bool {
   holds_for(1, edit world) and middle_level(world) > rest + pull / 2.0
 }
 
-// The ball is about 230 across. It spreads to twice that, and is then drawn up to a twig.
+// The level of the span's middle 20 seconds after a pebble is set on it, or none unless it has
+// held, and grips the pebble, and both figures are the pebble's weight.
+fn level_with(kind: Kind, take world: World) -> F64? {
+  world.set_down(kind)
+  is_carried = holds_for(20, edit world)
+    and world.colony.grips.any(grip => grip.hold is :pebble(_))
+    and world.load() == kind.weight
+    and world.best.weight == kind.weight
+  if is_carried { middle_level(world) } else { none }
+}
+
+// All six are set down a second apart. Within 30 seconds of the first, the span has torn or one has
+// fallen off, and two seconds later no ant is the worse for it.
+fn gives_way(take world: World) -> Bool {
+  for id in PebbleId.all.reversed() {
+    world.set_down(id.kind)
+    run(edit world, 1.0)
+  }
+
+  for _ in 6..30 {
+    run(edit world, 1.0)
+    has_failed = not is_spanning(world) or world.colony.pebbles.size < 6
+    if has_failed and world.load() < 850 {
+      run(edit world, 2.0)
+      return not is_any_crushed(world)
+    }
+  }
+
+  false
+}
+
+fn floats_small(take world: World) -> Bool {
+  world.set_down(:small)
+  run(edit world, 20.0)
+  world.load() == 25 and sight(world) == :raft
+}
+
+fn sinks_large(take world: World) -> Bool {
+  world.set_down(:large)
+  for _ in 0..60 {
+    run(edit world, 1.0)
+    if world.colony.spares(:large).size == 2 {
+      return world.load() == 0 and not is_any_crushed(world)
+    }
+  }
+
+  false
+}
+
+// The ball is about 230 across. It spreads to twice that, and is then drawn up to a twig. Before
+// that, two copies are given pebbles.
 fn try_ball(take world: World) -> List<Outcome> {
   run(edit world, 20.0)
   places = world.colony.places
   is_wide =
     places.count(place => place.x < -200.0) > 5 and places.count(place => place.x > 200.0) > 5
   is_raft = is_wide and sight(world) == :raft
+  (has_floated, has_sunk) = (floats_small(world), sinks_large(world))
 
   twig = world.colony.pond.place_of(Spot { side: :left, from_tip: 10.0 })
   drag(
@@ -121,6 +187,8 @@ fn try_ball(take world: World) -> List<Outcome> {
   [
     Outcome { behavior: :rafts, has_shown: is_raft },
     Outcome { behavior: :chains, has_shown: sight(world) == :chain },
+    Outcome { behavior: :floats_small, has_shown: has_floated },
+    Outcome { behavior: :sinks_large, has_shown: has_sunk },
   ]
 }
 

@@ -15,22 +15,22 @@ fn expect_behaviors(setting: Setting) {
 }
 
 test "the brief's behaviors show on a laptop" {
-  set_time_limit(300s)
+  set_time_limit(1200s)
   expect_behaviors(:laptop)
 }
 
 test "the brief's behaviors show on a phone" {
-  set_time_limit(300s)
+  set_time_limit(1200s)
   expect_behaviors(:phone)
 }
 
 test "the brief's behaviors show at the narrowest gap" {
-  set_time_limit(300s)
+  set_time_limit(1200s)
   expect_behaviors(:narrowest)
 }
 
 test "the brief's behaviors show at the widest gap" {
-  set_time_limit(300s)
+  set_time_limit(1200s)
   expect_behaviors(:widest)
 }
 

@@ -1,4 +1,4 @@
-import ./experiments { column_at, drag, mean_y, run }
+import ./experiments { column_at, drag, is_any_crushed, mean_y, run }
 import ./helpers { world_after }
 import ./pebble { PebbleId, find }
 import ./pieces
@@ -212,18 +212,12 @@ fn tick_smoothly(edit world: World) {
 fn expect_unhurt(edit world: World) {
   for finger in world.pinches.map(fingers => fingers.id) { world.release(finger) }
   run(edit world, 2.0)
-  linked = List.filled_by(ant_count, ant => ant).filter(ant => world.ants[ant].role == :linked)
   for ant, place in world.colony.places {
     expect world.ants[ant].velocity.length() < 1201.0 and world.ants[ant].strain.is_finite()
     expect place.y < water_level + 20.0
-
-    // Packed as closely as is comfortable, an ant has about 7 within this range, itself included.
-    expect linked.count(other => place.is_within(12.0, world.colony.places[other])) <= 12
   }
 
-  for pebble in world.colony.pebbles {
-    expect linked.all(ant => pebble.clearance(world.colony.places[ant]) > -4.0)
-  }
+  expect not is_any_crushed(world)
 }
 
 test "after any handling, no ant is left under water or crushed" (
