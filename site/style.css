@@ -6,7 +6,7 @@
 
 body { margin: 0; }
 
-.toy { display: grid; grid-template: minmax(16rem, 1fr) auto / minmax(0, 1fr); height: 100dvh; }
+.toy { display: grid; grid-template: minmax(14rem, 1fr) auto / minmax(0, 1fr); height: 100dvh; }
 
 .stage { position: relative; overflow: hidden; color: #33290f; background: #e6e8b4; --soft-ink: #554a24; --accent-ink: #7c2a0c; }
 .stage canvas { position: absolute; inset: 0; width: 100%; height: 100%; }
@@ -29,8 +29,8 @@ body { margin: 0; }
 /* The counts double as a key to the ants' colors. */
 .census { display: flex; gap: clamp(0.7rem, 1.6vw, 1.25rem); margin: 0.2rem 0 0; }
 .census div { display: flex; flex-direction: column-reverse; align-items: end; min-width: 3.5rem; }
-.census dd { margin: 0; font-size: 1.3rem; font-weight: 600; line-height: 1.2; font-variant-numeric: tabular-nums; }
-.census dt { font-size: 0.8rem; color: var(--soft-ink); white-space: nowrap; }
+.figures dd { margin: 0; font-size: 1.3rem; font-weight: 600; line-height: 1.2; font-variant-numeric: tabular-nums; }
+.figures dt { font-size: 0.8rem; color: var(--soft-ink); white-space: nowrap; }
 .census [class] dt::before {
   content: "";
   display: inline-block;
@@ -44,6 +44,12 @@ body { margin: 0; }
 .census .straining { --coat: #d63c10; }
 .census .free { --coat: #e8991c; }
 .census .linking { --coat: #8f4be0; }
+
+/* These come and go, so they have a line of their own, under the counts. */
+.figures { display: grid; justify-items: end; }
+.weights { display: flex; gap: 1rem; margin: 0.3rem 0 0; }
+.weights div { display: flex; gap: 0.35rem; align-items: baseline; }
+.weights dd { color: var(--accent-ink); }
 
 /* The diagram's colors need a dark ground. */
 .shows-strain { color: #eef5f2; background: #0d1c23; --soft-ink: #b9cdd0; --accent-ink: #ffd84d; }
@@ -59,7 +65,7 @@ body { margin: 0; }
   --muted-foreground: #b3cfca;
   display: flex;
   flex-wrap: wrap;
-  gap: 0.5rem 1.5rem;
+  gap: 0.5rem 1rem;
   align-items: center;
   justify-content: space-between;
   height: auto;
@@ -71,13 +77,28 @@ body { margin: 0; }
 .toolbar > * { display: flex; gap: 0.4rem; align-items: center; }
 .toolbar button { color: inherit; background: rgb(255 255 255 / 0.12); border-color: transparent; box-shadow: none; }
 .toolbar button.ghost { background: none; }
-.toolbar button:hover { background: rgb(255 255 255 / 0.22); }
+.toolbar button:enabled:hover { background: rgb(255 255 255 / 0.22); }
 .toolbar button[aria-pressed="true"] { color: #2b1d05; background: #f2c260; }
 .toolbar .muted { margin-inline-end: 0.25rem; font-weight: normal; }
 
-.gap { flex: 0 1 20rem; }
+.gap { flex: 1 1 8rem; max-width: 20rem; }
 .gap input { flex: 1; min-width: 0; accent-color: #f2b544; }
 .gap .number { width: 3.9rem; white-space: nowrap; }
+
+.pebbles button { display: grid; gap: 0 0.4rem; place-content: center; justify-items: start; padding: 0 0.5rem; font-size: 0.75rem; line-height: 1.15; }
+.pebbles .stone {
+  grid-row: span 2;
+  align-self: center;
+  width: var(--width);
+  aspect-ratio: 1.08;
+  background: radial-gradient(circle at 32% 26%, white 3%, #b5c0c5 16%, #75828a 60%, #49545a);
+  border-radius: 52% 48% 46% 54%;
+}
+.pebbles .weight { grid-column: 2; font-weight: 600; }
+.pebbles .left { grid-column: 2; font-weight: normal; color: #cfe3df; }
+.pebble-small { --width: 0.55rem; }
+.pebble-medium { --width: 0.85rem; }
+.pebble-large { --width: 1.2rem; }
 
 .about { max-width: min(34rem, 100vw - 2rem); }
 .about > * { margin-block: 0 0.8rem; }
@@ -85,28 +106,58 @@ body { margin: 0; }
 .about h2:focus { outline: none; }
 
 /* A smaller toolbar keeps only its icons, though a screen reader still gets the words. */
-@media (max-width: 62rem) {
+@media (max-width: 75rem) {
   .toolbar { gap: 0.4rem 0.75rem; padding-inline: 0.75rem; }
-  .gap { flex: 1 1 10rem; max-width: 20rem; }
   .switches { gap: 0.1rem; }
   .switches button { padding-inline: 0.6rem; }
   .switches span { position: absolute; width: 1px; overflow: hidden; clip-path: inset(50%); }
 }
 
+/* This keeps it to one row on most sideways phones. */
+@media (min-width: 46.01rem) and (max-width: 58rem) {
+  .toolbar .wide-only, .pebbles .unit { display: none; }
+  .pebbles { gap: 0.25rem; }
+  .pebbles button { gap: 0 0.25rem; padding-inline: 0.35rem; }
+}
+
+/* The gap and the pebbles get a row above the rest, and on an upright phone a row each. */
+@media (max-width: 46rem) {
+  .gap { flex-basis: calc(100% - 20rem); order: -1; max-width: none; }
+  .pebbles { flex: 0 0 18rem; order: -1; }
+  .pebbles button { flex: 1; }
+}
+
+@media (max-width: 32rem) {
+  .gap, .pebbles { flex-basis: 100%; }
+}
+
 @media (max-width: 40rem) {
-  .stage header { inset: 0.75rem 1rem auto; flex-direction: column; }
-  .stage .caption { min-height: 3em; font-size: 0.875rem; }
-  .census { gap: 0; width: min(100%, 25rem); margin: 0; }
-  .census div { flex: auto; align-items: start; min-width: 0; }
-  .census div:last-child { flex: 0 0 2.9rem; }
-  .census dd { font-size: 1.05rem; }
+  .stage header { inset-inline: 1rem; }
+  .figures dd { font-size: 1.05rem; }
   .layouts { gap: 0.3rem; }
   .layouts button { padding-inline: 0.6rem; }
-  .gap { flex-basis: 100%; order: -1; max-width: none; }
+}
+
+@media (max-width: 22.4rem) {
+  .toolbar { column-gap: 0.25rem; }
+  .layouts button, .switches button { padding-inline: 0.4rem; }
+}
+
+/* The figures go under the caption, unless that would put them over the twigs. */
+@media (max-width: 40rem) and (min-height: 30.01rem), (max-width: 32rem) {
+  .stage header { inset-block-start: 0.75rem; flex-direction: column; }
+  .stage .caption { min-height: 3em; font-size: 0.875rem; }
+  .figures { justify-items: start; width: min(100%, 25rem); }
+  .census { gap: 0; width: 100%; margin: 0; }
+  .census div { flex: auto; align-items: start; min-width: 0; }
+  .census div:last-child { flex: 0 0 2.9rem; }
 }
 
 @media (max-height: 30rem) {
-  .stage header { inset-block-start: 0.4rem; }
+  .stage header { inset-block-start: 0.4rem; column-gap: 1rem; }
   .stage h1 { font-size: 1.15rem; }
-  .stage .caption { margin: 0; font-size: 0.8rem; }
+  .stage .caption { margin: 0; font-size: 0.8rem; line-height: 1.25; }
+  .figures dd { font-size: 1.05rem; }
+  .census div { min-width: 2.9rem; }
+  .weights { margin: 0; }
 }

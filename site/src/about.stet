@@ -28,6 +28,22 @@ pub view About(on.close) {
       "With a keyboard, " <kbd>"Tab"</kbd> " to the picture and move with the arrows. "
       <kbd>"Space"</kbd> " pinches and lets go, and " <kbd>"Enter"</kbd> " taps."
     </p>
+    <h3>"Pebbles and the load"</h3>
+    <p>
+      "Set a pebble down with its button, and drag it or pinch it with the keys to move it. One that "
+      "sinks comes back to its button."
+    </p>
+    <p>
+      <strong>"Load"</strong>
+      " is the weight of the pebbles that the ants are holding up, from a twig "
+      "or afloat, counted in ants. A pebble doesn't count while it's pinched, touching a twig, "
+      "directly above one or under water."
+    </p>
+    <p>
+      <strong>"Best"</strong>
+      " is the most that they've carried for five seconds, with nothing pinched. "
+      "Starting over keeps it, and changing the gap clears it."
+    </p>
     <button class="primary" on.click={on.close()}>"Back to the ants"</button>
   </dialog.Dialog>
 }

@@ -1,6 +1,7 @@
-import test_tabs { BrowserTab, TestColor, css, open_blank_tab, wait }
+import test_tabs { BrowserTab, TestColor, becomes_true, css, open_blank_tab, wait }
 
 import ./layouts { Layout }
+import ./point { Point }
 import ./pond { Pond }
 import ./trials { Setting }
 
@@ -489,6 +490,7 @@ test "About explains the ants, and closes again" {
   tab.click("About")
   expect tab.has_text(css("dialog"), "six grips")
   expect tab.has_text(css("dialog"), "Linking ants, in violet")
+  expect tab.has_text(css("dialog"), "is the weight of the pebbles that the ants are holding up")
   tab.click("Back to the ants")
   expect tab.count(css("dialog")) == 0
 }
@@ -600,4 +602,224 @@ test "a finger keeps its pinch when a context menu opens, and so do the keys" {
   tab.key_up("up")
   wait(500ms)
   expect has_ants(tab, 250.0, 55, 90) and has_ants(tab, 0.0, 105, 150)
+}
+
+const pebble_buttons = [".pebble-small", ".pebble-medium", ".pebble-large"]
+
+fn set_down(tab: BrowserTab, size: Str) { tab.click(css(".pebble-{size}")) }
+
+fn pebbles_left(tab: BrowserTab) -> List<Text> { tab.texts(css(".pebbles .left")) }
+
+fn disabled_pebbles(tab: BrowserTab) -> Int {
+  pebble_buttons.count(button => tab.is_disabled(css(button)))
+}
+
+// These are the load and the best, if they show.
+fn weights(tab: BrowserTab) -> List<Text> { tab.texts(css(".weights dd")) }
+
+// Nothing else above the water is gray.
+fn is_stone(tab: BrowserTab, x: F64, y: F64) -> Bool {
+  color = tab.color_at(css(canvas), x, y)
+  color.a == 255 and color.r < 190 and color.b + 15 > color.r and color.b < color.g + 25
+}
+
+// The middle of the stone that shows in this box of pixels.
+fn find_stone(tab: BrowserTab, left: Int, top: Int, right: Int, bottom: Int) -> Point? {
+  var total = Point {}, found = 0.0
+  for y in top..bottom by 6 {
+    for x in left..right by 6 {
+      if not is_stone(tab, F64(x), F64(y)) { continue }
+      total += Point { x: F64(x), y: F64(y) }
+      found += 1.0
+    }
+  }
+
+  if found > 0.0 { total / found } else { none }
+}
+
+test "each pebble's button counts down, and is disabled when it's empty or paused" {
+  set_time_limit(120s)
+  tab = open_toy()
+  expect tab.texts(css(".pebbles .weight")) == ["25 ants", "100 ants", "300 ants"]
+  expect pebbles_left(tab) == ["2 left", "2 left", "2 left"] and weights(tab) == []
+  tab.click("Medium pebble, 100 ants, 2 left")
+  expect tab.texts(css(".weights dt")) == ["load", "best"]
+  wait(2s)
+  tab.click("Medium pebble, 100 ants, 1 left")
+  expect pebbles_left(tab) == ["2 left", "0 left", "2 left"]
+  expect tab.is_disabled(css(".pebble-medium")) and disabled_pebbles(tab) == 1
+  tab.click("Strand")
+  expect pebbles_left(tab) == ["2 left", "2 left", "2 left"] and weights(tab) == []
+  expect disabled_pebbles(tab) == 0
+  tab.click("Pause")
+  expect disabled_pebbles(tab) == 3
+}
+
+test "a bridge carries a pebble, which stops counting when it's picked up or put over a twig" {
+  set_time_limit(600s)
+  tab = open_toy()
+  wait(30s)
+  set_down(tab, "medium")
+  wait(20s)
+  expect weights(tab) == ["100", "100"] and tab.is_visible("A living bridge.")
+  stone = find_stone(tab, 510, 230, 710, 360) else panic("the pebble should be on the bridge")
+  tab.point_at(css(canvas), stone.x, stone.y)
+  tab.pointer_down()
+  expect weights(tab) == ["0", "100"]
+
+  // These are over the heap, and over bare bark.
+  for x in [260.0, 560.0] {
+    point_at(tab, x, 150.0)
+    wait(1s)
+    tab.pointer_up()
+    for _ in 0..12 {
+      wait(500ms)
+      expect weights(tab) == ["0", "100"]
+    }
+
+    rest = find_stone(tab, 800, 150, 1210, 260) else panic("the pebble should be over the twig")
+    expect (rest.x - 610.0 - x).abs() < 50.0
+    tab.point_at(css(canvas), rest.x, rest.y)
+    tab.pointer_down()
+  }
+
+  tab.pointer_up()
+  tab.click("Strand")
+  expect weights(tab) == ["0", "100"]
+  tab.type("Gap between the twigs", "90")
+  expect weights(tab) == []
+}
+
+test "paused time doesn't count toward the best, and a window that moves the gap clears it" {
+  set_time_limit(600s)
+  tab = open_toy()
+  expect becomes_true(40s, () => tab.is_visible("A living bridge."))
+  expect tab.has_text(css(".caption"), "pebble")
+  set_down(tab, "small")
+  wait(2s)
+  tab.click("Pause")
+  wait(10s)
+  expect weights(tab) == ["25", "0"]
+  tab.click("Play")
+  wait(2500ms)
+  expect weights(tab) == ["25", "0"]
+  wait(2500ms)
+  expect weights(tab) == ["25", "25"]
+
+  tab.click("Pause")
+  tab.resize(1000, 726)
+  wait(100ms)
+  expect weights(tab) == ["25", "25"]
+  tab.resize(390, 800)
+  wait(100ms)
+  expect weights(tab) == ["25", "0"]
+}
+
+test "after Clump, a pebble falls past the ants and sinks, and never counts" {
+  set_time_limit(120s)
+  tab = open_toy()
+  tab.click("Clump")
+  set_down(tab, each("small", "large"))
+  always(() => weights(tab).all(figure => figure == "0"), () => wait(5s))
+  expect pebbles_left(tab) == ["2 left", "2 left", "2 left"] and weights(tab) == []
+}
+
+test "a raft carries a small pebble, and a large one sinks through it" {
+  set_time_limit(600s)
+  tab = open_toy()
+  tab.click("Drop")
+  wait(20s)
+  (size, figures_after, left) = each(("small", "25", "1 left"), ("large", "0", "2 left"))
+  set_down(tab, size)
+  wait(20s)
+  expect (weights(tab).first() else "0") == figures_after
+  expect tab.texts(css(".pebble-{size} .left")) == [left] and tab.is_visible("A raft.")
+}
+
+test "a pebble is drawn at its size, in the picture, the strain view and the magnifier" {
+  set_time_limit(120s)
+  tab = open_toy()
+  if each(false, true) { tab.click("Strain") }
+  tab.click("Clump")
+  (size, radius) = each(("small", 14.0), ("medium", 22.0), ("large", 32.0))
+  set_down(tab, size)
+  tab.click("Pause")
+  wait(100ms)
+  expect is_stone(tab, 610.0 + 0.85 * radius, 235.0)
+  expect tab.color_at(css(canvas), 610.0 + 1.15 * radius, 235.0).a == 0
+
+  tab.click("Magnifier")
+  point_at(tab, 0.0, 235.0)
+  wait(100ms)
+  inside = tab.color_at(css(canvas), 610.0 + 2.5 * radius, 235.0)
+  outside = tab.color_at(css(canvas), 610.0 + 3.9 * radius, 235.0)
+  expect is_stone(tab, 610.0 + 2.5 * radius, 235.0) and inside != outside
+}
+
+test "on a phone, the pebbles' buttons and all seven figures show, clear of the twigs" {
+  set_time_limit(120s)
+  (width, height) = each((360, 740), (320, 568), (568, 320), (667, 375), (740, 360), (800, 360))
+  tab = open_toy_at(width, height)
+  set_down(tab, "small")
+  picture = tab.bounding_box(css(canvas))
+  (labels, controls) =
+    (tab.bounding_boxes(css(".figures dl > div")), tab.bounding_boxes(css(".toolbar button")))
+  expect labels.size == 7 and controls.size == 10
+  boxes = labels + controls + [tab.bounding_box(css(".caption")), tab.bounding_box(css(".gap"))]
+  for box in boxes {
+    expect box.x >= 0.0 and box.x + box.width <= F64(width) and box.y + box.height <= F64(height)
+    expect boxes.count(other => other.overlaps(box)) == 1
+  }
+
+  twig_top = picture.height - (670.0 - 225.0) * min(picture.height / 670.0, picture.width / 600.0)
+  header = tab.bounding_box(css(".stage header"))
+  expect header.y + header.height < twig_top and controls.all(box => box.y >= picture.height)
+  expect not tab.overflows_horizontally(css("html"))
+  for button in pebble_buttons { expect not tab.overflows_horizontally(css(button)) }
+}
+
+test "one finger carries a pebble to the top while another pinches, and a resize cuts off neither" {
+  set_time_limit(120s)
+  tab = open_toy_at(360, 740)
+  bottom = tab.bounding_box(css(canvas)).height
+  set_down(tab, "large")
+
+  // The strand's top is at about 285, and there are 0.6 pixels to a unit.
+  tab.finger_down(css(canvas), 180.0, bottom - 0.6 * (670.0 - 250.0), finger: 1)
+  tab.finger_down(css(canvas), 70.0, bottom - 0.6 * (670.0 - 205.0), finger: 2)
+  tab.finger_move(css(canvas), 180.0, 60.0, finger: 1)
+  tab.finger_move(css(canvas), 70.0, 200.0, finger: 2)
+  wait(1s)
+  stone = find_stone(tab, 140, 20, 220, 100) else panic("the pebble should be at the top")
+  expect stone.is_within(10.0, Point { x: 180.0, y: 60.0 })
+  expect has_ants(tab, 70.0 - 610.0, 185, 215)
+
+  tab.press_in("Pause", "enter")
+  tab.resize(800, 360)
+  wait(100ms)
+  expect find_stone(tab, 380, 0, 420, 40) is not none and figures(tab)[..4].sum() == 400
+  for x in 320..480 { expect tab.color_at(css(canvas), F64(x), 0.0).a == 0 }
+}
+
+test "the keys can pick a pebble up, carry it and let it go" {
+  set_time_limit(120s)
+  tab = open_toy()
+  tab.press_in(css(".pebble-large"), "enter")
+
+  // The ring starts on the strand, just under the pebble.
+  tab.focus(css(canvas))
+  tab.key_down("up")
+  wait(300ms)
+  tab.key_up("up")
+  tab.press("space")
+  tab.key_down("up")
+  wait(1200ms)
+  tab.key_up("up")
+  wait(500ms)
+
+  // This box is inside the ring, whose blurred edge is gray too.
+  expect find_stone(tab, 598, 100, 622, 122) is not none and weights(tab) == ["0", "0"]
+  tab.press("space")
+  wait(1500ms)
+  expect find_stone(tab, 598, 100, 622, 122) is none
 }

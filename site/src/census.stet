@@ -6,7 +6,7 @@ import ./pond { Pond, is_wet, tip_level, water_level }
 
 pub table Sight | title: Str              | hint: Str {
   strand        | "A sagging strand."     | "Drag it slowly to stretch it like taffy, or watch the golden ants thicken it."
-  bridge        | "A living bridge."      | "Tap it and it springs back. Pull it slowly and it flows."
+  bridge        | "A living bridge."      | "It springs back from a tap, and flows if it's pulled. Try a pebble on it."
   chain         | "A chain to the water." | "Free ants climb it to wherever it's strained."
   heap          | "A clump afloat."       | "Give it a moment, and it will spread out into a raft."
   raft          | "A raft."               | "Pinch it and draw a chain up to a twig."

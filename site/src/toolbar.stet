@@ -4,6 +4,7 @@ import icons { Icon }
 import ./about { About }
 import ./hands
 import ./layouts { Layout }
+import ./pebble { Kind }
 import ./toy
 
 // The pointer left the picture on its way to the button, so the glass would start at the edge.
@@ -36,6 +37,9 @@ pub view Toolbar() {
       />
       <span class="number">"{toy.gap_mm} mm"</span>
     </label>
+    <div class="pebbles" role="group" aria-label="Pebbles">
+      for kind in Kind.all { <PebbleButton kind={kind}/> }
+    </div>
     <div class="switches">
       <button
         class="ghost"
@@ -66,4 +70,20 @@ pub view Toolbar() {
     </div>
   </footer>
   if @shows_about { <About on.close={@shows_about = false}/> }
+}
+
+view PebbleButton(kind: Kind) {
+  live left = toy.world.colony.spares(kind).size
+
+  <button
+    class="pebble-{kind.name}"
+    aria-label="{kind.label} pebble, {kind.weight} ants, {@left} left"
+    data-tip="Set down a {kind.name} pebble, as heavy as {kind.weight} ants"
+    disabled={@left == 0 or toy.is_paused}
+    on.click={toy.set_down(kind)}
+  >
+    <span class="stone"></span>
+    <span class="weight">{kind.weight}<span class="unit">" ants"</span></span>
+    <span class="left">"{@left} left"</span>
+  </button>
 }

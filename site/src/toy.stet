@@ -2,6 +2,7 @@
 import ./camera { Camera }
 import ./census { Census }
 import ./layouts { Layout }
+import ./pebble { Kind }
 import ./point { Point }
 import ./pond { Pond, shortest_twig, units_per_mm }
 import ./world { World, tick_seconds }
@@ -11,7 +12,7 @@ const most_ticks_per_frame = 3.0
 
 pub const narrowest_gap_mm = 30
 
-pub var world = new_world(:strand, Pond {})
+pub var world = World(:strand, Pond {}, new_seed())
 pub var census = take_census()
 pub var is_paused = false
 pub var shows_strain = false
@@ -26,6 +27,11 @@ var seconds_owed = 0.0
 pub live widest_gap_mm = min(room_mm(shortest_twig), 180)
 pub live gap_mm = min(@chosen_gap_mm else min(room_mm(150.0), 100), @widest_gap_mm)
 
+// Unlike the counts, these seldom change, so they're always up to date.
+pub live load = @world.load()
+pub live best = @world.best.weight
+pub live shows_load = not @world.colony.pebbles.is_empty() or @best > 0
+
 live wanted_pond = Pond {
   half_width: @camera.half_width(),
   top: @camera.top_for(@world.colony.pond),
@@ -36,7 +42,7 @@ fn room_mm(twig_length: F64) -> Int {
   (2.0 * (@camera.half_width() - twig_length) / units_per_mm).to_int_clamped()
 }
 
-fn new_world(layout: Layout, pond: Pond) -> World { World(layout, pond, Random.below(1_000_000)) }
+fn new_seed() -> Int { Random.below(1_000_000) }
 
 fn take_census() -> Census { Census(@world.colony, @world.ants) }
 
@@ -66,12 +72,16 @@ pub fn follow_window() { @world.reshape(@wanted_pond) }
 pub fn place_at(x: F64, y: F64) -> Point { @camera.taking_in(@world.colony.pond).place_at(x, y) }
 
 pub fn start_over(layout: Layout) {
-  @world = new_world(layout, @wanted_pond)
+  follow_window()
+  @world.start_over(layout, new_seed())
   @census = take_census()
   @is_paused = false
 }
 
-pub fn set_gap(mm: Int) { @chosen_gap_mm = max(mm, narrowest_gap_mm) }
+pub fn set_gap(mm: Int) {
+  @chosen_gap_mm = max(mm, narrowest_gap_mm)
+  follow_window()
+}
 
 pub fn toggle_strain() { @shows_strain = not @shows_strain }
 pub fn toggle_magnifier() { @is_magnifying = not @is_magnifying }
@@ -92,13 +102,17 @@ pub fn advance(seconds: F64) {
   }
 }
 
-// Pinches and taps do nothing while it's paused, or they'd pile up and all land at once.
+// Pinches, taps and pebbles do nothing while it's paused, or they'd pile up and all land at once.
 pub fn pinch(id: Int, place: Point) {
   if not @is_paused { @world.pinch(id, place) }
 }
 
 pub fn tap(place: Point) {
   if not @is_paused { @world.tap(place) }
+}
+
+pub fn set_down(kind: Kind) {
+  if not @is_paused { @world.set_down(kind) }
 }
 
 pub fn aim(id: Int, place: Point) { @world.aim(id, place) }

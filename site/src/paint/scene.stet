@@ -7,6 +7,7 @@ import ../world { World }
 import ./ants
 import ./bodies { Sheet }
 import ./marks
+import ./pebbles
 import ./puddle
 import ./strain
 import ./strokes { Pen, circle, fill, stroke }
@@ -24,7 +25,12 @@ pub fn paint(pen: Pen, sheet: Sheet, world: World, camera: Camera, options: Opti
   proved require camera.shows(world.colony.pond)
   claim if options.shows_strain { strain.paint called } else { ants.paint called }
 
+  // The pebbles are painted first, so none can hide an ant.
+  claim before ants.paint(_, _, _) { pebbles.paint called }
+  claim before strain.paint(_, _) { pebbles.paint called }
+
   twigs.paint(pen, world.colony.pond)
+  pebbles.paint(pen, world.colony.pebbles)
   if options.shows_strain {
     strain.paint(pen, world)
   } else {
@@ -47,6 +53,7 @@ fn paint_magnifier(pen: Pen, glass: Magnifier, world: World, camera: Camera, opt
   pen.scale(magnification, magnification)
   pen.translate(-glass.focus.x, -glass.focus.y)
   twigs.paint(pen, world.colony.pond)
+  pebbles.paint(pen, world.colony.pebbles)
   if options.shows_strain { strain.paint(pen, world) } else { paint_close_up(pen, glass, world) }
   puddle.paint(pen, world, camera)
   pen.restore()
