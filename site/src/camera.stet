@@ -49,13 +49,14 @@ pub fn Camera.taking_in(self, shown: Pond) -> Camera {
   }
 }
 
-// Whether every place where an ant can be is on the canvas. No window is outside these sizes.
+// Whether every place where an ant or a pebble can be is on the canvas. No window is outside these
+// sizes.
 pub spec fn Camera.shows(self, shown: Pond) -> Bool {
   if 50.0 <= @width <= 100_000.0 and 50.0 <= @height <= 100_000.0 {
     @place_at(0.0, 0.0).x <= -shown.half_width
       and shown.half_width <= @place_at(@width, 0.0).x
       and @place_at(0.0, 0.0).y <= shown.top
-      and pond.deepest <= @place_at(0.0, @height).y
+      and pond.height <= @place_at(0.0, @height).y
   } else {
     true
   }

@@ -91,6 +91,36 @@ pub proof fn keeps_to_the_brief(colony: Colony) {
   }
 }
 
+// Each of the six pebbles is either out or at its button, and there are two of each size.
+pub proof fn no_pebble_is_lost(colony: Colony, kind: Kind) {
+  claim colony.spares(kind).size + colony.pebbles.count(pebble => pebble.id.kind == kind) == 2
+
+  (first, second) = match kind {
+    :small => (PebbleId.first_small, PebbleId.second_small)
+    :medium => (PebbleId.first_medium, PebbleId.second_medium)
+    :large => (PebbleId.first_large, PebbleId.second_large)
+  }
+
+  counts_add_up(colony.pebbles, kind, first, second)
+  prove colony.pebbles.count(pebble => pebble.id == first)
+    == if find(first, colony.pebbles) is none { 0 } else { 1 }
+  prove colony.pebbles.count(pebble => pebble.id == second)
+    == if find(second, colony.pebbles) is none { 0 } else { 1 }
+  prove colony.spares(kind).size
+      == (if find(first, colony.pebbles) is none { 1 } else { 0 })
+        + (if find(second, colony.pebbles) is none { 1 } else { 0 }) by {
+    cases kind
+  }
+}
+
+proof fn counts_add_up(pebbles: [Pebble], kind: Kind, first: PebbleId, second: PebbleId) {
+  require first != second, every id: PebbleId { (id.kind == kind) == (id == first or id == second) }
+  claim pebbles.count(pebble => pebble.id.kind == kind)
+    == pebbles.count(pebble => pebble.id == first) + pebbles.count(pebble => pebble.id == second)
+
+  if pebbles.size > 0 { counts_add_up(pebbles[1..], kind, first, second) }
+}
+
 // The harm that the rule about reach is there to prevent. It doesn't rely on how reach is measured.
 pub proof fn no_leg_is_overstretched(pond: Pond, one: Point, other: Point) {
   require pond.is_safe(one), pond.is_safe(other)
@@ -173,9 +203,18 @@ pub fn Colony.move(edit self, pond: Pond, places: [Point], moved: [Pebble] = [])
   claim identical(@grips, (old @grips).filter(grip => grip.is_in_reach(@places, @pebbles, pond)))
 
   safe_places = places.map(place => pond.nearest_safe_place(place))
-  pebbles = @pebbles
-    .map(pebble => (find(pebble.id, moved) else pebble).kept_in(pond))
-    .filter(pebble => not pebble.has_sunk())
+  var pebbles = List<Pebble>()
+  for done, before in @pebbles {
+    invariant every id: PebbleId {
+      pebbles.count(pebble => pebble.id == id) <= @pebbles[..done].count(pebble => pebble.id == id)
+    }
+
+    invariant every pebble in pebbles { pebble.is_in(pond) }
+
+    after = (find(before.id, moved) else before).kept_in(pond)
+    if not after.has_sunk() { pebbles.push(after) }
+  }
+
   grips = @grips.filter(grip => grip.is_in_reach(safe_places, pebbles, pond))
   self = Colony { pond, places: safe_places, grips, pebbles }
 }
@@ -191,9 +230,29 @@ pub fn Colony.move_top(edit self, goal: Top) {
 
   var top = goal
   for place in @places { top = min(top, max(place.y - leg_length, @pond.top)) }
-  for pebble in @pebbles {
+  spec above_ants = top
+  for done, pebble in @pebbles {
+    invariant pond.highest_top <= top <= above_ants
+    invariant every seen in @pebbles[..done] {
+      top <= max(seen.place.y - seen.radius() - leg_length, @pond.top)
+    }
+
+    invariant top == above_ants
+      or any seen in @pebbles { seen.place.y - seen.radius() - leg_length <= top }
+
     top = min(top, max(pebble.place.y - pebble.radius() - leg_length, @pond.top))
   }
 
+  prove every pebble in @pebbles { top + pebble.radius() <= pebble.place.y } by {
+    stays_under(top, pebble.place.y, pebble.radius(), @pond.top)
+  }
+
   @pond.top = top
+}
+
+// Rounding can't use up the leg's length that's left above a pebble.
+proof fn stays_under(top: F64, y: F64, radius: F64, old_top: F64) {
+  require -1e9 <= top, -1e9 <= old_top <= 10.0, 14.0 <= radius <= 32.0
+  require old_top + radius <= y <= 670.0, top <= max(y - radius - 13.0, old_top)
+  claim top + radius <= y
 }

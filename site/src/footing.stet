@@ -1,6 +1,7 @@
 // What a free ant is standing on: other ants, a pebble, a twig or the water.
 import ./ant { Ant }
 import ./colony { AntId, Colony }
+import ./pebble { Pebble }
 import ./point { Point }
 import ./pond { Pond, twig_radius, water_level }
 import ./survey { Survey }
@@ -33,7 +34,13 @@ pub fn find(ant: AntId, ants: [Ant], colony: Colony, survey: Survey) -> Footing?
     if back.overhang < best.overhang { best = back }
   }
 
-  for pebble in colony.pebbles {
+  spec has_footing_already = not (best.overhang > longest_step)
+  for done, pebble in colony.pebbles {
+    invariant if has_footing_already { not (best.overhang > longest_step) }
+    invariant every seen in colony.pebbles[..done] {
+      if is_by_pebble(place, seen) { not (best.overhang > longest_step) }
+    }
+
     stone = footing_on(pebble.place - place, pebble.radius() + 5.0, pebble.velocity)
     if not pebble.is_sinking() and stone.overhang < best.overhang { best = stone }
   }
@@ -41,11 +48,13 @@ pub fn find(ant: AntId, ants: [Ant], colony: Colony, survey: Survey) -> Footing?
   if best.overhang > longest_step { none } else { best }
 }
 
-// Whether an ant is on or just beside the water, a twig or a linked neighbor's back.
+// Whether an ant is on or just beside the water, a twig, a linked neighbor's back or a pebble that
+// isn't sinking.
 pub spec fn has_something_underfoot(ant: AntId, colony: Colony, survey: Survey) -> Bool {
   place = colony.places[ant]
   is_by_ground(place, colony.pond)
-    or any other in survey.around[ant].near { is_by_back(place, colony.places[other]) }
+    or (any other in survey.around[ant].near { is_by_back(place, colony.places[other]) })
+    or any pebble in colony.pebbles { is_by_pebble(place, pebble) }
 }
 
 spec fn is_by_ground(place: Point, pond: Pond) -> Bool {
@@ -53,6 +62,10 @@ spec fn is_by_ground(place: Point, pond: Pond) -> Bool {
 }
 
 spec fn is_by_back(place: Point, back: Point) -> Bool { (back - place).length() <= 24.0 }
+
+spec fn is_by_pebble(place: Point, pebble: Pebble) -> Bool {
+  pebble.place.y <= water_level and (pebble.place - place).length() <= pebble.radius() + 14.0
+}
 
 fn footing_on(offset: Point, radius: F64, velocity: Point) -> Footing {
   Footing { velocity, overhang: offset.length() - radius, inward: offset.unit() }

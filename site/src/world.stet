@@ -77,6 +77,10 @@ pub fn World.tick(edit self) {
   // However the window changes, the ants are left about six body lengths of each twig to hold.
   claim @colony.pond.gap / 2.0 + 100.0 <= @colony.pond.half_width
 
+  // A best is never lost in play, and isn't earned while anything is pinched.
+  claim @best.weight >= old @best.weight
+  claim if (any fingers in @pinches { not fingers.is_empty() }) { @best.weight == old @best.weight }
+
   // Only `reshape` lowers the top, so it never comes down on an ant.
   claim @colony.pond.top == old @colony.pond.top
 
