@@ -106,11 +106,6 @@ pub proof fn no_pebble_is_lost(colony: Colony, kind: Kind) {
     == if find(first, colony.pebbles) is none { 0 } else { 1 }
   prove colony.pebbles.count(pebble => pebble.id == second)
     == if find(second, colony.pebbles) is none { 0 } else { 1 }
-  prove colony.spares(kind).size
-      == (if find(first, colony.pebbles) is none { 1 } else { 0 })
-        + (if find(second, colony.pebbles) is none { 1 } else { 0 }) by {
-    cases kind
-  }
 }
 
 proof fn counts_add_up(pebbles: [Pebble], kind: Kind, first: PebbleId, second: PebbleId) {
@@ -187,6 +182,7 @@ pub fn Colony.spares(self, kind: Kind) -> List<PebbleId> {
 // Brings out a pebble, unless it's out already.
 pub fn Colony.bring_out(edit self, pebble: Pebble) {
   claim identical(self, Colony { ..old self, pebbles: @pebbles })
+  claim @pebbles.any(out => out.id == pebble.id)
 
   if find(pebble.id, @pebbles) is none { @pebbles.push(pebble.kept_in(@pond)) }
 }

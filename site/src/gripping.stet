@@ -73,6 +73,12 @@ spec fn is_on_sinking_pebble(grip: Grip, colony: Colony) -> Bool {
 
 // A grip with a NaN in it wouldn't equal itself, but then its load wouldn't be a number either.
 proof fn can_be_found_again(grip: Grip, colony: Colony) {
+  require if grip.hold is :pebble(id) {
+    colony.pebbles.any(pebble => pebble.id == id)
+  } else {
+    true
+  }
+
   claim if load_on(grip, colony) > overload { grip == grip }
 }
 

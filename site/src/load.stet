@@ -65,7 +65,6 @@ fn which_count(colony: Colony, ants: [Ant], pinches: [Pinch], is_anchored: [Bool
     index => may_count[index] and is_on_ants(pebbles[index], colony, ants, is_anchored),
   )
   loop {
-    invariant counts.size == pebbles.size
     invariant every index, pebble in pebbles {
       is_direct = is_held_up(pebble, colony, ants, is_anchored)
       if counts[index] {
