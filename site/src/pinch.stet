@@ -1,6 +1,6 @@
 // A pinch of ants, or a pebble, between someone's fingers.
 import ./colony { AntId }
-import ./pebble { Pebble, PebbleId }
+import ./pebble { Pebble, PebbleId, find }
 import ./point { Point }
 import ./pond { Pond, water_level }
 
@@ -33,6 +33,11 @@ pub data Pinch {
 pub fn Pinch.holds(self, ant: Int) -> Bool { @held.any(held => held.ant == ant) }
 
 pub fn Pinch.holds_pebble(self, id: PebbleId) -> Bool { @pebble is some(held) and held.id == id }
+
+// One that's caught just as it sinks can still go back to its button.
+pub fn Pinch.has_lost_pebble(self, pebbles: [Pebble]) -> Bool {
+  @pebble is some(held) and find(held.id, pebbles) is none
+}
 
 pub fn Pinch.is_empty(self) -> Bool { @held.is_empty() and @pebble is none }
 

@@ -98,6 +98,7 @@ pub fn World.tick(edit self) {
   widening = (pond.gap - @colony.pond.gap) / tick_seconds
   (places, pebbles) = motion.advance(edit @ants, @colony, survey, @pinches, widening, tick_seconds)
   @colony.move(pond, places, moved: pebbles)
+  @pinches.retain(fingers => not fingers.has_lost_pebble(@colony.pebbles))
   crawling.free_idle_ants(edit @ants, edit @colony, survey, edit @rng, tick_seconds)
   for edit ant in @ants { ant.pass_time(tick_seconds) }
   is_fair_try = @pinches.all(fingers => fingers.is_empty()) and pond.gap == @wanted_pond.gap

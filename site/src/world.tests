@@ -472,3 +472,16 @@ test "pebbles on a twig are swept in by a narrower window, and stay whole in the
   expect world.colony.pebbles.size == 2
   expect world.colony.pebbles.all(pebble => pebble.place.x + pebble.radius() <= 290.0)
 }
+
+test "a pebble that's caught too late sinks, and the pinch doesn't get it when it's next out" {
+  var world = world_after(0.0, :clump)
+  place = Point { y: 641.5 }
+  world.colony.bring_out(Pebble { id: :first_small, place, velocity: Point { y: 1200.0 } })
+  world.pinch(1, place)
+  expect world.pinches[0].holds_pebble(:first_small)
+  world.tick()
+  expect world.colony.pebbles.is_empty()
+  world.set_down(:small)
+  run(edit world, 0.2)
+  expect world.pinches.is_empty() and world.colony.pebbles[0].place.y < 250.0
+}
