@@ -1,5 +1,5 @@
 // Prints how often each behavior shows, over a hundred seeds, and fails if any is too rare. Run it
-// after a change to how the ants behave. It takes about ten minutes.
+// after a change to how the ants behave. It takes about a quarter of an hour.
 import parallel
 
 import /site/src/layouts { Layout }

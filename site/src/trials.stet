@@ -26,6 +26,7 @@ pub table Behavior | layout: Layout {
   flows            | :strand
   bears_medium     | :strand
   bears_large      | :strand
+  sags             | :strand
   gives_way        | :strand
   rafts            | :ball
   chains           | :ball
@@ -36,16 +37,16 @@ pub table Behavior | layout: Layout {
 
 // How many trials in a hundred should show a behavior, or none if it isn't expected there.
 pub table least_percent(setting: Setting, behavior: Behavior) -> Int? {
-  // A strand is a bridge from the start, too stout to stretch.
-  :narrowest | :thickens or :flows => none
+  // A strand is a bridge from the start, too stout to stretch, and it can carry every pebble.
+  :narrowest | :thickens or :flows                => none
+  :narrowest | :sags or :gives_way                => none
+  // A shorter bridge is stiffer and stronger.
+  :phone     | :sags or :gives_way                => 65
   // There are barely enough ants for this gap.
-  :widest    | :spans              => 70
-  :widest    | :thickens           => 80
-  // The pebbles' rates are only promised for a laptop.
-  :laptop    | :bears_medium or :bears_large or :gives_way or :floats_small or :sinks_large => 90
-  _          | :bears_medium or :bears_large or :gives_way or :floats_small or :sinks_large => none
-  _          | :spans              => 90
-  _          | _                   => 95
+  :widest    | :spans                             => 70
+  :widest    | :thickens or :bears_large or :sags => 80
+  _          | :spans or :bears_large or :sags or :gives_way => 90
+  _          | _                                  => 95
 }
 
 // Returns the behaviors that showed, of those that are tried from this layout.
@@ -77,7 +78,8 @@ fn try_strand(take world: World) -> List<Outcome> {
   (medium, large) = (level_with(:medium, world), level_with(:large, world))
   sags_farther = large is some(lower) and medium is some(higher) and lower > higher
   outcomes.push(Outcome { behavior: :bears_medium, has_shown: medium is not none })
-  outcomes.push(Outcome { behavior: :bears_large, has_shown: sags_farther })
+  outcomes.push(Outcome { behavior: :bears_large, has_shown: large is not none })
+  outcomes.push(Outcome { behavior: :sags, has_shown: sags_farther })
   outcomes.push(Outcome { behavior: :gives_way, has_shown: gives_way(world) })
   outcomes
 }
