@@ -81,6 +81,9 @@ body { margin: 0; }
 .toolbar button[aria-pressed="true"] { color: #2b1d05; background: #f2c260; }
 .toolbar .muted { margin-inline-end: 0.25rem; font-weight: normal; }
 
+.switches { gap: 0.1rem; }
+.switches button { padding-inline: 0.55rem; }
+
 .gap { flex: 1 1 8rem; max-width: 20rem; }
 .gap input { flex: 1; min-width: 0; accent-color: #f2b544; }
 .gap .number { width: 3.9rem; white-space: nowrap; }
@@ -108,8 +111,6 @@ body { margin: 0; }
 /* A smaller toolbar keeps only its icons, though a screen reader still gets the words. */
 @media (max-width: 75rem) {
   .toolbar { gap: 0.4rem 0.75rem; padding-inline: 0.75rem; }
-  .switches { gap: 0.1rem; }
-  .switches button { padding-inline: 0.6rem; }
   .switches span { position: absolute; width: 1px; overflow: hidden; clip-path: inset(50%); }
 }
 
