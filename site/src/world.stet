@@ -126,6 +126,7 @@ fn World.ripple(edit self) {
 pub fn World.reshape(edit self, pond: Pond) {
   claim identical(@colony.places, old @colony.places)
   claim identical(@colony.grips, old @colony.grips)
+  claim identical(@colony.pebbles, old @colony.pebbles)
   claim @colony.pond.top <= pond.top
   claim @best.weight == if pond.gap == old @wanted_pond.gap { old @best.weight } else { 0 }
 
