@@ -5,6 +5,7 @@ Four hundred fire ants hang between two twigs above a puddle, linked into a mate
 - **Drag** to pinch some ants and draw them out. A quick yank tears off a handful. On a touch screen, each finger has its own pinch.
 - **Click** to tap them.
 - **With a keyboard,** Tab to the picture. The arrows move, Space pinches and lets go, and Enter taps.
+- **The three pebble buttons** set one down, to see what the ants can carry. Pinch it to move it.
 - **Strand, Clump and Drop** start over, and **Gap** moves the twigs. **Strain** shows every grip and where the free ants are heading, and **Magnifier** looks closely.
 
 It's written in Stet, whose pages are experimental. It has been tried only in Chromium.
@@ -20,18 +21,22 @@ The physics only proposes moves and grips. A small type, `Colony`, decides, so i
 
 | Rule | What's proved | What's only tested |
 |-|-|-|
-| No ant has more than six grips. | That, counting the grips that others have on it. `Colony` never refuses a grip if there are legs to spare and they reach. Each ant is posed with six legs. | Ants ask for grips, nearest first. A free ant holds nothing. |
-| An ant holds only what its legs reach. | Every grip is in reach, and a move drops just those that no longer are. Each grip is posed with a foot on the twig, or with two feet that meet halfway between its ants. | The measuring of distances and of the twigs' places. The legs that are drawn aren't too long. |
-| An overloaded hold is released. | Before the ants move, every tick releases all the holds that it finds overloaded, on ants and on twigs. Letting go drops just the grips that it's asked to. | How a load is worked out, and its limit. A new hold isn't overloaded. One that a move overloads is gone a tick later. A lighter one isn't dropped as overloaded. |
-| Free ants head for the most strained place that they can sense. | The search finds the most strained ant in range, and finds none only if no strain there is strong enough to sense. Before the ants move, every tick turns each free ant that has a footing to face that one. It has a footing if it's on or just beside a twig, the water or one of its linked neighbors. | Finding those neighbors, and the nearest place on a twig. The tick then takes the ant that way, and one in the air falls. A hanging strand is more strained than the heaps at its ends. |
-| The number of ants never changes. | There are always 400, and each is counted once, as holding, straining, free or linking according to its state. The coat that's chosen for an ant, in the picture and the magnifier, goes by its count, so it's gold only for a free one. The picture and the strain view each call their painter for every ant. Each frame's camera takes in the whole pond, from edge to edge and from its top to the water, on a canvas from 50 to 100,000 pixels a side. | The page shows the counts, and all five figures fit on a phone. The painters put an ant where it is, in its color, and the strain view's colors follow the counts. The magnifier shows those under it. |
+| No ant has more than six grips. | That, counting the grips that others have on it, and those on pebbles. `Colony` never refuses a grip if there are legs to spare and they reach. Each ant is posed with six legs. | Ants ask for grips, nearest first. A free ant holds nothing. |
+| An ant holds only what its legs reach. | Every grip is in reach, and a move drops just those that no longer are. Each grip is posed with a foot on the twig or the pebble, or with two feet that meet halfway between its ants. | The measuring of distances and of the twigs' places. The legs that are drawn aren't too long. |
+| An overloaded hold is released. | Before the ants move, every tick releases all the holds that it finds overloaded, on ants, twigs and pebbles. Letting go drops just the grips that it's asked to. | How a load is worked out, and its limit. A new hold isn't overloaded. One that a move overloads is gone a tick later. A lighter one isn't dropped as overloaded. |
+| Free ants head for the most strained place that they can sense. | The search finds the most strained ant in range, and finds none only if no strain there is strong enough to sense. Before the ants move, every tick turns each free ant that has a footing to face that one. It has a footing if it's on or just beside a twig, the water, a pebble that isn't sinking or one of its linked neighbors. | Finding those neighbors, and the nearest place on a twig. The tick then takes the ant that way, and one in the air falls. A hanging strand is more strained than the heaps at its ends. |
+| The number of ants never changes. | There are always 400, and each is counted once, as holding, straining, free or linking according to its state. The coat that's chosen for an ant, in the picture and the magnifier, goes by its count, so it's gold only for a free one. The picture and the strain view each call their painter for every ant. Each frame's camera takes in the whole pond, from edge to edge and from its top to the bottom of the water, on a canvas from 50 to 100,000 pixels a side. | The page shows the counts, and all seven figures fit on a phone. The painters put an ant where it is, in its color, and the strain view's colors follow the counts. The magnifier shows those under it. |
 | No ant is hurt. | No ant leaves the pond's bounds, and its middle never goes more than half a millimeter below the water's level. Every tick leaves 25 mm of each twig inside those bounds. No tick moves the pond's top, and fitting it to the window moves no ant and breaks no grip. | Under rough handling, none jumps, and none is left crushed. The water bears a raft up. A strand stays on the twigs when the window is narrowed. Ants that are high up when it gets shorter fall just as they would have. |
+| No pebble hurts an ant. | The bounds above hold whatever the pebbles do. Before the ants move, every tick releases all the grips on a pebble that's sinking. Each frame calls the pebbles' painter before the ants'. | No ant grips a sinking pebble afresh. After rough play, or being rammed with all six, no ant is crushed and no linked one is inside a pebble two seconds later. |
+| Each pebble is either out or at its button. | For each size, those that are out and those that are left come to two. Starting over returns them all. The whole of each one that's out is inside the pond, and so in each frame's camera, and fitting the pond to the window moves none. | The buttons show what's left, and set one down in the right place. One that sinks returns. How they fall, rest and are handled, and how they're drawn. |
+| The load is the weight of just those pebbles that the ants are holding up. | It adds up each pebble that counts, once. One counts exactly when the rules below say so, given which ants are joined to a twig or afloat. | Finding those ants, against a slow model. The measuring of distances, and the weights themselves. The page shows it. |
+| Best is the most that the load has stayed at or above for five seconds. | Once it has been given 300 loads without a break, it's at least the least of them, and it never rises beyond that. No tick lowers it, or raises it while anything is pinched. Starting over keeps it, and a new gap clears it. | Each tick gives it the load. A pinch restarts the five seconds, and a pause only holds them up. The page shows it. |
 
 That no spot on a twig lies beyond its tip is checked at run time, wherever the compiler can't prove it. Everything else is only tested: the behaviors below, how high a pinch reaches, the captions, the rest of the drawing and the controls. The scripts in test/ show in Chromium that the picture comes back after its GPU crashes, and that the mouse lets go at a right click or a move with no button down. No real menu is shown there, and a finger's long press is only a made-up event, so that fix is untested on a real phone.
 
 ## The pebbles
 
-There are six, two of each size: 7 mm across and as heavy as 25 ants, 11 mm and 100, and 16 mm and 300. Each is either out or at its button. With none out, the ants behave as if there were none.
+There are six, two of each size: 7 mm across and as heavy as 25 ants, 11 mm and 100, and 16 mm and 300. Each is either out or at its button. With none out, the ants behave exactly as they did before there were pebbles, which a test checks against three recorded runs.
 
 - A button sets one down in the middle of the gap, on the topmost ants or pebble there, or else drops it from the twigs' height. It's disabled when none is left, and while paused. One that sinks returns to its button, and starting over returns them all.
 - A press on a pebble picks it up, and no ants. A tap knocks it. Pebbles rest on ants, twigs and each other, and stay in the picture.
@@ -40,9 +45,19 @@ There are six, two of each size: 7 mm across and as heavy as 25 ants, 11 mm and 
 - **Load** is the weight of the pebbles that rest on, or are gripped by, ants that are joined to a twig or afloat, and of those that rest on a pebble that counts. One never counts while it's pinched, touching a twig, directly above a twig or wholly under water.
 - **Best** is the most that the load has stayed at or above for five seconds of play, with nothing pinched. Starting over keeps it, and a change of gap clears it. Both figures show while a pebble is out or there's a best.
 
+Where the ticket was silent:
+
+- Only linked ants bear a pebble, so a button ignores free ones, and also a pebble that's wholly under water. The ants take the weight gradually, over two seconds. If the pile would reach above the picture, that's drawn back to make room.
+- A press within 1.5 mm of a pebble is on it. A second press takes it from the first. A pinch that's swept over one doesn't pick it up, and leaves any ant that's walking on its face.
+- A pebble that's carried passes in front of the twigs, and can't be held under water. If it's let go with its middle on the wood, it ends up on top. Pebbles don't roll or bounce, so they can be piled up, and they ride on a twig that moves.
+- An ant with no leg to spare frees one to grip a pebble. One that a pebble presses hard trades its grips faster, which is how too great a weight works through. A medium pebble stays on a raft for a minute about half the time.
+- A pebble is sinking once its middle is under water, and returns when it reaches the bottom of the picture. It's directly above a twig if its middle is. One that hangs beneath a twig can count. It touches what's within a quarter of a millimeter, and rests on that only if it's lower down.
+- A pinch that holds nothing doesn't stop the five seconds, but a click on the ants or a pebble pinches them for a moment, and so restarts them.
+- The gap also changes when it follows the window, as when a phone is turned, and that clears the best too. The next five seconds start when the twigs have stopped.
+
 ## How often the behaviors show
 
-The material is chaotic, and the page picks a new seed each time. This is how many of 100 seeds showed each behavior. `stet test` tries six of them, and `stet build slow/trials.stet -o tmp/trials && tmp/trials` tries them all, in about ten minutes on four cores. Run that after a change to how the ants behave.
+The material is chaotic, and the page picks a new seed each time. This is how many of 100 seeds showed each behavior. `stet test` tries six of them, and `stet build slow/trials.stet -o tmp/trials && tmp/trials` tries them all, in about a quarter of an hour on four cores. Run that after a change to how the ants behave.
 
 | | Laptop, 100 mm | Phone, 70 mm | 30 mm | 180 mm |
 |-|-:|-:|-:|-:|
@@ -54,14 +69,20 @@ The material is chaotic, and the page picks a new seed each time. This is how ma
 | A dropped ball spreads into a raft | 100 | 100 | 100 | 100 |
 | A chain can be drawn from that to a twig | 100 | 100 | 100 | 100 |
 | A clump can be drawn across, and stays | 96 | 100 | 100 | 86 |
+| After 30 seconds, the span carries a medium pebble for 20 more | 100 | 100 | 100 | 100 |
+| It carries a large one instead | 97 | 100 | 100 | 90 |
+| It does, and sags farther than for the medium one | 97 | 79 | | 90 |
+| Under all six it tears or drops one within 30 seconds, and no ant is hurt | 98 | 72 | | 100 |
+| A raft carries a small pebble for 20 seconds | 100 | 100 | 100 | 100 |
+| A large one sinks through it within a minute | 100 | 100 | 100 | 100 |
 
-At 30 mm the strand is a stout bridge from the start, so the blanks aren't expected. At 180 mm there are barely enough ants, and a strand can take minutes to become a bridge. The other tests of behavior are examples, with fixed seeds.
+At 30 mm the strand is a stout bridge from the start, which usually carries all six pebbles, so the blanks aren't expected. A phone's bridge is stiffer and stronger than a laptop's too. At 180 mm there are barely enough ants, and a strand can take minutes to become a bridge. The other tests of behavior are examples, with fixed seeds.
 
 ## Where the brief was silent
 
 - Two ants hook claw to claw, so a grip takes a leg of each. An ant that's walking or being pinched needs no grip for that.
 - An ant senses strain up to about nine body lengths away. With none to sense, a free ant roams, and at an edge it follows the edge. When it arrives, or has searched for 12 seconds, it steps to the nearest room and links up. Meanwhile it's violet, and counted as linking.
-- The figures are counted twice a second, and at Pause, so they can be a moment behind the colors.
+- The ants and the grips are counted twice a second, and at Pause, so those figures can be a moment behind the colors. The load and the best are always up to date.
 - The ants follow a few more habits, which were tuned by eye and aren't taken from real ones. They heave along a pull, and they trade grips faster when they're handled or afloat. Where a span is thin, a calm ant keeps a hold that bears weight. A free ant wades, but doesn't dive.
 - Squeezing isn't hurt, so long as the ants spring back within two seconds of being let go. Several fingers on one spot can pack them up to three times as tightly as usual.
 - The slider goes to 180 mm, as its hard end. There are barely enough ants for that, and about one strand in fifteen parts when that gap is closed again.
@@ -70,7 +91,7 @@ At 30 mm the strand is a stout bridge from the start, so the blanks aren't expec
 - The ripples are only for show, and don't move the ants, so one can wash over them.
 - The pond is 500 mm wide at most, so in a wider window a pinch stops short of the sides.
 - The pond follows the window's width, and takes a moment to catch up with a resize. Until it has, the picture is drawn back to show all of it. While the page is paused, the edges and the twigs wait for Play.
-- The pond is as tall as the picture, so a pinch gets as near to the top in any window. The twigs, the water and the starts keep their height above the bottom. If the window gets shorter, the top waits for any ants that are above it, held or falling, and the picture is drawn back until they've come down.
+- The pond is as tall as the picture, so a pinch gets as near to the top in any window. The twigs, the water and the starts keep their height above the bottom. If the window gets shorter, the top waits for any ants or pebbles that are above it, held or falling, and the picture is drawn back until they've come down.
 - A context menu ends the mouse's pinch with no tap, and so does a move with no button down. A pen counts as a mouse. The fingers and the keys keep their pinches, and a finger's long press on the picture opens no menu.
 - If the browser loses the canvases and restores them, the picture is painted afresh, even while it's paused.
 - For someone who has asked for reduced motion, the page starts paused.
@@ -81,8 +102,8 @@ It's all in site/src. The scripts in test/ drive Chromium directly, for what a p
 
 | Files | What they have |
 |-|-|
-| colony, senses, pond | The rules, and their claims |
-| world | One tick, which calls gripping, stirring, crawling and motion |
+| colony, senses, pond, pebble, load, best | The rules, and their claims |
+| world | One tick, which calls gripping, stirring, crawling, motion and tumbling |
 | census, pieces | The counts, and the name of what the ants have made |
 | toy, hands, keys | The page's state and its input |
 | app, stage, caption, toolbar, about | The views |
