@@ -7,6 +7,7 @@ Four hundred fire ants hang between two twigs above a puddle, linked into a mate
 - **With a keyboard,** Tab to the picture. The arrows move, Space pinches and lets go, and Enter taps.
 - **The three pebble buttons** set one down, to see what the ants can carry. Pinch it to move it.
 - **Strand, Clump and Drop** start over, and **Gap** moves the twigs. **Strain** shows every grip and where the free ants are heading, and **Magnifier** looks closely.
+- **Hold tight** stops them trading grips, so that you can compare taffy with rubber.
 
 It's written in Stet, whose pages are experimental. It has been tried only in Chromium.
 
@@ -54,6 +55,24 @@ Where the ticket was silent:
 - A pebble is sinking once its middle is under water, and returns when it reaches the bottom of the picture. It's directly above a twig if its middle is. One that hangs beneath a twig can count. It touches what's within a quarter of a millimeter, and rests on that only if it's lower down.
 - A pinch that holds nothing doesn't stop the five seconds, but a click on the ants or a pebble pinches them for a moment, and so restarts them.
 - The gap also changes when it follows the window, as when a phone is turned, and that clears the best too. The next five seconds start when the twigs have stopped.
+
+## Holding tight
+
+The ants flow because they trade old grips for new ones, and this switch stops that. It's off on a fresh page, can be pressed while paused, and stays as it is through starting over. Pressing it moves nothing, makes or breaks no grip, and keeps the best. Turned off, they trade and crawl again from where they are. While it's on:
+
+- Every ant keeps its grips, on ants, twigs and pebbles. It doesn't free a leg for a slipping neighbor or for a pebble, but one with a leg to spare still takes a new hold.
+- No linked ant leaves to go crawling. Those that are free or linking carry on until they've linked up.
+- So a strand doesn't thicken, a dropped ball doesn't spread, and what's pulled slowly springs back. The caption's hint says so.
+
+The rules above outrank the switch:
+
+- A grip still goes when it's overloaded, out of reach or on a sinking pebble. So a long pull tears a strand that would have flowed.
+- No ant is left crushed. One that has 11 linked ants within 3 mm, as when several fingers squeeze one spot, goes on trading until it has room.
+
+Where the ticket was silent:
+
+- No neighbor frees a leg for a linking ant, so it walks on to the nearest ant that has one to spare, and stays violet until it has a grip.
+- An ant that has lost every grip, and isn't pinched, is no longer linked to anything. It goes looking for a hold, as it does with the switch off.
 
 ## How often the behaviors show
 
