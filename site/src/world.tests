@@ -303,6 +303,19 @@ test "with no pebble out, the ants go exactly where they did before there were p
   expect world.colony.places.sum(place => place.x + place.y).to_fixed(6) == expected
 }
 
+test "the ants and the pebbles go exactly where they did before they could hold tight" {
+  set_time_limit(120s)
+  (layout, expected) = each((Layout.strand, "110276.790848"), (Layout.ball, "226138.190858"))
+  var world = world_after(6.0, layout)
+  for kind in Kind.all.reversed() {
+    world.set_down(kind)
+    run(edit world, 1.0)
+  }
+
+  places = world.colony.places + world.colony.pebbles.map(pebble => pebble.place)
+  expect places.sum(place => place.x + place.y).to_fixed(6) == expected
+}
+
 test "each size has two pebbles, which fall from the twigs' height, sink and come back" {
   kind = each(Kind.all)
   var world = world_after(0.0, :clump), alone = copy world
