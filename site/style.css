@@ -77,7 +77,7 @@ body { margin: 0; }
 .toolbar > * { display: flex; gap: 0.4rem; align-items: center; }
 .toolbar button { color: inherit; background: rgb(255 255 255 / 0.12); border-color: transparent; box-shadow: none; }
 .toolbar button.ghost { background: none; }
-.toolbar button:enabled:hover { background: rgb(255 255 255 / 0.22); }
+.toolbar button:enabled:not([aria-pressed="true"]):hover { background: rgb(255 255 255 / 0.22); }
 .toolbar button[aria-pressed="true"] { color: #2b1d05; background: #f2c260; }
 .toolbar .muted { margin-inline-end: 0.25rem; font-weight: normal; }
 
