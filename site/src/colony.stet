@@ -50,6 +50,8 @@ pub type Colony {
   pub readonly grips: List<Grip>,
   // These are the ones that are out.
   pub readonly pebbles: List<Pebble> = [],
+  // While this is set, the ants don't trade their grips or leave to go crawling.
+  pub readonly is_holding_tight: Bool = false,
 }
   // The number of ants never changes.
   claim @places.size == ant_count
@@ -169,6 +171,8 @@ pub fn Colony.let_go(edit self, is_released: fn(Grip) -> Bool) {
   @grips.retain(grip => not is_released(grip))
 }
 
+pub fn Colony.hold_tight(edit self, is_on: Bool) { @is_holding_tight = is_on }
+
 // The pebble whose face an ant here would be on, if there is one.
 pub fn Colony.pebble_behind(self, place: Point) -> Pebble? {
   @pebbles.first_where(pebble => pebble.clearance(place) < 2.0)
@@ -212,7 +216,7 @@ pub fn Colony.move(edit self, pond: Pond, places: [Point], moved: [Pebble] = [])
   }
 
   grips = @grips.filter(grip => grip.is_in_reach(safe_places, pebbles, pond))
-  self = Colony { pond, places: safe_places, grips, pebbles }
+  self = Colony { pond, places: safe_places, grips, pebbles, is_holding_tight: @is_holding_tight }
 }
 
 // The top goes up at once, but comes down no farther than a leg's length above the highest ant

@@ -42,8 +42,11 @@ pub fn free_idle_ants(
   for index, around in survey.around {
     ant = ants[index]
     if ant.role != :linked or ant.is_held or ant.seconds_in_role < shortest_stay { continue }
-    is_restless = rng.chance(leavings_per_second * eagerness * seconds)
-    if around.holds.is_empty() or (is_restless and can_be_spared(index, ants, colony, around)) {
+    is_restless =
+      not colony.is_holding_tight and rng.chance(leavings_per_second * eagerness * seconds)
+    if around.holds.is_empty() {
+      ants[index].take_role(:free)
+    } else if is_restless and can_be_spared(index, ants, colony, around) {
       colony.let_go(grip => grip.takes_leg_of(index))
       ants[index].take_role(:free)
     }

@@ -1,5 +1,6 @@
 // How ants take hold and let go. A grip is a spring, so the clump bounces. But each one is soon
-// traded for a new one that has no memory of the old shape, so the clump also flows.
+// traded for a new one that has no memory of the old shape, so the clump also flows. Ants that
+// are holding tight don't trade, so they only bounce.
 import random { Rng }
 
 import ./ant { Ant }
@@ -50,7 +51,9 @@ pub fn release(ants: [Ant], edit colony: Colony, edit rng: Rng, seconds: F64) {
 
   released = colony.grips.filter(grip => {
     load = load_on(grip, colony)
-    load > overload or rng.chance(trades_per_second(grip, load, ants, colony) * seconds)
+    may_trade = not colony.is_holding_tight
+    load > overload
+      or (may_trade and rng.chance(trades_per_second(grip, load, ants, colony) * seconds))
   })
 
   prove every grip in colony.grips {
@@ -127,9 +130,9 @@ fn borrow_a_leg(ant: AntId, edit colony: Colony, edit survey: Survey) {
 }
 
 // An ant with no leg to spare frees the one that bears least. Freeing one that bears much could
-// part a thin strand.
+// part a thin strand. This is a trade too, so an ant that's holding tight won't.
 fn free_a_leg(ant: AntId, edit colony: Colony, edit survey: Survey) {
-  if survey.around[ant].has_spare_leg() { return }
+  if colony.is_holding_tight or survey.around[ant].has_spare_leg() { return }
   grips = colony.grips.filter(grip => grip.takes_leg_of(ant) and grip.hold is :ant(_))
   easiest = grips.min_by(grip => load_on(grip, colony).ordered_bits()) else return
   colony.let_go(grip => grip == easiest)

@@ -127,3 +127,54 @@ test "an ant with no leg to spare frees the one that bears least, to grip a pebb
   expect colony.grips.map(grip => grip.hold)
     == [:ant(1), :ant(2), :ant(3), :ant(5), :ant(6), :pebble(:first_small)]
 }
+
+test "holding tight, they trade no grip on an ant, a twig or a pebble, however runny they are" {
+  is_tight = each(true, false)
+  var places = List.filled(ant_count, Point { x: -500.0, y: 500.0 }), rng = random.new(1)
+  (places[0], places[1]) = (Point { x: 185.0, y: 235.0 }, Point { x: 185.0, y: 246.0 })
+  var colony = Colony(Pond {}, places)
+  colony.bring_out(Pebble { id: :first_small, place: Point { x: 166.0, y: 235.0 } })
+  for hold in [Hold.ant(1), :twig(Spot { side: :right, from_tip: 0.0 }), :pebble(:first_small)] {
+    expect colony.take_hold(Grip { ant: 0, hold, rest_length: 14.0 })
+  }
+
+  colony.hold_tight(is_tight)
+  runny = List.filled(ant_count, Ant { radius: 5.0, runniness: 1.0, burden: 50_000.0 })
+  for _ in 0..200 { release(runny, edit colony, edit rng, 1.0) }
+  expect colony.grips.size == if is_tight { 3 } else { 0 }
+}
+
+test "holding tight, they still let go of an overloaded hold and of a sinking pebble" {
+  var places = List.filled(ant_count, Point { x: -500.0, y: 500.0 }), rng = random.new(1)
+  for ant, x in [20.0, 44.0, 7.0] { places[ant] = Point { x, y: 597.0 } }
+  var colony = Colony(Pond {}, places)
+  colony.bring_out(Pebble { id: :first_small, place: Point { y: 601.0 } })
+  for hold in [Hold.ant(1), :ant(2), :pebble(:first_small)] {
+    expect colony.take_hold(Grip { ant: 0, hold, rest_length: 11.0 })
+  }
+
+  colony.hold_tight(true)
+  release(ants(), edit colony, edit rng, 0.0)
+  expect colony.grips.map(grip => grip.hold) == [:ant(2)]
+}
+
+test "holding tight, an ant takes a pebble or a slipping neighbor only with a leg to spare" {
+  (held, is_pebble) = (each(5, 6), each(true, false))
+  var colony = row([0.0, 11.0, 11.0, 11.0, 11.0, 11.0, 11.0, -20.0]), rng = random.new(1)
+  for other in 1..=held {
+    colony.take_hold(Grip { ant: 0, hold: :ant(other), rest_length: 11.0 })
+  }
+
+  if is_pebble {
+    colony.bring_out(Pebble { id: :first_small, place: Point { x: -20.0, y: 100.0 } })
+  }
+
+  // Only one ant reaches: the first for the pebble, or else the one on its left for the first.
+  var reaching = List.filled(ant_count, Ant { radius: 5.0, role: :free })
+  reaching[if is_pebble { 0 } else { 7 }].role = :linked
+  before = copy colony.grips
+  var survey = Survey(ants(), colony)
+  colony.hold_tight(true)
+  relink(reaching, edit colony, edit survey, edit rng, 1.0)
+  expect colony.grips[..held] == before and colony.grips.size == 6
+}

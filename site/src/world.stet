@@ -58,13 +58,18 @@ pub fn World.new(layout: Layout, pond: Pond, seed: Int) -> World {
   World { colony, ants, wanted_pond: pond, rng }
 }
 
-// Returns every pebble to its button. The best is kept, so that two tries can be compared.
+// Returns every pebble to its button. The best is kept, so that two tries can be compared, and the
+// ants go on holding tight if they were.
 pub fn World.start_over(edit self, layout: Layout, seed: Int) {
   claim @colony.pebbles.is_empty() and @best.weight == old @best.weight
 
   @best.interrupt()
+  was_holding_tight = @colony.is_holding_tight
   self = World { ..World(layout, @wanted_pond, seed), best: @best }
+  @hold_tight(was_holding_tight)
 }
+
+pub fn World.hold_tight(edit self, is_on: Bool) { @colony.hold_tight(is_on) }
 
 pub fn World.load(self) -> Int { load.of(@colony, @ants, @pinches) }
 

@@ -498,3 +498,56 @@ test "a pebble that's caught too late sinks, and the pinch doesn't get it when i
   run(edit world, 0.2)
   expect world.pinches.is_empty() and world.colony.pebbles[0].place.y < 250.0
 }
+
+test "holding tight moves nothing, keeps the best, and lasts through starting over" {
+  set_time_limit(120s)
+  var world = world_after(0.0, :strand)
+  expect not world.colony.is_holding_tight
+  world.set_down(:small)
+  run(edit world, 6.0)
+  var before = copy world
+  world.hold_tight(true)
+  expect world.colony.places == before.colony.places and world.colony.grips == before.colony.grips
+  expect world.best.weight == 25 and world.load() == 25
+
+  // Pressed twice between ticks, it has made no difference at all.
+  world.hold_tight(false)
+  run(edit world, 1.0)
+  run(edit before, 1.0)
+  expect world.colony.places == before.colony.places
+
+  is_on = each(true, false)
+  world.hold_tight(is_on)
+  world.start_over(:clump, 2)
+  world.tick()
+  expect world.colony.is_holding_tight == is_on and world.best.weight == 25
+}
+
+test "a load earns its best while they hold tight, and switching doesn't restart the five seconds" {
+  set_time_limit(120s)
+  var world = world_after(0.0, :strand)
+  world.set_down(:medium)
+  for is_on in [true, false, true] {
+    expect world.best.weight == 0
+    world.hold_tight(is_on)
+    run(edit world, 1.8)
+  }
+
+  expect world.best.weight == 100
+}
+
+test "holding tight, no ant that has a grip goes crawling, until they're let off" {
+  set_time_limit(120s)
+  var world = world_after(4.0, each(Layout.all))
+  world.hold_tight(true)
+  for _ in 0..300 {
+    before = copy world.colony
+    world.tick()
+    for grip in before.grips { expect world.ants[grip.ant].role == :linked }
+  }
+
+  before = copy world.colony
+  world.hold_tight(false)
+  run(edit world, 1.0)
+  expect before.grips.any(grip => world.ants[grip.ant].role == :free)
+}
