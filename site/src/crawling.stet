@@ -4,7 +4,7 @@ import random { Rng }
 import ./ant { Ant }
 import ./colony { AntId, Colony, ant_count }
 import ./footing
-import ./gripping { heavy_load, load_on }
+import ./gripping { grip_nearest, heavy_load, load_on }
 import ./point { Point }
 import ./pond { Pond, is_wet, twig_radius }
 import ./senses { faintest_strain, most_strained }
@@ -30,6 +30,9 @@ const shortest_stay = 1.5
 
 const arrival_range = 12.0
 const elbow_room = 8.5
+
+// This is well within an ant's grasp, which leaves it some way to step in search of room.
+const spare_leg_range = 18.0
 
 pub fn free_idle_ants(
   edit ants: [Ant],
@@ -90,6 +93,8 @@ pub fn steer(edit ants: [Ant], colony: Colony, survey: Survey, edit rng: Rng, se
 
     if ants[index].role == :linked { continue }
     found = footing.find(index, ants, colony, survey)
+    is_seeking_leg = colony.is_holding_tight and ants[index].role == :settling
+    spare_leg = if is_seeking_leg { distant_spare_leg(index, colony, survey) } else { none }
     edit ant = ants[index]
     ant.has_footing = found is not none
     ground = found else continue
@@ -99,6 +104,10 @@ pub fn steer(edit ants: [Ant], colony: Colony, survey: Survey, edit rng: Rng, se
     if ant.role == :settling and pebble is some(behind) {
       // There's no room inside a pebble, so it makes for the rim.
       ant.heading = (place - behind.place).angle()
+    } else if spare_leg is some(there) {
+      // It meanders, or it would be stuck for good at a gap that's too wide to step over.
+      ant.heading += 1.2 * rng.normal() * seconds.sqrt()
+      ant.turn_toward(there - place, 0.03)
     } else if ant.role == :settling {
       settle(edit ant, place, crowd, colony.pond)
     } else if most_strained(colony.places, strains, place) is some(target) {
@@ -175,4 +184,29 @@ fn settle(edit ant: Ant, place: Point, crowd: [Point], pond: Pond) {
 
 fn has_room(place: Point, crowd: [Point]) -> Bool {
   not crowd.any(other => place.is_within(elbow_room, other))
+}
+
+// Ants that are holding tight free no leg for a newcomer, so it has to find one that's spare. This
+// is the nearest, unless the ant has got there, or has no others to walk over.
+fn distant_spare_leg(ant: AntId, colony: Colony, survey: Survey) -> Point? {
+  if survey.around[ant].near.is_empty() { return none }
+  var offers = List<Point>()
+  for other, around in survey.around {
+    if around.has_spare_leg() and not around.holds.is_empty() { offers.push(colony.places[other]) }
+  }
+
+  place = colony.places[ant]
+  nearest = try offers.min_by(there => place.distance_to(there).ordered_bits())
+  if place.is_within(spare_leg_range, nearest) { none } else { nearest }
+}
+
+// Among ants that are holding tight, one that holds nothing takes a grip at once, or else goes on
+// settling. If it waited, other newcomers would hook on to it, and they'd all drop off together.
+pub fn hook_on(edit ants: [Ant], edit colony: Colony, edit survey: Survey) {
+  for index in 0..ant_count {
+    if ants[index].role != :linked or ants[index].is_held { continue }
+    if survey.around[index].holds.is_empty() { grip_nearest(index, ants, edit colony, edit survey) }
+    around = survey.around[index]
+    if around.holds.is_empty() and not around.near.is_empty() { ants[index].take_role(:settling) }
+  }
 }

@@ -2,6 +2,7 @@ import random
 
 import ./experiments { run }
 import ./helpers { world_after }
+import ./layouts { Layout }
 import ./world { World, tick_seconds }
 
 test "each free ant walks toward the most strained ant within 150 of it" {
@@ -83,4 +84,36 @@ test "a settling ant steps off the face of a twig before it links up" {
   expect ant.role == :settling
   settle(edit ant, Point { x: 300.0, y: 230.0 }, [], Pond {})
   expect ant.role == :linked
+}
+
+// Left to link up where they arrived, dozens would hook only to each other, and drop off.
+test "ants that are crawling when the rest start to hold tight all link up, and none falls off" {
+  set_time_limit(300s)
+  (layout, seconds) = each((Layout.strand, 3.0), (Layout.strand, 10.0), (Layout.clump, 10.0))
+  var world = world_after(seconds, layout, seed: each(0, 3, 4))
+  expect world.ants.count(ant => ant.role != :linked) > 10
+  world.hold_tight(true)
+  run(edit world, 20.0)
+  for index, ant in world.ants {
+    expect ant.role == :linked and world.colony.grip_count(index) > 0
+    expect world.colony.places[index].y < 540.0
+  }
+}
+
+test "holding tight, a linking ant stays that way until it has a grip" {
+  set_time_limit(120s)
+  var world = world_after(5.0, each(Layout.strand, Layout.ball)), arrivals = 0
+  world.hold_tight(true)
+  for _ in 0..600 {
+    before = copy world.ants
+    world.tick()
+    for index, ant in world.ants {
+      if ant.role != :linked { expect world.colony.grip_count(index) == 0 }
+      if ant.role != :linked or before[index].role == :linked { continue }
+      expect world.colony.grip_count(index) > 0
+      arrivals += 1
+    }
+  }
+
+  expect arrivals > 10
 }
