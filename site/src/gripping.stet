@@ -4,7 +4,8 @@
 import random { Rng }
 
 import ./ant { Ant }
-import ./colony { AntId, Colony, Grip, Hold }
+import ./colony { AntId, Colony, Grip, Hold, ant_count }
+import ./neighbors { pairs_within }
 import ./pebble { PebbleId }
 import ./point { Point }
 import ./pond
@@ -19,6 +20,10 @@ pub const overload = 70_000.0
 
 // An ant that a pebble presses on harder than this squirms, so too great a weight works through.
 const bearable_burden = 10_000.0
+
+// An ant with this many linked ones this near is about to be crushed. At ease, it has about six.
+const crushing_crowd = 11
+const crushing_range = 12.0
 
 // An ant takes a new hold only well within its reach, so that the hold has room to stretch.
 const ant_grab_range = 24.0
@@ -49,9 +54,10 @@ pub fn release(ants: [Ant], edit colony: Colony, edit rng: Rng, seconds: F64) {
   claim identical(colony.places, old colony.places) and identical(colony.pond, old colony.pond)
   claim identical(colony.pebbles, old colony.pebbles)
 
+  squeezed = if colony.is_holding_tight { squeezed_ants(ants, colony) } else { List<AntId>() }
   released = colony.grips.filter(grip => {
     load = load_on(grip, colony)
-    may_trade = not colony.is_holding_tight
+    may_trade = not colony.is_holding_tight or squeezed.any(ant => grip.takes_leg_of(ant))
     load > overload
       or (may_trade and rng.chance(trades_per_second(grip, load, ants, colony) * seconds))
   })
@@ -66,6 +72,21 @@ pub fn release(ants: [Ant], edit colony: Colony, edit rng: Rng, seconds: F64) {
   colony.let_go(
     grip => released.has(grip) or sinking.any(pebble => grip.hold == :pebble(pebble.id))
   )
+}
+
+// These trade even while the rest hold tight, or their grips would keep them crushed for good.
+fn squeezed_ants(ants: [Ant], colony: Colony) -> List<AntId> {
+  var crowds = List.filled(ant_count, 0), squeezed = List<AntId>()
+  for pair in pairs_within(crushing_range, colony.places) {
+    if ants[pair.one].role == :linked { crowds[pair.other] += 1 }
+    if ants[pair.other].role == :linked { crowds[pair.one] += 1 }
+  }
+
+  for ant in 0..ant_count {
+    if crowds[ant] >= crushing_crowd { squeezed.push(ant) }
+  }
+
+  squeezed
 }
 
 spec fn is_on_sinking_pebble(grip: Grip, colony: Colony) -> Bool {

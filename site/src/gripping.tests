@@ -1,5 +1,6 @@
 import random
 
+import ./ant { Role }
 import ./colony { ant_count }
 import ./pebble { Pebble }
 import ./point { Point }
@@ -177,4 +178,16 @@ test "holding tight, an ant takes a pebble or a slipping neighbor only with a le
   colony.hold_tight(true)
   relink(reaching, edit colony, edit survey, edit rng, 1.0)
   expect colony.grips[..held] == before and colony.grips.size == 6
+}
+
+test "holding tight, only an ant with 11 linked ones within 12 of it trades its grips" {
+  (last_x, last_role, is_kept) =
+    each((-12.0, Role.linked, false), (-12.1, Role.linked, true), (-12.0, Role.free, true))
+  var colony = row([0.0, last_x, 23.0] + List.filled(10, 11.5)), crowd = ants(), rng = random.new(1)
+  crowd[1].role = last_role
+  (one, other) = each((0, 2), (2, 0))
+  expect colony.take_hold(Grip { ant: one, hold: :ant(other), rest_length: 23.0 })
+  colony.hold_tight(true)
+  for _ in 0..200 { release(crowd, edit colony, edit rng, 1.0) }
+  expect colony.grips.size == if is_kept { 1 } else { 0 }
 }

@@ -251,6 +251,7 @@ test "ants that are rammed into the water, a corner or each other come out unhur
 test "ants that five fingers squeeze into one spot spring back within two seconds" {
   set_time_limit(120s)
   var world = world_after(2.0, :clump, seed: each(1..=3))
+  world.hold_tight(each(false, true))
   spot = each(Point { y: 9000.0 }, Point { x: -9000.0, y: 9000.0 })
   for finger in 0..5 {
     world.pinch(finger, Point { x: -255.0, y: 290.0 } + Point.at_angle(1.25 * F64(finger)) * 65.0)
@@ -402,6 +403,18 @@ test "an ant that settles on a pebble walks to its rim before it links up" {
 
 type Play = set_down(Kind) | carry(finger: Bool, which: u8, x: i8, y: u8) | handle(Handling)
 
+fn play(edit world: World, step: Play) {
+  match step {
+    :set_down(kind) => world.set_down(kind)
+    :carry(finger, which, x, y) => {
+      pebbles = copy world.colony.pebbles
+      if pebbles.get(which % 3) is some(pebble) { world.pinch(Int(finger), pebble.place) }
+      world.aim(Int(finger), place_at(x, y))
+    }
+    :handle(handling) => handle(edit world, handling)
+  }
+}
+
 test "after any play with pebbles, no ant is left under water, crushed or inside one" (
   layout: Layout,
   steps: [Play; 5],
@@ -410,16 +423,7 @@ test "after any play with pebbles, no ant is left under water, crushed or inside
   var world = world_after(0.0, layout)
   for kind in Kind.all { world.set_down(kind) }
   for step in steps {
-    match step {
-      :set_down(kind) => world.set_down(kind)
-      :carry(finger, which, x, y) => {
-        pebbles = copy world.colony.pebbles
-        if pebbles.get(which % 3) is some(pebble) { world.pinch(Int(finger), pebble.place) }
-        world.aim(Int(finger), place_at(x, y))
-      }
-      :handle(handling) => handle(edit world, handling)
-    }
-
+    play(edit world, step)
     for _ in 0..18 { tick_smoothly(edit world) }
   }
 
@@ -437,6 +441,7 @@ test "ants that pebbles are rammed into spring back within two seconds of their 
 
   var world = World(layout, Pond { half_width: 290.0, gap: 280.0 }, each(1, 2))
   run(edit world, 4.0)
+  world.hold_tight(each(false, true))
   for id in PebbleId.all { world.set_down(id.kind) }
   for finger, pebble in copy world.colony.pebbles {
     world.pinch(finger, pebble.place)
@@ -550,4 +555,20 @@ test "holding tight, no ant that has a grip goes crawling, until they're let off
   world.hold_tight(false)
   run(edit world, 1.0)
   expect before.grips.any(grip => world.ants[grip.ant].role == :free)
+}
+
+test "after any play, with the switch on or off at each step, ants that hold tight are unhurt" (
+  layout: Layout,
+  steps: [(Bool, Play); 5],
+) {
+  set_time_limit(300s)
+  var world = world_after(0.0, layout)
+  for (is_on, step) in steps {
+    world.hold_tight(is_on)
+    play(edit world, step)
+    for _ in 0..18 { tick_smoothly(edit world) }
+  }
+
+  world.hold_tight(true)
+  expect_unhurt(edit world)
 }
