@@ -108,14 +108,24 @@ body { margin: 0; }
 .about > :last-child { margin-block: 0.4rem 0; }
 .about h2:focus { outline: none; }
 
+@media (max-width: 82rem) {
+  .toolbar { gap: 0.4rem 0.75rem; padding-inline: 0.75rem; }
+}
+
+/* The switches close up wherever they'd crowd the slider. A touch screen's words are bigger. */
+@media (min-width: 75.01rem) and (max-width: 82rem), (min-width: 46.01rem) and (max-width: 64rem) {
+  .switches button { padding-inline: 0.4rem; }
+  @media (pointer: coarse) { .toolbar .wide-only { display: none; } }
+}
+
 /* A smaller toolbar keeps only its icons, though a screen reader still gets the words. */
 @media (max-width: 75rem) {
-  .toolbar { gap: 0.4rem 0.75rem; padding-inline: 0.75rem; }
   .switches span { position: absolute; width: 1px; overflow: hidden; clip-path: inset(50%); }
 }
 
 /* This keeps it to one row on most sideways phones. */
 @media (min-width: 46.01rem) and (max-width: 58rem) {
+  .toolbar { column-gap: 0.5rem; }
   .toolbar .wide-only, .pebbles .unit { display: none; }
   .pebbles { gap: 0.25rem; }
   .pebbles button { gap: 0 0.25rem; padding-inline: 0.35rem; }
@@ -128,8 +138,11 @@ body { margin: 0; }
   .pebbles button { flex: 1; }
 }
 
+/* The switches share out what the starts leave of the last row. */
 @media (max-width: 32rem) {
   .gap, .pebbles { flex-basis: 100%; }
+  .switches { flex: 1 1 7.5rem; gap: 0; max-width: 11rem; }
+  .switches button { flex: 1; padding-inline: 0; }
 }
 
 @media (max-width: 40rem) {
@@ -139,9 +152,9 @@ body { margin: 0; }
   .layouts button { padding-inline: 0.6rem; }
 }
 
-@media (max-width: 22.4rem) {
-  .toolbar { column-gap: 0.25rem; }
-  .layouts button, .switches button { padding-inline: 0.4rem; }
+@media (max-width: 23rem) {
+  .toolbar { column-gap: 0.25rem; padding-inline: 0.5rem; }
+  .layouts button { padding-inline: 0.4rem; }
 }
 
 /* The figures go under the caption, unless that would put them over the twigs. */

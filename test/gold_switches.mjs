@@ -21,7 +21,7 @@ await with_toy([], async tab => {
     return { middle: { x: x + width / 2, y: y + height / 2 }, colors: { background, label } }
   }, name)
 
-  for (const name of ["Strain", "Magnifier"]) {
+  for (const name of ["Strain", "Magnifier", "Hold tight"]) {
     const { middle } = await look_at(name)
     const expect_colors = async (colors, when) =>
       assert.deepEqual((await look_at(name)).colors, colors, `${name}, ${when}`)

@@ -28,6 +28,14 @@ pub view About(on.close) {
       "With a keyboard, " <kbd>"Tab"</kbd> " to the picture and move with the arrows. "
       <kbd>"Space"</kbd> " pinches and lets go, and " <kbd>"Enter"</kbd> " taps."
     </p>
+    <h3>"Taffy or rubber"</h3>
+    <p>
+      <strong>"Hold tight"</strong>
+      " stops the trading. Each ant keeps its grips, and none leaves to go crawling. So a strand "
+      "doesn't thicken, a dropped ball doesn't spread, and what you pull slowly springs back. Pull "
+      "too far and it tears, since they still let go of an overloaded hold. Turn it off, and they "
+      "flow again."
+    </p>
     <h3>"Pebbles and the load"</h3>
     <p>
       "Set a pebble down with its button, and drag it or pinch it with the keys to move it. One that "

@@ -1,4 +1,4 @@
-import test_tabs { BrowserTab, TestColor, becomes_true, css, open_blank_tab, wait }
+import test_tabs { BrowserTab, TestColor, becomes_true, css, open_blank_tab, role, wait }
 
 import ./layouts { Layout }
 import ./point { Point }
@@ -10,8 +10,9 @@ with test_tabs
 const canvas = "#ants"
 
 // At 20 frames a second the ants keep their real pace, with a third of the painting.
-fn open_toy_at(width: Int, height: Int) -> BrowserTab {
+fn open_toy_at(width: Int, height: Int, has_touch_screen: Bool = false) -> BrowserTab {
   tab = open_blank_tab()
+  if has_touch_screen { tab.add_touch_screen() }
   tab.set_frame_rate(20)
   tab.resize(width, height)
   tab.visit("/")
@@ -491,6 +492,7 @@ test "About explains the ants, and closes again" {
   expect tab.has_text(css("dialog"), "six grips")
   expect tab.has_text(css("dialog"), "Linking ants, in violet")
   expect tab.has_text(css("dialog"), "is the weight of the pebbles that the ants are holding up")
+  expect tab.has_text(css("dialog"), "Hold tight stops the trading.")
   tab.click("Back to the ants")
   expect tab.count(css("dialog")) == 0
 }
@@ -761,10 +763,14 @@ test "on a phone, the pebbles' buttons and all seven figures show, clear of the 
   (width, height) = each((360, 740), (320, 568), (568, 320), (667, 375), (740, 360), (800, 360))
   tab = open_toy_at(width, height)
   set_down(tab, "small")
+  expect_clear_layout(tab, width, height)
+}
+
+fn expect_clear_layout(tab: BrowserTab, width: Int, height: Int) {
   picture = tab.bounding_box(css(canvas))
   (labels, controls) =
     (tab.bounding_boxes(css(".figures dl > div")), tab.bounding_boxes(css(".toolbar button")))
-  expect labels.size == 7 and controls.size == 10
+  expect labels.size == 7 and controls.size == 11
   boxes = labels + controls + [tab.bounding_box(css(".caption")), tab.bounding_box(css(".gap"))]
   for box in boxes {
     expect box.x >= 0.0 and box.x + box.width <= F64(width) and box.y + box.height <= F64(height)
@@ -822,4 +828,91 @@ test "the keys can pick a pebble up, carry it and let it go" {
   tab.press("space")
   wait(1500ms)
   expect find_stone(tab, 598, 100, 622, 122) is none
+}
+
+const tight_hint = "They're holding tight, so they spring back and don't flow."
+
+fn caption(tab: BrowserTab) -> Text { tab.texts(css(".caption")).join("") }
+
+fn is_holding_tight(tab: BrowserTab) -> Bool {
+  tab.attribute("Hold tight", "aria-pressed") == "true"
+}
+
+// The colors down the middle of the strand and across its heaps.
+fn sample_picture(tab: BrowserTab) -> List<TestColor> {
+  List.filled_by(60, step => tab.color_at(css(canvas), 610.0, 270.0 + 2.0 * F64(step)))
+    + List.filled_by(60, step => tab.color_at(css(canvas), 310.0 + 10.0 * F64(step), 210.0))
+}
+
+test "Hold tight starts off, changes nothing while it's paused, and lasts through starting over" {
+  set_time_limit(120s)
+  tab = open_toy()
+  expect tab.attribute("Hold tight", "aria-pressed") == "false"
+  wait(2s)
+  tab.click("Pause")
+  wait(100ms)
+  (counts, picture) = (figures(tab), sample_picture(tab))
+  tab.click("Hold tight")
+  wait(1s)
+  expect is_holding_tight(tab) and figures(tab) == counts and sample_picture(tab) == picture
+  expect caption(tab) == "Paused. Press Play to handle the ants again."
+  tab.click("Play")
+  expect caption(tab) == "A sagging strand. {tight_hint}"
+  tab.click("Clump")
+  expect is_holding_tight(tab) and caption(tab) == "Hanging on. {tight_hint}"
+}
+
+test "a strand that holds tight stays as it is, and thickens once it's let off" {
+  set_time_limit(600s)
+  tab = open_toy()
+  old_caption = caption(tab)
+  tab.click("Hold tight")
+  tab.click("Strand")
+  var grips = 0
+  for _ in 0..60 {
+    wait(500ms)
+    expect figures(tab)[2..4] == [0, 0] and figures(tab)[4] >= grips
+    grips = figures(tab)[4]
+  }
+
+  expect caption(tab) == "A sagging strand. {tight_hint}"
+  tab.click("Hold tight")
+  expect not is_holding_tight(tab) and caption(tab) == old_caption
+  expect becomes_true(3s, () => figures(tab)[2] > 0)
+  expect becomes_true(57s, () => tab.is_visible("A living bridge."))
+}
+
+test "Hold tight keeps the load and the best, and the free ants link up" {
+  set_time_limit(600s)
+  tab = open_toy()
+  tab.click("Drop")
+  wait(20s)
+  set_down(tab, "small")
+  wait(10s)
+  tab.click("Hold tight")
+  expect weights(tab) == ["25", "25"] and figures(tab)[2] > 0
+  wait(20s)
+  expect weights(tab) == ["25", "25"] and figures(tab)[2..4].sum() <= 3
+}
+
+// A touch screen gets bigger buttons.
+test "the keys reach Hold tight, and everything fits with it on, with a touch screen or without" {
+  set_time_limit(300s)
+  (width, height) = each((320, 568), (360, 740), (390, 664), (800, 360), (1220, 726))
+  tab = open_toy_at(width, height, has_touch_screen: each(false, true))
+  set_down(tab, "small")
+  expect_clear_layout(tab, width, height)
+  tab.focus("Magnifier")
+  tab.press("tab")
+  expect tab.is_focused(role(:button, "Hold tight"))
+  tab.press("space")
+  expect is_holding_tight(tab)
+  wait(100ms)
+  expect_clear_layout(tab, width, height)
+  tab.press("enter")
+  expect not is_holding_tight(tab)
+
+  // The switches have no row to themselves, and aren't too narrow to press.
+  switches = tab.bounding_boxes(css(".switches button"))
+  expect switches.all(box => box.width >= 24.0 and box.y == tab.bounding_box("Drop").y)
 }

@@ -12,7 +12,11 @@ pub view Caption() {
           " Press Play to handle the ants again."
         } else {
           <strong>{toy.census.sight.title}</strong>
-          " {toy.census.sight.hint}"
+          if toy.is_holding_tight {
+            " They're holding tight, so they spring back and don't flow."
+          } else {
+            " {toy.census.sight.hint}"
+          }
         }
       </p>
     </hgroup>

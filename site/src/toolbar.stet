@@ -57,6 +57,14 @@ pub view Toolbar() {
       >
         <Icon name={icons.search}/><span>"Magnifier"</span>
       </button>
+      <button
+        class="ghost"
+        aria-pressed={toy.is_holding_tight}
+        data-tip="Stop the ants trading grips, so that they spring back and don't flow"
+        on.click={toy.toggle_holding_tight()}
+      >
+        <Icon name={icons.lock}/><span>"Hold tight"</span>
+      </button>
       <button class="ghost" on.click={toy.toggle_pause()}>
         if toy.is_paused {
           <Icon name={icons.play}/><span>"Play"</span>

@@ -32,6 +32,9 @@ pub live load = @world.load()
 pub live best = @world.best.weight
 pub live shows_load = not @world.colony.pebbles.is_empty() or @best > 0
 
+// The world alone keeps this, so the switch and the caption can't disagree with the ants.
+pub live is_holding_tight = @world.colony.is_holding_tight
+
 live wanted_pond = Pond {
   half_width: @camera.half_width(),
   top: @camera.top_for(@world.colony.pond),
@@ -85,6 +88,7 @@ pub fn set_gap(mm: Int) {
 
 pub fn toggle_strain() { @shows_strain = not @shows_strain }
 pub fn toggle_magnifier() { @is_magnifying = not @is_magnifying }
+pub fn toggle_holding_tight() { @world.hold_tight(not @is_holding_tight) }
 
 pub fn toggle_pause() {
   @is_paused = not @is_paused
