@@ -1,7 +1,8 @@
-// The brief's behaviors and the pebbles', as trials that can be run with any seed. The material is
-// chaotic, so what matters is how often each one shows. trials.tests runs a few seeds and
-// slow/trials.stet runs many.
+// The brief's behaviors, the pebbles' and those of holding tight, as trials that can be run with
+// any seed. The material is chaotic, so what matters is how often each one shows. trials.tests runs
+// a few seeds and slow/trials.stet runs many.
 import ./census { Census, Sight }
+import ./colony { Grip }
 import ./experiments { column_at, drag, is_any_crushed, mean_y, run }
 import ./layouts { Layout }
 import ./pebble { Kind, PebbleId }
@@ -28,10 +29,15 @@ pub table Behavior | layout: Layout {
   bears_large      | :strand
   sags             | :strand
   gives_way        | :strand
+  keeps_grips      | :strand
+  stays_thin       | :strand
+  rebounds         | :strand
   rafts            | :ball
   chains           | :ball
   floats_small     | :ball
   sinks_large      | :ball
+  stays_round      | :ball
+  links_up         | :ball
   spans            | :clump
 }
 
@@ -40,9 +46,11 @@ pub table least_percent(setting: Setting, behavior: Behavior) -> Int? {
   // A strand is a bridge from the start, too stout to stretch, and it can carry every pebble.
   :narrowest | :thickens or :flows                => none
   :narrowest | :sags or :gives_way                => none
+  :narrowest | :stays_thin or :rebounds           => none
   // A shorter bridge is stiffer and stronger.
   :phone     | :sags or :gives_way                => 65
   // There are barely enough ants for this gap.
+  :widest    | :stays_thin                        => none
   :widest    | :spans                             => 70
   :widest    | :thickens or :bears_large or :sags => 80
   _          | :spans or :bears_large or :sags or :gives_way => 90
@@ -53,8 +61,8 @@ pub table least_percent(setting: Setting, behavior: Behavior) -> Int? {
 pub fn run_trial(layout: Layout, setting: Setting, seed: Int) -> List<Behavior> {
   world = World(layout, setting.pond(), seed)
   outcomes = match layout {
-    :strand => try_strand(world)
-    :ball => try_ball(world)
+    :strand => try_strand(world) + try_tight_strand(world)
+    :ball => try_ball(world) + try_tight_ball(world)
     :clump => try_clump(world)
   }
 
@@ -169,14 +177,14 @@ fn sinks_large(take world: World) -> Bool {
 }
 
 // The ball is about 230 across. It spreads to twice that, and is then drawn up to a twig. Before
-// that, two copies are given pebbles.
+// that, three copies are given pebbles.
 fn try_ball(take world: World) -> List<Outcome> {
   run(edit world, 20.0)
   places = world.colony.places
   is_wide =
     places.count(place => place.x < -200.0) > 5 and places.count(place => place.x > 200.0) > 5
   is_raft = is_wide and sight(world) == :raft
-  (has_floated, has_sunk) = (floats_small(world), sinks_large(world))
+  (has_floated, has_sunk, has_linked) = (floats_small(world), sinks_large(world), links_up(world))
 
   twig = world.colony.pond.place_of(Spot { side: :left, from_tip: 10.0 })
   drag(
@@ -191,6 +199,7 @@ fn try_ball(take world: World) -> List<Outcome> {
     Outcome { behavior: :chains, has_shown: sight(world) == :chain },
     Outcome { behavior: :floats_small, has_shown: has_floated },
     Outcome { behavior: :sinks_large, has_shown: has_sunk },
+    Outcome { behavior: :links_up, has_shown: has_linked },
   ]
 }
 
@@ -208,6 +217,75 @@ fn try_clump(take world: World) -> List<Outcome> {
   world.release(1)
   [Outcome { behavior: :spans, has_shown: holds_for(4, edit world) }]
 }
+
+// For 30 seconds of holding tight, no grip is given up and no ant crawls. Then a copy is pulled,
+// and it's let off: some ants come free within three seconds, and it's a bridge within a minute.
+fn try_tight_strand(take world: World) -> List<Outcome> {
+  world.hold_tight(true)
+  var has_kept_still = true
+  for _ in 0..1800 {
+    grips = copy world.colony.grips
+    world.tick()
+    if not has_kept(grips, world) or crawlers(world) > 0 { has_kept_still = false }
+  }
+
+  has_stayed = has_kept_still and sight(world) == :strand
+  has_rebounded = rebounds(world)
+  world.hold_tight(false)
+  run(edit world, 3.0)
+  has_resumed = world.ants.any(ant => ant.role == :free) and becomes(:bridge, 57, edit world)
+  [
+    Outcome { behavior: :keeps_grips, has_shown: has_kept_still },
+    Outcome { behavior: :stays_thin, has_shown: has_stayed and has_resumed },
+    Outcome { behavior: :rebounds, has_shown: has_rebounded },
+  ]
+}
+
+// It's drawn down slowly and held there, and then goes back with every grip that it had.
+fn rebounds(take world: World) -> Bool {
+  (rest, grips) = (middle_level(world), copy world.colony.grips)
+  drag(edit world, Point { y: rest }, Point { y: rest + 20.0 }, 2.0)
+  run(edit world, 5.0)
+  has_given = middle_level(world) > rest + 10.0
+  world.release(1)
+  run(edit world, 5.0)
+  has_given and (middle_level(world) - rest).abs() <= 8.0 and has_kept(grips, world)
+}
+
+// It's still a clump after 30 seconds of holding tight, and a raft within 30 of being let off.
+fn try_tight_ball(take world: World) -> List<Outcome> {
+  world.hold_tight(true)
+  run(edit world, 30.0)
+  has_stayed = sight(world) == :heap
+  world.hold_tight(false)
+  [Outcome { behavior: :stays_round, has_shown: has_stayed and becomes(:raft, 30, edit world) }]
+}
+
+// A raft that starts to hold tight keeps its pebble, and its free ants link up.
+fn links_up(take world: World) -> Bool {
+  world.set_down(:small)
+  run(edit world, 10.0)
+  world.hold_tight(true)
+  is_unchanged = world.best.weight == 25 and world.ants.any(ant => ant.role == :free)
+  run(edit world, 20.0)
+  is_unchanged and world.load() == 25 and crawlers(world) <= 3
+}
+
+fn becomes(wanted: Sight, seconds: Int, edit world: World) -> Bool {
+  for _ in 0..seconds {
+    run(edit world, 1.0)
+    if sight(world) == wanted { return true }
+  }
+
+  false
+}
+
+// New grips go at the end of the list.
+fn has_kept(grips: [Grip], world: World) -> Bool {
+  grips.size <= world.colony.grips.size and world.colony.grips[..grips.size] == grips
+}
+
+fn crawlers(world: World) -> Int { world.ants.count(ant => ant.role != :linked) }
 
 fn sight(world: World) -> Sight { Census(world.colony, world.ants).sight }
 
