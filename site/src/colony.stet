@@ -130,6 +130,16 @@ pub proof fn no_ant_is_under_water(colony: Colony) {
   claim every place in colony.places { place.y - 2.3 < pond.water_level }
 }
 
+// Whether all that has changed is that some grips were added.
+pub spec fn Colony.has_only_added_to(self, before: Colony) -> Bool {
+  before.grips.size <= @grips.size
+    and identical(@grips[..before.grips.size], before.grips)
+    and identical(@places, before.places)
+    and identical(@pebbles, before.pebbles)
+    and identical(@pond, before.pond)
+    and @is_holding_tight == before.is_holding_tight
+}
+
 pub fn Colony.new(pond: Pond, places: [Point]) -> Colony {
   require places.size == ant_count
 
@@ -195,7 +205,7 @@ pub fn Colony.bring_out(edit self, pebble: Pebble) {
 // back to its button, and a grip that no longer reaches is let go.
 pub fn Colony.move(edit self, pond: Pond, places: [Point], moved: [Pebble] = []) {
   require places.size == ant_count
-  claim @pond == pond
+  claim @pond == pond and @is_holding_tight == old @is_holding_tight
   claim every ant in 0..ant_count {
     if pond.is_safe(places[ant]) { @places[ant] == places[ant] }
   }

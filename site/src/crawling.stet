@@ -41,6 +41,10 @@ pub fn free_idle_ants(
   edit rng: Rng,
   seconds: F64,
 ) {
+  // While they're holding tight, none lets go, and only one that holds nothing is set free.
+  claim if old colony.is_holding_tight { identical(colony, old colony) }
+  claim if old colony.is_holding_tight { have_holders_stayed(old ants, ants, survey) }
+
   eagerness = 1.0 - F64(ants.count(ant => ant.role != :linked)) / most_free_ants
   for index, around in survey.around {
     ant = ants[index]
@@ -53,6 +57,12 @@ pub fn free_idle_ants(
       colony.let_go(grip => grip.takes_leg_of(index))
       ants[index].take_role(:free)
     }
+  }
+}
+
+spec fn have_holders_stayed(before: [Ant], after: [Ant], survey: Survey) -> Bool {
+  every index in 0..min(before.size, survey.around.size) {
+    survey.around[index].holds.is_empty() or after[index].role == before[index].role
   }
 }
 
@@ -203,6 +213,8 @@ fn distant_spare_leg(ant: AntId, colony: Colony, survey: Survey) -> Point? {
 // Among ants that are holding tight, one that holds nothing takes a grip at once, or else goes on
 // settling. If it waited, other newcomers would hook on to it, and they'd all drop off together.
 pub fn hook_on(edit ants: [Ant], edit colony: Colony, edit survey: Survey) {
+  claim colony.has_only_added_to(old colony)
+
   for index in 0..ant_count {
     if ants[index].role != :linked or ants[index].is_held { continue }
     if survey.around[index].holds.is_empty() { grip_nearest(index, ants, edit colony, edit survey) }

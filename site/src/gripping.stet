@@ -54,6 +54,15 @@ pub fn release(ants: [Ant], edit colony: Colony, edit rng: Rng, seconds: F64) {
   claim identical(colony.places, old colony.places) and identical(colony.pond, old colony.pond)
   claim identical(colony.pebbles, old colony.pebbles)
 
+  // Ants that are holding tight keep every other grip, unless they're about to be crushed.
+  claim if colony.is_holding_tight {
+    every grip in old colony.grips {
+      is_on_sinking_pebble(grip, colony)
+        or (any same in old colony.grips { same == grip and may_go(same, ants, old colony) })
+        or any kept in colony.grips { identical(kept, grip) }
+    }
+  }
+
   squeezed = if colony.is_holding_tight { squeezed_ants(ants, colony) } else { List<AntId>() }
   released = colony.grips.filter(grip => {
     load = load_on(grip, colony)
@@ -68,10 +77,36 @@ pub fn release(ants: [Ant], edit colony: Colony, edit rng: Rng, seconds: F64) {
     can_be_found_again(grip, colony)
   }
 
+  prove if colony.is_holding_tight {
+    every grip in released { may_go(grip, ants, colony) }
+  }
+
+  prove every grip in released {
+    any same in colony.grips { identical(same, grip) }
+  }
+
+  prove if colony.is_holding_tight {
+    every grip in colony.grips {
+      if released.has(grip) {
+        any same in colony.grips { same == grip and may_go(same, ants, colony) }
+      }
+    }
+  }
+
   sinking = colony.pebbles.filter(pebble => pebble.is_sinking())
+  prove every grip in colony.grips {
+    if sinking.any(pebble => grip.hold == :pebble(pebble.id)) { is_on_sinking_pebble(grip, colony) }
+  }
+
   colony.let_go(
     grip => released.has(grip) or sinking.any(pebble => grip.hold == :pebble(pebble.id))
   )
+
+  prove every grip in old colony.grips {
+    released.has(grip)
+      or sinking.any(pebble => grip.hold == :pebble(pebble.id))
+      or any kept in colony.grips { identical(kept, grip) }
+  }
 }
 
 // These trade even while the rest hold tight, or their grips would keep them crushed for good.
@@ -87,6 +122,10 @@ fn squeezed_ants(ants: [Ant], colony: Colony) -> List<AntId> {
   }
 
   squeezed
+}
+
+spec fn may_go(grip: Grip, ants: [Ant], colony: Colony) -> Bool {
+  load_on(grip, colony) > overload or squeezed_ants(ants, colony).any(ant => grip.takes_leg_of(ant))
 }
 
 spec fn is_on_sinking_pebble(grip: Grip, colony: Colony) -> Bool {
@@ -130,6 +169,8 @@ fn is_in_thin_span(grip: Grip, ants: [Ant], colony: Colony) -> Bool {
 }
 
 pub fn relink(ants: [Ant], edit colony: Colony, edit survey: Survey, edit rng: Rng, seconds: F64) {
+  claim if old colony.is_holding_tight { colony.has_only_added_to(old colony) }
+
   for index, ant in ants {
     if ant.role != :linked { continue }
     is_slipping = survey.around[index].holds.size < 2

@@ -62,6 +62,7 @@ pub fn World.new(layout: Layout, pond: Pond, seed: Int) -> World {
 // ants go on holding tight if they were.
 pub fn World.start_over(edit self, layout: Layout, seed: Int) {
   claim @colony.pebbles.is_empty() and @best.weight == old @best.weight
+  claim @colony.is_holding_tight == old @colony.is_holding_tight
 
   @best.interrupt()
   was_holding_tight = @colony.is_holding_tight
@@ -69,7 +70,16 @@ pub fn World.start_over(edit self, layout: Layout, seed: Int) {
   @hold_tight(was_holding_tight)
 }
 
-pub fn World.hold_tight(edit self, is_on: Bool) { @colony.hold_tight(is_on) }
+pub fn World.hold_tight(edit self, is_on: Bool) {
+  // Nothing else changes: no ant, pebble or grip, and not the best.
+  claim @colony.is_holding_tight == is_on
+  claim identical(self, World { ..old self, colony: @colony })
+  claim @colony.pond == old @colony.pond and identical(@colony.places, old @colony.places)
+  claim identical(@colony.grips, old @colony.grips)
+  claim identical(@colony.pebbles, old @colony.pebbles)
+
+  @colony.hold_tight(is_on)
+}
 
 pub fn World.load(self) -> Int { load.of(@colony, @ants, @pinches) }
 
@@ -88,6 +98,9 @@ pub fn World.tick(edit self) {
 
   // Only `reshape` lowers the top, so it never comes down on an ant.
   claim @colony.pond.top == old @colony.pond.top
+
+  // The ants never change their ways by themselves.
+  claim @colony.is_holding_tight == old @colony.is_holding_tight
 
   for index in 0..@pinches.size {
     @pinches[index].follow_aim(@colony.pond, tick_seconds)
