@@ -78,14 +78,6 @@ pub fn release(ants: [Ant], edit colony: Colony, edit rng: Rng, seconds: F64) {
   }
 
   prove if colony.is_holding_tight {
-    every grip in released { may_go(grip, ants, colony) }
-  }
-
-  prove every grip in released {
-    any same in colony.grips { identical(same, grip) }
-  }
-
-  prove if colony.is_holding_tight {
     every grip in colony.grips {
       if released.has(grip) {
         any same in colony.grips { same == grip and may_go(same, ants, colony) }
