@@ -32,8 +32,10 @@ The physics only proposes moves and grips. A small type, `Colony`, decides, so i
 | Each pebble is either out or at its button. | For each size, those that are out and those that are left come to two. Starting over returns them all. The whole of each one that's out is inside the pond, and so in each frame's camera, and fitting the pond to the window moves none. | The buttons show what's left, and set one down in the right place. One that sinks returns. How they fall, rest and are handled, and how they're drawn. |
 | The load is the weight of just those pebbles that the ants are holding up. | It adds up each pebble that counts, once. One counts exactly when the rules below say so, given which ants are joined to a twig or afloat. | Finding those ants, against a slow model. The measuring of distances, and the weights themselves. The page shows it. |
 | Best is the most that the load has stayed at or above for five seconds. | Once it has been given 300 loads without a break, it's at least the least of them, and it never rises beyond that. No tick lowers it, or raises it while anything is pinched. Starting over keeps it, and a new gap clears it. | Each tick gives it the load. A pinch restarts the five seconds, and a pause only holds them up. The page shows it. |
+| Ants that are holding tight keep their grips, and stay put. | While the switch is on, letting go keeps each grip unless it's overloaded, on a sinking pebble or on an ant that was found to be squeezed. Taking new holds drops none. Nor does setting ants free, which passes over any that was found to have a hold. | Finding the squeezed ants, and those that have a hold. Nothing else in a tick drops a grip that's in reach. Spare legs take new holds. Those that were crawling link up, and don't fall off. |
+| The switch changes only how the ants behave. | Pressing it moves no ant or pebble, makes or breaks no grip, and keeps the best. No tick changes it, and nor does starting over. | The button and the caption show it. Until it's used, the ants and the pebbles go exactly where they did, in five recorded runs. |
 
-That no spot on a twig lies beyond its tip is checked at run time, wherever the compiler can't prove it. Everything else is only tested: the behaviors below, how high a pinch reaches, the captions, the rest of the drawing and the controls. The scripts in test/ show in Chromium that the picture comes back after its GPU crashes, and that the mouse lets go at a right click or a move with no button down. No real menu is shown there, and a finger's long press is only a made-up event, so that fix is untested on a real phone.
+That no spot on a twig lies beyond its tip is checked at run time, wherever the compiler can't prove it. Everything else is only tested: the behaviors below, how high a pinch reaches, the captions, the rest of the drawing and the controls. The scripts in test/ show in Chromium that the picture comes back after its GPU crashes, that a switch that's on stays gold under the pointer, and that the mouse lets go at a right click or a move with no button down. No real menu is shown there, and a finger's long press is only a made-up event, so that fix is untested on a real phone.
 
 ## The pebbles
 
@@ -51,7 +53,7 @@ Where the ticket was silent:
 - Only linked ants bear a pebble, so a button ignores free ones, and also a pebble that's wholly under water. The ants take the weight gradually, over two seconds. If the pile would reach above the picture, that's drawn back to make room.
 - A press within 1.5 mm of a pebble is on it. A second press takes it from the first. A pinch that's swept over one doesn't pick it up, and leaves any ant that's walking on its face.
 - A pebble that's carried passes in front of the twigs, and can't be held under water. If it's let go with its middle on the wood, it ends up on top. Pebbles don't roll or bounce, so they can be piled up, and they ride on a twig that moves.
-- An ant with no leg to spare frees one to grip a pebble. One that a pebble presses hard trades its grips faster, which is how too great a weight works through. A medium pebble stays on a raft for a minute about half the time.
+- Unless they're holding tight, an ant with no leg to spare frees one to grip a pebble. One that a pebble presses hard trades its grips faster, which is how too great a weight works through. A medium pebble stays on a raft for a minute about half the time.
 - A pebble is sinking once its middle is under water, and returns when it reaches the bottom of the picture. It's directly above a twig if its middle is. One that hangs beneath a twig can count. It touches what's within a quarter of a millimeter, and rests on that only if it's lower down.
 - A pinch that holds nothing doesn't stop the five seconds, but a click on the ants or a pebble pinches them for a moment, and so restarts them.
 - The gap also changes when it follows the window, as when a phone is turned, and that clears the best too. The next five seconds start when the twigs have stopped.
@@ -71,7 +73,7 @@ The rules above outrank the switch:
 
 Where the ticket was silent:
 
-- No neighbor frees a leg for a linking ant, so it walks on to the nearest ant that has one to spare, and stays violet until it has a grip.
+- No neighbor frees a leg for a linking ant, so it walks on to the nearest ant that has one to spare, and stays violet until it has a grip. They can end up in little tufts.
 - An ant that has lost every grip, and isn't pinched, is no longer linked to anything. It goes looking for a hold, as it does with the switch off.
 
 ## How often the behaviors show
@@ -94,8 +96,13 @@ The material is chaotic, and the page picks a new seed each time. This is how ma
 | Under all six it tears or drops one within 30 seconds, and no ant is hurt | 98 | 72 | | 100 |
 | A raft carries a small pebble for 20 seconds | 100 | 100 | 100 | 100 |
 | A large one sinks through it within a minute | 100 | 100 | 100 | 100 |
+| Holding tight, a strand gives up no grip for 30 seconds, and no ant crawls | 100 | 100 | 100 | 100 |
+| It's still a strand, and a bridge within a minute of being let off | 100 | 100 | | |
+| Drawn down 5 mm and held, it springs back with every grip | 100 | 100 | | 100 |
+| A dropped ball stays a clump, and is a raft within 30 seconds of being let off | 100 | 100 | 100 | 100 |
+| A raft that starts to hold tight keeps a small pebble, and its free ants link up | 100 | 100 | 100 | 100 |
 
-At 30 mm the strand is a stout bridge from the start, which usually carries all six pebbles, so the blanks aren't expected. A phone's bridge is stiffer and stronger than a laptop's too. At 180 mm there are barely enough ants, and a strand can take minutes to become a bridge. The other tests of behavior are examples, with fixed seeds.
+At 30 mm the strand is a stout bridge from the start, which usually carries all six pebbles and is so stiff that a 5 mm pull overloads a grip or two, so the blanks aren't expected. A phone's bridge is stiffer and stronger than a laptop's too. At 180 mm there are barely enough ants, and a strand can take minutes to become a bridge, hence that blank. The other tests of behavior are examples, with fixed seeds.
 
 ## Where the brief was silent
 
