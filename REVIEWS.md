@@ -2,7 +2,7 @@
 
 ## 2027-01-09, of 248d1aa
 
-**In Chromium,** I used the built page with a mouse, fingers and keys at about 20 window sizes, and resized it while playing and while paused. **Without the page,** I ran 800 random plays of drags, taps, pebbles, gaps and Hold tight, slow pulls and double clicks, squeezing and ramming with the switch on and off, turning a phone, and 40 strands left alone for ten minutes. Nothing panicked, and I saw no proved rule broken. I had no real phone.
+**In Chromium,** I used the built page with a mouse, fingers and keys at about 20 window sizes, and resized it while playing and while paused. **Without the page,** I ran 800 random plays of drags, taps, pebbles, gaps and Hold tight, slow pulls and double clicks, squeezing and ramming with the switch on and off, turning a phone, and 40 strands left alone for ten minutes. Nothing panicked. In 3,700 frames of rough play on the page, the strain view always drew 400 ants, all in the pond, with at most six grips each and none between ants out of reach. I had no real phone.
 
 ### Bugs
 
