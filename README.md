@@ -18,24 +18,31 @@ It's written in Stet, whose pages are experimental. It has been tried only in Ch
 
 ## The rules
 
-The physics only proposes moves and grips. A small type, `Colony`, decides, so its rules hold after every tick, whatever anyone does to the ants.
+The physics only proposes moves and grips, and a small type, `Colony`, decides. So whatever anyone does, there are 400 ants, all in the pond, each with at most six grips that it can reach. Most of the other proofs are about one step of a tick, which is a sixtieth of a second of play.
 
-| Rule | What's proved | What's only tested |
+Two things are only tested, for every rule below:
+
+- **The measuring.** The proofs take as given how far apart things are, where the twigs are, which ants are neighbors and how hard each is pulled.
+- **The page.** That covers whether the controls do what they say, and whether the figures, the caption and the picture show what's happening. Where the table says that something is drawn, what's proved is that the drawing is asked for, and not how it looks.
+
+| Rule | What's proved | What else is only tested |
 |-|-|-|
-| No ant has more than six grips. | That, counting the grips that others have on it, and those on pebbles. `Colony` never refuses a grip if there are legs to spare and they reach. Each ant is posed with six legs. | Ants ask for grips, nearest first. A free ant holds nothing. |
-| An ant holds only what its legs reach. | Every grip is in reach, and a move drops just those that no longer are. Each grip is posed with a foot on the twig or the pebble, or with two feet that meet halfway between its ants. | The measuring of distances and of the twigs' places. The legs that are drawn aren't too long. |
-| An overloaded hold is released. | Before the ants move, every tick releases all the holds that it finds overloaded, on ants, twigs and pebbles. Letting go drops just the grips that it's asked to. | How a load is worked out, and its limit. A new hold isn't overloaded. One that a move overloads is gone a tick later. A lighter one isn't dropped as overloaded. |
-| Free ants head for the most strained place that they can sense. | The search finds the most strained ant in range, and finds none only if no strain there is strong enough to sense. Before the ants move, every tick turns each free ant that has a footing to face that one. It has a footing if it's on or just beside a twig, the water, a pebble that isn't sinking or one of its linked neighbors. | Finding those neighbors, and the nearest place on a twig. The tick then takes the ant that way, and one in the air falls. A hanging strand is more strained than the heaps at its ends. |
-| The number of ants never changes. | There are always 400, and each is counted once, as holding, straining, free or linking according to its state. The coat that's chosen for an ant, in the picture and the magnifier, goes by its count, so it's gold only for a free one. The picture and the strain view each call their painter for every ant. Each frame's camera takes in the whole pond, from edge to edge and from its top to the bottom of the water, on a canvas from 50 to 100,000 pixels a side. | The page shows the counts, and all seven figures fit on a phone. The painters put an ant where it is, in its color, and the strain view's colors follow the counts. The magnifier shows those under it. |
-| No ant is hurt. | No ant leaves the pond's bounds, and its middle never goes more than half a millimeter below the water's level. Every tick leaves 25 mm of each twig inside those bounds. No tick moves the pond's top, and fitting it to the window moves no ant and breaks no grip. | Under rough handling, none jumps, and none is left crushed. The water bears a raft up. A strand stays on the twigs when the window is narrowed. Ants that are high up when it gets shorter fall just as they would have. |
-| No pebble hurts an ant. | The bounds above hold whatever the pebbles do. Before the ants move, every tick releases all the grips on a pebble that's sinking. Each frame calls the pebbles' painter before the ants'. | No ant grips a sinking pebble afresh. After rough play, or being rammed with all six, no ant is crushed and no linked one is inside a pebble two seconds later. |
-| Each pebble is either out or at its button. | For each size, those that are out and those that are left come to two. Starting over returns them all. The whole of each one that's out is inside the pond, and so in each frame's camera, and fitting the pond to the window moves none. | The buttons show what's left, and set one down in the right place. One that sinks returns. How they fall, rest and are handled, and how they're drawn. |
-| The load is the weight of just those pebbles that the ants are holding up. | It adds up each pebble that counts, once. One counts exactly when the rules below say so, given which ants are joined to a twig or afloat. | Finding those ants, against a slow model. The measuring of distances, and the weights themselves. The page shows it. |
-| Best is the most that the load has stayed at or above for five seconds. | Once it has been given 300 loads without a break, it's at least the least of them, and it never rises beyond that. No tick lowers it, or raises it while anything is pinched. Starting over keeps it, and a new gap clears it. | Each tick gives it the load. A pinch restarts the five seconds, and a pause only holds them up. The page shows it. |
-| Ants that are holding tight keep their grips, and stay put. | While the switch is on, letting go keeps each grip unless it's overloaded, on a sinking pebble or on an ant that was found to be squeezed. Taking new holds drops none. Nor does setting ants free, which passes over any that was found to have a hold. | Finding the squeezed ants, and those that have a hold. Nothing else in a tick drops a grip that's in reach. Spare legs take new holds. Those that were crawling link up, and don't fall off. |
-| The switch changes only how the ants behave. | Pressing it moves no ant or pebble, makes or breaks no grip, and keeps the best. No tick changes it, and nor does starting over. | The button and the caption show it. Until it's used, the ants and the pebbles go exactly where they did, in five recorded runs. |
+| No ant has more than six grips. | All of it, counting grips on twigs and pebbles, and those that other ants have on it. A grip that an ant asks for is never refused if there are legs to spare and they reach. Each ant is given six legs to draw. | Ants do ask for grips, nearest first. A free ant holds nothing. |
+| An ant holds only what its legs reach. | All of it. Moving breaks just the grips that no longer reach. Each grip is given a foot to draw on the twig or the pebble, or two feet that meet halfway between its ants. | The legs that are drawn aren't too long. |
+| An overloaded hold is released. | Each tick releases every overloaded hold before the ants move, whether it's on an ant, a twig or a pebble. | How much is too much. A new hold isn't overloaded, one that a move overloads is gone a tick later, and a lighter one isn't taken for overloaded. |
+| Free ants head for the most strained place that they can sense. | Each tick points a free ant at the most strained ant that it can sense, if there is one and it has a footing. It has a footing on or just beside a twig, the water, a linked ant or a pebble that isn't sinking. | How far they sense, and how faint a strain. The ant then walks that way, and one in the air falls. A hanging strand is more strained than the heaps at its ends. |
+| The number of ants never changes. | There are always 400. Each is counted once, as holding, straining, free or linking, and each is drawn, in the strain view too. Outside that view, gold is chosen for just the free ones, and violet for just the linking ones. The picture takes in the whole pond, at any size from 50 to 100,000 pixels a side. | Each ant is painted where it is, in the color that was chosen. The strain view's colors follow the counts. |
+| No ant is hurt. | Only that none is lost or drowned: no ant leaves the pond, or has its middle more than half a millimeter under water. Each tick leaves 25 mm of each twig in the pond. The pond's top never comes down on an ant, and the moment of a resize moves no ant and breaks no grip. | Under rough handling, none jumps, and none is left crushed, which means with 12 or more linked ants within 3 mm. The water bears a raft up. A strand stays on the twigs as a narrower window's edges come in. Ants that are high up when it gets shorter fall just as they would have. |
+| No pebble hurts an ant. | No pebble can take an ant out of the pond, or more than half a millimeter under water. Each tick releases every grip on a sinking pebble before the ants move. Outside the magnifier, the ants are drawn after the pebbles, so that none is hidden. | No ant grips a sinking pebble afresh. Two seconds after rough play, or being rammed with all six, no ant is crushed and no linked one is inside a pebble. |
+| Each pebble is either out or at its button. | For each size, those that are out and those that are left come to two. Starting over returns them all. Each one that's out is wholly in the picture, and the moment of a resize moves none. | A pebble goes back when it has sunk, and not before. Where one is set down, and how they fall, rest and are handled. |
+| The load is the weight of just those pebbles that the ants are holding up. | Given which ants are joined to a twig or afloat, a pebble counts exactly when "The pebbles" below says so, and its weight is added once. | Finding those ants, which is compared with a slow model. The weights themselves. |
+| Best is the most that the load has stayed at or above for five seconds. | Once 300 loads in a row have been recorded, it rises to the lightest of them, if that's more, and it rises in no other way. No tick lowers it, or raises it while anything is pinched. Starting over keeps it, and a new gap clears it. | Each tick records the load, so that 300 are five seconds. A pinch restarts the five seconds, and a pause only holds them up. |
+| Ants that are holding tight keep their grips, and don't leave to go crawling. | This is proved for three steps of a tick, and not for the whole of it. When they'd trade grips, they give one up only if it's overloaded, on a sinking pebble or on a squeezed ant. When they take new holds, they give up none. When they'd leave to crawl, they give up none, and an ant that has a hold stays. | Which ants are squeezed, and which have a hold. No other step drops a grip that's in reach, or sends off an ant that has one. Spare legs take new holds. Those that were crawling link up, and don't fall off. |
+| The switch changes only how the ants behave. | Switching moves no ant or pebble, makes or breaks no grip, and keeps the best. No tick changes the switch, and nor does starting over. | Until it's used, the ants and the pebbles go exactly where they did before there was a switch, in five recorded runs. |
 
-That no spot on a twig lies beyond its tip is checked at run time, wherever the compiler can't prove it. Everything else is only tested: the behaviors below, how high a pinch reaches, the captions, the rest of the drawing and the controls. The scripts in test/ show in Chromium that the picture comes back after its GPU crashes, that a switch that's on stays gold under the pointer, and that the mouse lets go at a right click or a move with no button down. No real menu is shown there, and a finger's long press is only a made-up event, so that fix is untested on a real phone.
+That no spot on a twig lies beyond its tip is checked at run time, wherever the compiler can't prove it. Everything else is only tested, including the behaviors below, how high a pinch reaches, and that all seven figures fit on a phone, which is tried at a few sizes. REVIEWS.md lists the known bugs.
+
+The scripts in test/ show in Chromium that the picture comes back after its GPU crashes, that a switch that's on stays gold under the pointer, and that the mouse lets go at a right click or a move with no button down. No real menu is shown there, and a finger's long press is only a made-up event, so that fix is untested on a real phone.
 
 ## The pebbles
 
