@@ -32,3 +32,27 @@
 - **Is it all right that a sideways phone scrolls?** At 667 by 300 the page is 322 high, so the last row of buttons is cut in half until it's scrolled to.
 
 The other gaps that README.md names were about as it says. Turning a phone parted the span in 5 of 600 runs, though twice it was a minute-old bridge and not a young strand. Narrowing a laptop's window to a phone's parted a bridge in 4 of 100. Holding tight, a strand survived a 20 mm pull every time, and tore under a 40 mm pull three times in four.
+
+## 2027-01-09, of 1b0e628
+
+The code is as it was for the review above, so I looked elsewhere, and didn't try its bugs again.
+
+**In Chromium,** I tried dark mode, forced colors, a window 3,840 wide, a processor slowed four times, leaving the page and going Back, the slider across resizes, drags that end on a button or outside the window, starting over in mid-drag, a second finger on the buttons, and very short key presses. Its memory stayed at about 4 MB for three minutes. **Without the page,** I ran all three starts at every gap from 30 to 180 mm, with Hold tight on and off. I also ran 420 loads of one to four pebbles, watching the load at every tick, all six at the narrowest gap, a large one left on a heap, sliding the gap under a bridge, 20 quick clicks, and rafts, clumps and bridges left for eight minutes. Nothing panicked, and no ant was crushed wherever I checked. In 40 runs of turning Hold tight on in mid-play, every crawling ant had linked up within 30 seconds. I had no real phone, and no GPU.
+
+### Bugs
+
+1. **A pebble that's set down on another pebble isn't set down gently.**
+   - Input: at 1220 by 726, leave the strand for 30 seconds, and set down a small pebble. Five seconds later, set down a large one.
+   - Right: it sinks in gradually, as it does on bare ants. The pebbles' ticket says that a button sets one down "gently … on the topmost ants or pebble", and README.md that "the ants take the weight gradually, over two seconds".
+   - Seen: the bridge plunges under it at once, and often bounces back. In three tries of four on the page, it was 12 to 17 mm down after a second. On bare ants it was 7 to 9 mm down then, and still sinking at three seconds. Without the page, the medians of 100 seeds were 15 mm and 8 mm. The bridge still carried both on 95 of them.
+2. **A short press of an arrow doesn't move the keys' ring.**
+   - Input: Tab to the picture, and press Right 20 times, letting it up at once, as a program that types for someone can.
+   - Right: the ring moves. README.md says that the arrows move it, and doesn't say that they have to be held for any time.
+   - Seen: the picture heard all 20, and the ring never moved. Presses of 50 ms all worked at full speed, but with the processor slowed four times, 10 of 20 did nothing.
+
+### For the owner to decide
+
+- **Should the buttons work while a finger holds the ants?** At 390 by 664, pinch the strand, and tap Hold tight, Pause or a pebble's button with another finger. Nothing happens, since Chromium makes no click of a second finger. So on a phone you can't pause a stretch to look at it, or switch to Hold tight in mid-pull.
+- **Should the magnifier hide a pinch's mark?** Turn it on, Tab to the picture, and press Space. The glass covers both the keys' ring and the white circle of the pinch. Space both pinches and lets go, so nothing shows which it just did until the ants are moved.
+- **Should Pause rest the machine?** Paused, the page still paints 60 frames a second. That kept its main thread 72% busy here, against 92% in play, and it will be less with a GPU. Someone who has asked for reduced motion starts that way.
+- **Should the key to the colors last in a high-contrast theme?** With forced colors, the dots beside holding, straining, free and linking are all black or all white, and the stones on the pebbles' buttons vanish. At 900 by 600 those buttons then say only "25", "100" and "300", and how many are left. The switches do stay gold.
