@@ -1,4 +1,6 @@
-import test_tabs { BrowserTab, TestColor, becomes_true, css, open_blank_tab, role, wait }
+import test_tabs {
+  BoundingBox, BrowserTab, TestColor, becomes_true, css, open_blank_tab, role, wait,
+}
 
 import ./layouts { Layout }
 import ./point { Point }
@@ -782,6 +784,42 @@ fn expect_clear_layout(tab: BrowserTab, width: Int, height: Int) {
   expect header.y + header.height < twig_top and controls.all(box => box.y >= picture.height)
   expect not tab.overflows_horizontally(css("html"))
   for button in pebble_buttons { expect not tab.overflows_horizontally(css(button)) }
+}
+
+// Whether nothing is painted behind a box. The sky is on another canvas.
+fn is_over_sky(tab: BrowserTab, box: BoundingBox) -> Bool {
+  for up in 0..box.height.to_int_clamped() by 12 {
+    for across in 0..box.width.to_int_clamped() by 6 {
+      color = tab.color_at(css(canvas), box.x + F64(across), box.y + box.height - F64(up))
+      if color.a > 0 { return false }
+    }
+  }
+
+  true
+}
+
+test "on a short phone too, no words or figures lie on a twig, an ant or a pebble" {
+  set_time_limit(300s)
+  (width, height) = each(
+    (375, 553),
+    (360, 560),
+    (360, 512),
+    (320, 500),
+    (500, 400),
+    (320, 568),
+    (390, 664),
+    (800, 360),
+    (1220, 726),
+  )
+
+  tab = open_toy_at(width, height, has_touch_screen: width < 1000)
+  set_down(tab, "small")
+  wait(3s)
+  names: List<Text> = ["holding", "straining", "free", "linking", "grips", "load", "best"]
+  expect tab.texts(css(".figures dt")) == names and tab.texts(css(".figures dd")).size == 7
+  expect tab.bounding_boxes(css(".caption, .figures dl > div")).all(box => is_over_sky(tab, box))
+  expect_clear_layout(tab, width, height)
+  expect tab.bounding_box(css("html")).height <= F64(height)
 }
 
 test "one finger carries a pebble to the top while another pinches, and a resize cuts off neither" {
