@@ -22,6 +22,14 @@ test "a strand hangs from the twigs, and is more strained than the heaps on them
   expect mean_strain(world, 250.0, 600.0) < 0.1
 }
 
+// test/words_in_the_sky.mjs shows that the page keeps its words above this line.
+test "at any gap, a fresh strand's ants and their legs leave the sky clear" {
+  set_time_limit(120s)
+  gap = 4.0 * F64(each(30..=180))
+  world = World(:strand, Pond { half_width: max(each(290.0, 1000.0), gap / 2.0 + 100.0), gap }, 1)
+  expect world.colony.places.all(place => place.y - 13.0 > 145.0)
+}
+
 test "a ball falls in one piece, and floats" {
   world = world_after(5.0, :ball)
   expect mean_y(world.colony.places) > 480.0
