@@ -13,6 +13,16 @@ body { margin: 0; }
 #ants { cursor: grab; touch-action: none; user-select: none; -webkit-user-select: none; -webkit-tap-highlight-color: transparent; }
 #ants:focus-visible { outline: 3px solid #17607a; outline-offset: -3px; }
 #ants:active { cursor: grabbing; }
+
+/* This ends just above a fresh strand's heaps. They're 525 units up, in a picture that's at least
+   670 high and 600 wide. The words go by its size, since the window's includes the toolbar. */
+.sky {
+  position: absolute;
+  inset: 0 0 auto;
+  height: calc(100% - 525 * min(100% / 670, 100vw / 600));
+  container-type: size;
+  pointer-events: none;
+}
 .stage header {
   position: absolute;
   inset: 1.1rem 1.5rem auto;
@@ -20,7 +30,6 @@ body { margin: 0; }
   gap: 0.5rem 2rem;
   align-items: start;
   justify-content: space-between;
-  pointer-events: none;
 }
 .stage h1 { margin: 0; font-size: clamp(1.5rem, 3vw, 2.25rem); font-weight: 600; }
 .stage .caption { max-width: 24rem; margin: 0.25rem 0 0; font-size: 0.95rem; color: var(--soft-ink); }
@@ -146,8 +155,6 @@ body { margin: 0; }
 }
 
 @media (max-width: 40rem) {
-  .stage header { inset-inline: 1rem; }
-  .figures dd { font-size: 1.05rem; }
   .layouts { gap: 0.3rem; }
   .layouts button { padding-inline: 0.6rem; }
 }
@@ -157,21 +164,46 @@ body { margin: 0; }
   .layouts button { padding-inline: 0.4rem; }
 }
 
-/* The figures go under the caption, unless that would put them over the twigs. */
-@media (max-width: 40rem) and (min-height: 30.01rem), (max-width: 32rem) {
-  .stage header { inset-block-start: 0.75rem; flex-direction: column; }
+/* The figures go under the caption if there's room, or if there's none beside it. */
+@container ((width <= 40rem) and (height >= 10rem)) or (width < 31.25rem) {
+  .stage header { inset: 0.75rem 1rem auto; flex-direction: column; }
   .stage .caption { min-height: 3em; font-size: 0.875rem; }
   .figures { justify-items: start; width: min(100%, 25rem); }
+  .figures dd { font-size: 1.05rem; }
   .census { gap: 0; width: 100%; margin: 0; }
   .census div { flex: auto; align-items: start; min-width: 0; }
   .census div:last-child { flex: 0 0 2.9rem; }
 }
 
-@media (max-height: 30rem) {
-  .stage header { inset-block-start: 0.4rem; column-gap: 1rem; }
+/* Under a low sky, the words are smaller and closer. */
+@container (height < 7rem) or ((width < 50rem) and (height < 10rem)) {
+  .stage header { inset-block-start: 0.25rem; gap: 0.15rem 1rem; }
   .stage h1 { font-size: 1.15rem; }
-  .stage .caption { margin: 0; font-size: 0.8rem; line-height: 1.25; }
-  .figures dd { font-size: 1.05rem; }
+  .stage .caption { min-height: 0; margin: 0; font-size: 0.8rem; line-height: 1.2; }
+  .figures dd { font-size: 1rem; line-height: 1.15; }
+  .figures dt { font-size: 0.75rem; line-height: 1.15; }
+  .census, .weights { margin: 0; }
   .census div { min-width: 2.9rem; }
-  .weights { margin: 0; }
+}
+
+@container (width <= 46rem) and (height < 10rem) {
+  .stage header { inset-inline: 0.5rem; column-gap: 0.5rem; }
+  .census { gap: 0.35rem; }
+  .census [class] { min-width: 0; }
+}
+
+/* The title gives way, though a screen reader still gets it. */
+@container (width <= 40rem) and (height < 6rem) {
+  .stage h1 { position: absolute; width: 1px; height: 1px; overflow: hidden; clip-path: inset(50%); }
+}
+
+/* All seven figures share a line, which keeps a place for the two that come and go. */
+@container (width < 31.25rem) and (height < 10rem) {
+  .stage .caption { min-height: 2.4em; }
+  .figures { grid-template-columns: 1fr 4rem; }
+  .census { gap: 0; }
+  .census div:last-child { flex-basis: 2.6rem; min-width: 0; }
+  .census [class] dt::before { width: 0.5rem; height: 0.5rem; margin-inline-end: 0.15rem; }
+  .weights { gap: 0; width: 100%; }
+  .weights div { flex: 1; flex-direction: column-reverse; gap: 0; align-items: end; }
 }

@@ -10,7 +10,7 @@ view Page() {
   <main class="toy light" on.contextmenu={hands.make_way_for_menu()}>
     <div class="stage" class.shows-strain={toy.shows_strain}>
       <Stage/>
-      <Caption/>
+      <div class="sky"><Caption/></div>
     </div>
     <Toolbar/>
     <tooltips.Tooltips/>
