@@ -719,6 +719,52 @@ test "paused time doesn't count toward the best, and a window that moves the gap
   expect weights(tab) == ["25", "0"]
 }
 
+fn earn_25(tab: BrowserTab) {
+  set_down(tab, "small")
+  expect becomes_true(10s, () => weights(tab) == ["25", "25"])
+}
+
+fn gap(tab: BrowserTab) -> Text { tab.texts(css(".gap .number")).join("") }
+
+test "turning a paused phone, and turning it back, keeps the best" {
+  set_time_limit(120s)
+  tab = open_toy_at(390, 664, has_touch_screen: true)
+  earn_25(tab)
+  tab.click("Pause")
+  for (width, height, gap_mm) in [(750, 342, 100), (390, 664, 70)] {
+    tab.resize(width, height)
+    wait(200ms)
+    expect gap(tab) == "{gap_mm} mm" and weights(tab) == ["25", "25"]
+  }
+}
+
+test "a window that gets a little taller moves the twigs, and keeps the best" {
+  set_time_limit(120s)
+  tab = open_toy_at(375, 553, has_touch_screen: true)
+  earn_25(tab)
+  tab.click("Strand")
+  expect gap(tab) == "72 mm"
+  tab.resize(375, 563)
+  wait(10s)
+  expect gap(tab) == "70 mm" and weights(tab) == ["0", "25"]
+}
+
+test "a window that narrows a chosen gap keeps the best, and only moving the slider clears it" {
+  set_time_limit(120s)
+  tab = open_toy()
+  tab.type("Gap between the twigs", "150")
+  tab.click("Strand")
+  earn_25(tab)
+  tab.click("Strand")
+  tab.resize(390, 664)
+  wait(200ms)
+  expect gap(tab) == "95 mm" and weights(tab) == ["0", "25"]
+  tab.type("Gap between the twigs", "95")
+  expect weights(tab) == ["0", "25"]
+  tab.type("Gap between the twigs", "80")
+  expect gap(tab) == "80 mm" and weights(tab) == []
+}
+
 test "after Clump, a pebble falls past the ants and sinks, and never counts" {
   set_time_limit(120s)
   tab = open_toy()
