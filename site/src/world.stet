@@ -147,7 +147,7 @@ pub fn World.reshape(edit self, pond: Pond) {
   claim identical(@colony.grips, old @colony.grips)
   claim identical(@colony.pebbles, old @colony.pebbles)
   claim @colony.pond.top <= pond.top
-  claim @best.weight == if pond.gap == old @wanted_pond.gap { old @best.weight } else { 0 }
+  claim @best.weight == old @best.weight
 
   if pond.gap != @wanted_pond.gap { @best = Best() }
   @wanted_pond = pond
