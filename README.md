@@ -38,7 +38,7 @@ Two things are only tested, for every rule below:
 | No pebble hurts an ant. | No pebble can take an ant out of the pond, or more than half a millimeter under water. Each tick releases every grip on a sinking pebble before the ants move. Outside the magnifier, the ants are drawn after the pebbles, so that none is hidden. | No ant grips a sinking pebble afresh. Two seconds after rough play, or being rammed with all six, no ant is crushed and no linked one is inside a pebble. |
 | Each pebble is either out or at its button. | For each size, those that are out and those that are left come to two. Starting over returns them all. Each one that's out is wholly in the picture, and the moment of a resize moves none. | A pebble goes back when it has sunk, and not before. Where one is set down, and how they fall, rest and are handled. |
 | The load is the weight of just those pebbles that the ants are holding up. | Given which ants are joined to a twig or afloat, a pebble counts exactly when "The pebbles" below says so, and its weight is added once. | Finding those ants, which is compared with a slow model. The weights themselves. |
-| Best is the most that the load has stayed at or above for five seconds. | Once 300 loads in a row have been recorded, it rises to the lightest of them, if that's more, and it rises in no other way. No tick lowers it, or raises it while anything is pinched. Starting over keeps it, and a new gap clears it. | Each tick records the load, so that 300 are five seconds. A pinch restarts the five seconds, and a pause only holds them up. |
+| Best is the most that the load has stayed at or above for five seconds. | Once 300 loads in a row have been recorded, it rises to the lightest of them, if that's more, and it rises in no other way. No tick lowers it, or raises it while anything is pinched. Starting over keeps it, and so does fitting the pond to the window. Only the slider can clear it, short of making a whole new world. | Each tick records the load, so that 300 are five seconds. A pinch or a moving twig restarts the five seconds, and a pause only holds them up. The slider clears it just when it changes the gap, and the page makes a new world only to start over. |
 | Ants that are holding tight keep their grips, and don't leave to go crawling. | This is proved for three steps of a tick, and not for the whole of it. When they'd trade grips, they give one up only if it's overloaded, on a sinking pebble or on a squeezed ant. When they take new holds, they give up none. When they'd leave to crawl, they give up none, and an ant that has a hold stays. | Which ants are squeezed, and which have a hold. No other step drops a grip that's in reach, or sends off an ant that has one. Spare legs take new holds. Those that were crawling link up, and don't fall off. |
 | The switch changes only how the ants behave. | Switching moves no ant or pebble, makes or breaks no grip, and keeps the best. No tick changes the switch, and nor does starting over. | Until it's used, the ants and the pebbles go exactly where they did before there was a switch, in five recorded runs. |
 
@@ -55,7 +55,7 @@ There are six, two of each size: 7 mm across and as heavy as 25 ants, 11 mm and 
 - A linked ant grips a pebble with one of its six legs, within its reach, and lets go when that's overloaded or the pebble is sinking. Free ants walk over pebbles. Ants that are joined through one are one piece.
 - No pebble hurts an ant, drags it under or hides it.
 - **Load** is the weight of the pebbles that rest on, or are gripped by, ants that are joined to a twig or afloat, and of those that rest on a pebble that counts. One never counts while it's pinched, touching a twig, directly above a twig or wholly under water.
-- **Best** is the most that the load has stayed at or above for five seconds of play, with nothing pinched. Starting over keeps it, and a change of gap clears it. Both figures show while a pebble is out or there's a best.
+- **Best** is the most that the load has stayed at or above for five seconds of play, with nothing pinched. Only a change of gap that's made with the slider clears it. Starting over keeps it, and so does any change of window, even one that moves the twigs or narrows a chosen gap. Whatever moves the twigs, the next five seconds start when they've stopped. Both figures show while a pebble is out or there's a best.
 
 Where the ticket was silent:
 
@@ -65,7 +65,6 @@ Where the ticket was silent:
 - Unless they're holding tight, an ant with no leg to spare frees one to grip a pebble. One that a pebble presses hard trades its grips faster, which is how too great a weight works through. A medium pebble stays on a raft for a minute about half the time.
 - A pebble is sinking once its middle is under water, and returns when it reaches the bottom of the picture. It's directly above a twig if its middle is. One that hangs beneath a twig can count. It touches what's within a quarter of a millimeter, and rests on that only if it's lower down.
 - A pinch that holds nothing doesn't stop the five seconds, but a click on the ants or a pebble pinches them for a moment, and so restarts them.
-- The gap also changes when it follows the window, as when a phone is turned, and that clears the best too. The next five seconds start when the twigs have stopped.
 
 ## Holding tight
 

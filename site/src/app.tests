@@ -494,6 +494,7 @@ test "About explains the ants, and closes again" {
   expect tab.has_text(css("dialog"), "six grips")
   expect tab.has_text(css("dialog"), "Linking ants, in violet")
   expect tab.has_text(css("dialog"), "is the weight of the pebbles that the ants are holding up")
+  expect tab.has_text(css("dialog"), "Only changing the gap with the slider clears it.")
   expect tab.has_text(css("dialog"), "Hold tight stops the trading.")
   tab.click("Back to the ants")
   expect tab.count(css("dialog")) == 0
@@ -694,7 +695,7 @@ test "a bridge carries a pebble, which stops counting when it's picked up or put
   expect weights(tab) == []
 }
 
-test "paused time doesn't count toward the best, and a window that moves the gap clears it" {
+test "paused time doesn't count toward the best, and a window that moves the gap keeps it" {
   set_time_limit(600s)
   tab = open_toy()
   expect becomes_true(40s, () => tab.is_visible("A living bridge."))
@@ -716,7 +717,7 @@ test "paused time doesn't count toward the best, and a window that moves the gap
   expect weights(tab) == ["25", "25"]
   tab.resize(390, 800)
   wait(100ms)
-  expect weights(tab) == ["25", "0"]
+  expect weights(tab) == ["25", "25"]
 }
 
 fn earn_25(tab: BrowserTab) {

@@ -176,17 +176,31 @@ test "starting over returns the pebbles and keeps the best, but not a part of fi
   expect world.best.weight == best
 }
 
-test "a change of gap clears the best, and its five seconds start when the twigs have stopped" {
+test "a best that's cleared for a new gap is earned afresh, and its five seconds start when the twigs have stopped" {
   var world = strand_with_small_pebble()
   run(edit world, 6.0)
   world.reshape(Pond { half_width: 500.0, top: -100.0 })
   expect world.best.weight == 25
 
   // The twigs take a second to get there.
+  world.clear_best()
   world.reshape(Pond { gap: 330.0 })
   expect world.best.weight == 0
   run(edit world, 5.9)
   expect world.best.weight == 0
   run(edit world, 0.2)
   expect world.best.weight == 25
+}
+
+test "a window that moves the twigs keeps the best, and the next five seconds wait for them" {
+  var world = strand_with_small_pebble()
+  run(edit world, 6.0)
+  world.set_down(:small)
+  run(edit world, 3.0)
+  expect world.load() == 50
+  world.reshape(Pond { gap: 330.0 })
+  run(edit world, 5.9)
+  expect world.best.weight == 25
+  run(edit world, 0.2)
+  expect world.best.weight == 50
 }

@@ -82,7 +82,9 @@ pub fn start_over(layout: Layout) {
 }
 
 pub fn set_gap(mm: Int) {
+  old_gap_mm = @gap_mm
   @chosen_gap_mm = max(mm, narrowest_gap_mm)
+  if @gap_mm != old_gap_mm { @world.clear_best() }
   follow_window()
 }
 

@@ -81,6 +81,12 @@ pub fn World.hold_tight(edit self, is_on: Bool) {
   @colony.hold_tight(is_on)
 }
 
+pub fn World.clear_best(edit self) {
+  claim @best.weight == 0 and identical(self, World { ..old self, best: @best })
+
+  @best = Best()
+}
+
 pub fn World.load(self) -> Int { load.of(@colony, @ants, @pinches) }
 
 pub fn World.tick(edit self) {
@@ -149,7 +155,6 @@ pub fn World.reshape(edit self, pond: Pond) {
   claim @colony.pond.top <= pond.top
   claim @best.weight == old @best.weight
 
-  if pond.gap != @wanted_pond.gap { @best = Best() }
   @wanted_pond = pond
   var top = pond.top
   for fingers in @pinches {
