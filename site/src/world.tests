@@ -325,6 +325,31 @@ test "the ants and the pebbles go exactly where they did before they could hold 
   expect places.sum(place => place.x + place.y).to_fixed(6) == expected
 }
 
+// The large one is set down on ants that have climbed the small one, and soon comes to rest on
+// that.
+test "pebbles that are set down on ants go exactly where they always did, even if they meet" {
+  set_time_limit(120s)
+  (seed, expected) = each((0, "123329.668957"), (56, "99412.778855"))
+  var world = world_after(30.0, :strand, seed: seed)
+  world.set_down(:small)
+  run(edit world, 5.0)
+  world.set_down(:large)
+  expect pebbles_apart(world) > 2.0
+  var has_met = false
+  for _ in 0..100 {
+    world.tick()
+    has_met = has_met or pebbles_apart(world) < 0.0
+  }
+
+  places = world.colony.places + world.colony.pebbles.map(pebble => pebble.place)
+  expect has_met and places.sum(place => place.x + place.y).to_fixed(6) == expected
+}
+
+fn pebbles_apart(world: World) -> F64 {
+  [one, other] = world.colony.pebbles else panic("two should be out")
+  one.clearance(other.place) - other.radius()
+}
+
 test "each size has two pebbles, which fall from the twigs' height, sink and come back" {
   kind = each(Kind.all)
   var world = world_after(0.0, :clump), alone = copy world
