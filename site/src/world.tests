@@ -387,6 +387,26 @@ test "a pebble is set down just touching the topmost ant or pebble, however high
   }
 }
 
+test "a large pebble that's set down on a small one sinks in gradually, and is carried" {
+  set_time_limit(1200s)
+  var depths_mm = List<F64>(), carried = 0
+  for seed in 0..40 {
+    var world = world_after(30.0, :strand, seed: seed)
+    world.set_down(:small)
+    run(edit world, 5.0)
+    world.set_down(:large)
+    start = world.colony.pebbles[1].place.y
+    run(edit world, 1.0)
+    depths_mm.push((world.colony.pebbles[1].place.y - start) / 4.0)
+    run(edit world, 12.0)
+    if world.load() == 325 { carried += 1 }
+  }
+
+  depths_mm.sort_with((one, other) => one < other)
+  expect (depths_mm[19] + depths_mm[20]) / 2.0 <= 10.0
+  expect carried >= 36
+}
+
 test "a pebble's weight strains a bridge, and free ants come to help" {
   set_time_limit(120s)
   var bare = world_after(30.0, :strand, seed: each(1, 2)), laden = copy bare
