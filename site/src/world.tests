@@ -407,6 +407,55 @@ test "a large pebble that's set down on a small one sinks in gradually, and is c
   expect carried >= 36
 }
 
+// Sets down the pebbles that are left, in every order. For each that's set on something still, this
+// gives how many were out, and the farthest that it pushes an ant down in a quarter of a second.
+fn dents(world: World) -> List<(Int, F64)> {
+  var found = List<(Int, F64)>(), alone = copy world
+  run(edit alone, 0.25)
+  out = world.colony.pebbles
+  is_still = out.all(pebble => {
+    find(pebble.id, alone.colony.pebbles) is some(later)
+      and later.place.is_within(2.0, pebble.place)
+  })
+
+  for kind in Kind.all.filter(kind => not world.colony.spares(kind).is_empty()) {
+    var laden = copy world, dent = 0.0
+    laden.set_down(kind)
+    run(edit laden, 0.25)
+    for ant, place in laden.colony.places { dent = max(dent, place.y - alone.colony.places[ant].y) }
+    if is_still { found.push((out.size, dent)) }
+    if out.size == 5 { continue }
+    run(edit laden, 2.25)
+    if laden.colony.pebbles.size > out.size { found += dents(laden) }
+  }
+
+  found
+}
+
+test "whatever pile a pebble is set down on, the ants hardly feel it at first" {
+  set_time_limit(600s)
+
+  // This bridge carries all six, and is too steady to hide a dent.
+  var world = World(:strand, Pond { gap: 120.0 }, 1)
+  world.hold_tight(true)
+  run(edit world, 2.0)
+  found = dents(world)
+  for out in 0..=5 { expect found.count(((count, _)) => count == out) >= 3 }
+  expect found.count(((_, dent)) => dent > 1.0) == 0
+}
+
+test "a pebble with nothing to be set on drops, and so does one that's set on it as it falls" {
+  var world = world_after(0.0, :clump)
+  world.set_down(each(Kind.all))
+  run(edit world, each(0.0, 0.1))
+  world.set_down(each(Kind.all))
+  starts = world.colony.pebbles.map(pebble => pebble.place.y)
+  run(edit world, 0.5)
+
+  // In half a second, a free fall from rest is 29.
+  for index, pebble in world.colony.pebbles { expect pebble.place.y - starts[index] > 27.0 }
+}
+
 test "a pebble's weight strains a bridge, and free ants come to help" {
   set_time_limit(120s)
   var bare = world_after(30.0, :strand, seed: each(1, 2)), laden = copy bare
