@@ -36,7 +36,7 @@ Two things are only tested, for every rule below:
 | The number of ants never changes. | There are always 400. Each is counted once, as holding, straining, free or linking, and each is drawn, in the strain view too. Outside that view, gold is chosen for just the free ones, and violet for just the linking ones. The picture takes in the whole pond, at any size from 50 to 100,000 pixels a side. | Each ant is painted where it is, in the color that was chosen. The strain view's colors follow the counts. |
 | No ant is hurt. | Only that none is lost or drowned: no ant leaves the pond, or has its middle more than half a millimeter under water. Each tick leaves 25 mm of each twig in the pond. The pond's top never comes down on an ant, and the moment of a resize moves no ant and breaks no grip. | Under rough handling, none jumps, and none is left crushed, which means with 12 or more linked ants within 3 mm. The water bears a raft up. A strand stays on the twigs as a narrower window's edges come in. Ants that are high up when it gets shorter fall just as they would have. |
 | No pebble hurts an ant. | No pebble can take an ant out of the pond, or more than half a millimeter under water. Each tick releases every grip on a sinking pebble before the ants move. Outside the magnifier, the ants are drawn after the pebbles, so that none is hidden. | No ant grips a sinking pebble afresh. Two seconds after rough play, or being rammed with all six, no ant is crushed and no linked one is inside a pebble. |
-| Each pebble is either out or at its button. | For each size, those that are out and those that are left come to two. Starting over returns them all. Each one that's out is wholly in the picture, and the moment of a resize moves none. | A pebble goes back when it has sunk, and not before. Where one is set down, and how they fall, rest and are handled. |
+| Each pebble is either out or at its button. | For each size, those that are out and those that are left come to two. Starting over returns them all. Each one that's out is wholly in the picture, and the moment of a resize moves none. | A pebble goes back when it has sunk, and not before. Where and how gently one is set down, and how they fall, rest and are handled. |
 | The load is the weight of just those pebbles that the ants are holding up. | Given which ants are joined to a twig or afloat, a pebble counts exactly when "The pebbles" below says so, and its weight is added once. | Finding those ants, which is compared with a slow model. The weights themselves. |
 | Best is the most that the load has stayed at or above for five seconds. | Once 300 loads in a row have been recorded, it rises to the lightest of them, if that's more, and it rises in no other way. No tick lowers it, or raises it while anything is pinched. Starting over keeps it, and so does fitting the pond to the window. Only the slider can clear it, short of making a whole new world. | Each tick records the load, so that 300 are five seconds. A pinch or a moving twig restarts the five seconds, and a pause only holds them up. The slider clears it just when it changes the gap, and the page makes a new world only to start over. |
 | Ants that are holding tight keep their grips, and don't leave to go crawling. | This is proved for three steps of a tick, and not for the whole of it. When they'd trade grips, they give one up only if it's overloaded, on a sinking pebble or on a squeezed ant. When they take new holds, they give up none. When they'd leave to crawl, they give up none, and an ant that has a hold stays. | Which ants are squeezed, and which have a hold. No other step drops a grip that's in reach, or sends off an ant that has one. Spare legs take new holds. Those that were crawling link up, and don't fall off. |
@@ -50,7 +50,7 @@ The scripts in test/ show in Chromium that the words stay in the sky, that the p
 
 There are six, two of each size: 7 mm across and as heavy as 25 ants, 11 mm and 100, and 16 mm and 300. Each is either out or at its button. With none out, the ants behave exactly as they did before there were pebbles, which a test checks against three recorded runs.
 
-- A button sets one down in the middle of the gap, on the topmost ants or pebble there, or else drops it from the twigs' height. It's disabled when none is left, and while paused. One that sinks returns to its button, and starting over returns them all.
+- A button sets one down in the middle of the gap, on the topmost ants or pebble there, or else drops it from the twigs' height. The ants take its weight gradually, over two seconds, however many pebbles are beneath it. The button is disabled when none is left, and while paused. One that sinks returns to its button, and starting over returns them all.
 - A press on a pebble picks it up, and no ants. A tap knocks it. Pebbles rest on ants, twigs and each other, and stay in the picture.
 - A linked ant grips a pebble with one of its six legs, within its reach, and lets go when that's overloaded or the pebble is sinking. Free ants walk over pebbles. Ants that are joined through one are one piece.
 - No pebble hurts an ant, drags it under or hides it.
@@ -59,7 +59,7 @@ There are six, two of each size: 7 mm across and as heavy as 25 ants, 11 mm and 
 
 Where the ticket was silent:
 
-- Only linked ants bear a pebble, so a button ignores free ones, and also a pebble that's wholly under water. The ants take the weight gradually, over two seconds. If the pile would reach above the picture, that's drawn back to make room.
+- Only linked ants bear a pebble, so a button ignores free ones, and also a pebble that's wholly under water. One that's set on ants that have climbed a pebble is let down gently only while it's on ants. If the pile would reach above the picture, that's drawn back to make room.
 - A press within 1.5 mm of a pebble is on it. A second press takes it from the first. A pinch that's swept over one doesn't pick it up, and leaves any ant that's walking on its face.
 - A pebble that's carried passes in front of the twigs, and can't be held under water. If it's let go with its middle on the wood, it ends up on top. Pebbles don't roll or bounce, so they can be piled up, and they ride on a twig that moves.
 - Unless they're holding tight, an ant with no leg to spare frees one to grip a pebble. One that a pebble presses hard trades its grips faster, which is how too great a weight works through. A medium pebble stays on a raft for a minute about half the time.

@@ -24,7 +24,7 @@ const finger_damping = 40.0
 // This is the most that fingers speed a pebble up, whatever it weighs.
 const strongest_heft = 20_000.0
 
-// A pebble that's set down on the ants takes this many seconds to put its whole weight on them.
+// A pebble that's set down takes this many seconds to put its whole weight on what's beneath it.
 const easing_time = 2.0
 
 // An ant's load adds up each force on it, times the distance that it acts over. This much is a
@@ -78,7 +78,11 @@ pub fn advance(
     }
 
     for pair in close_pairs { push_apart(edit bodies, pair, step) }
-    for edit pebble in pebbles { press_on(edit bodies, edit pebble, step) }
+    for index in 0..pebbles.size {
+      is_on_ants = press_on(edit bodies, edit pebbles[index], step)
+      ease(edit pebbles, index, is_on_ants, step)
+    }
+
     for pinch in pinches {
       carry(edit bodies, pinch, step)
       for edit pebble in pebbles { carry_pebble(edit pebble, pinch, step) }
@@ -141,8 +145,8 @@ fn pull_together(edit bodies: [Body], edit pebbles: [Pebble], grip: Grip, pond: 
   }
 }
 
-// An ant that isn't linked walks over a pebble's face, and bears none of it.
-fn press_on(edit bodies: [Body], edit pebble: Pebble, step: F64) {
+// Returns whether any ant bears the pebble. One that isn't linked only walks over its face.
+fn press_on(edit bodies: [Body], edit pebble: Pebble, step: F64) -> Bool {
   var is_borne = false
   for edit body in bodies {
     if not body.is_linked { continue }
@@ -156,7 +160,15 @@ fn press_on(edit bodies: [Body], edit pebble: Pebble, step: F64) {
     is_borne = true
   }
 
-  if is_borne { pebble.velocity.y -= gravity * pebble.easing * step }
+  is_borne
+}
+
+// The hand that sets a pebble down lets go gradually, but doesn't hold it up in the air.
+fn ease(edit pebbles: [Pebble], index: Size, is_on_ants: Bool, step: F64) {
+  is_on_pile =
+    pebbles[index].was_set_on_pebble and pebbles.any(other => pebbles[index].is_on(other))
+  edit pebble = pebbles[index]
+  if is_on_ants or is_on_pile { pebble.velocity.y -= gravity * pebble.easing * step }
   pebble.easing = max(pebble.easing - step / easing_time, 0.0)
 }
 

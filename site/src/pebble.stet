@@ -26,6 +26,8 @@ pub data Pebble {
   velocity: Point = Point {},
   // This share of its weight is still in the hand that sets it down.
   easing: F64 = 0.0,
+  // If so, the hand goes on helping while it's on a pebble, and not only while it's on ants.
+  was_set_on_pebble: Bool = false,
 }
 
 pub fn Pebble.radius(self) -> F64 { @id.kind.radius() }
@@ -36,6 +38,10 @@ pub fn Pebble.push(edit self, impulse: Point) { @velocity += impulse / @mass() }
 
 // How far a place is outside the pebble, which is negative if it's inside.
 pub fn Pebble.clearance(self, place: Point) -> F64 { @place.distance_to(place) - @radius() }
+
+pub fn Pebble.is_on(self, other: Pebble) -> Bool {
+  other.place.y > @place.y and @clearance(other.place) < other.radius()
+}
 
 // The water has reached its middle, so any ant that held on would be dragged under.
 pub fn Pebble.is_sinking(self) -> Bool { @place.y > water_level }

@@ -170,15 +170,21 @@ pub fn World.reshape(edit self, pond: Pond) {
 // is too high for it, the top goes up to make room.
 pub fn World.set_down(edit self, kind: Kind) {
   id = @colony.spares(kind).first() else return
-  y = @resting_level(kind.radius()) else tip_level
+  on_pebbles = @level_on_pebbles(kind.radius())
+  y = highest([@level_on_ants(kind.radius()), on_pebbles]) else tip_level
   top = @colony.pond.top
   @colony.move_top(Top.of(min(y - kind.radius() - 1.0, top)) else top)
-  @colony.bring_out(Pebble { id, place: Point { y }, easing: 1.0 })
+  @colony.bring_out(Pebble {
+    id,
+    place: Point { y },
+    easing: 1.0,
+    was_set_on_pebble: on_pebbles == y,
+  })
 }
 
-// Where a circle that's lowered down the middle of the gap first touches something. Only linked
-// ants can bear it.
-fn World.resting_level(self, radius: F64) -> F64? {
+// Where a circle that's lowered down the middle of the gap first touches an ant. Only linked ants
+// can bear it.
+fn World.level_on_ants(self, radius: F64) -> F64? {
   var levels = List<F64?>()
   for index, ant in @ants {
     if ant.role == :linked {
@@ -186,14 +192,15 @@ fn World.resting_level(self, radius: F64) -> F64? {
     }
   }
 
-  for pebble in @colony.pebbles {
-    if not pebble.is_under_water() {
-      levels.push(level_on(pebble.place, radius + pebble.radius()))
-    }
-  }
-
-  levels.filter_map(level => level).min()
+  highest(levels)
 }
+
+fn World.level_on_pebbles(self, radius: F64) -> F64? {
+  in_air = @colony.pebbles.filter(pebble => not pebble.is_under_water())
+  highest(in_air.map(pebble => level_on(pebble.place, radius + pebble.radius())))
+}
+
+fn highest(levels: [F64?]) -> F64? { levels.filter_map(level => level).min() }
 
 fn level_on(place: Point, distance: F64) -> F64? {
   if place.x.abs() >= distance { return none }

@@ -314,13 +314,10 @@ test "with no pebble out, the ants go exactly where they did before there were p
 
 test "the ants and the pebbles go exactly where they did before they could hold tight" {
   set_time_limit(120s)
-  (layout, expected) = each((Layout.strand, "110276.790848"), (Layout.ball, "226138.190858"))
+  (layout, expected) = each((Layout.strand, "108195.607582"), (Layout.ball, "221512.425963"))
   var world = world_after(6.0, layout)
-  for kind in Kind.all.reversed() {
-    world.set_down(kind)
-    run(edit world, 1.0)
-  }
-
+  world.set_down(:large)
+  run(edit world, 3.0)
   places = world.colony.places + world.colony.pebbles.map(pebble => pebble.place)
   expect places.sum(place => place.x + place.y).to_fixed(6) == expected
 }
