@@ -439,6 +439,81 @@ test "the magnifier shows the ants right out to its rim" {
   for x in [-120.0, 0.0, 120.0] { expect has_ants(tab, x, 105, 195) }
 }
 
+fn is_near(color: TestColor, r: Int, g: Int, b: Int) -> Bool {
+  color.a == 255 and (color.r - r).abs() + (color.g - g).abs() + (color.b - b).abs() < 20
+}
+
+// The first pixel of the magnifier's brass rim that lies this way, if there's one in the picture.
+fn find_rim(tab: BrowserTab, picture: BoundingBox, from: Point, way: Point) -> Point? {
+  var pixel = from
+  while 0.0 <= pixel.x < picture.width - 1.0 and 0.0 <= pixel.y < picture.height - 1.0 {
+    if is_near(tab.color_at(css(canvas), pixel.x, pixel.y), 217, 180, 95) { return pixel }
+    pixel += way
+  }
+
+  none
+}
+
+// The middle of the magnifier, unless part of it is outside the picture.
+fn find_whole_glass(tab: BrowserTab) -> Point? {
+  picture = tab.bounding_box(css(canvas))
+  (right, down) = (Point { x: 1.0 }, Point { y: 1.0 })
+  for y in 20..picture.height.to_int_clamped() by 40 {
+    for x in 20..picture.width.to_int_clamped() by 40 {
+      var pixel = Point { x: F64(x), y: F64(y) }
+      if not is_near(tab.color_at(css(canvas), pixel.x, pixel.y), 245, 243, 216) { continue }
+      for way in [right, down, right] {
+        (one, other) =
+          (try find_rim(tab, picture, pixel, way), try find_rim(tab, picture, pixel, -way))
+        pixel = (one + other) / 2.0
+      }
+
+      return pixel
+    }
+  }
+
+  none
+}
+
+test "with a finger near the top, the whole magnifier shows the pinched ants, beside the pinch" {
+  set_time_limit(120s)
+  tab = open_toy_at(844, 390, has_touch_screen: true)
+  scale = tab.bounding_box(css(canvas)).height / 670.0
+  tab.click("Magnifier")
+  tab.finger_down(css(canvas), 422.0, 325.0 * scale)
+  tab.finger_move(css(canvas), 422.0, 55.0)
+  wait(1s)
+  center = find_whole_glass(tab) else panic("the glass should be in the picture")
+
+  // The glass's radius is 139 with its rim, and the pinch's white circle's is 45.
+  expect center.distance_to(Point { x: 422.0, y: 55.0 }) > (139.0 + 45.0) * scale - 1.0
+  y = center.y.to_int_clamped()
+  expect has_ants(tab, center.x - 610.0, y - 12, y + 12)
+}
+
+test "at each edge and corner the magnifier is whole, and over the strand it's above the finger" {
+  set_time_limit(300s)
+  tab = open_toy_at(390, 664, has_touch_screen: true)
+  bottom = tab.bounding_box(css(canvas)).height
+  tab.click("Magnifier")
+  tab.click("Pause")
+
+  // There are 0.65 pixels to a unit.
+  for y in [10.0, bottom - 0.65 * (670.0 - 300.0), bottom / 2.0, bottom - 10.0] {
+    for x in [10.0, 195.0, 380.0] {
+      tab.finger_down(css(canvas), x, y)
+      wait(100ms)
+      center = find_whole_glass(tab) else panic("the glass should be in the picture at {x}, {y}")
+      expect center.distance_to(Point { x, y }) > 0.65 * 180.0
+      if x == 195.0 and y > 10.0 {
+        expect center.is_within(2.0, Point { x, y: y - 0.65 * 185.0 })
+      }
+
+      tab.finger_up()
+    }
+  }
+}
+
 test "the keys can pinch the strand and lift it, and tabbing away lets go" {
   set_time_limit(120s)
   tab = open_toy()
