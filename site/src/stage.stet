@@ -4,14 +4,12 @@ import browser
 import ./camera { Camera }
 import ./hands
 import ./keys
+import ./magnifier
 import ./paint/backdrop
 import ./paint/bodies
 import ./paint/scene
 import ./paint/strokes
-import ./point { Point }
 import ./toy
-
-const magnifier_radius = 135.0
 
 // A canvas that the browser loses and restores is blank, and only one is painted at every frame.
 var is_wiped = false
@@ -54,7 +52,7 @@ fn animate(canvas: HTMLCanvasElement) {
       if last_camera != camera { paint_backdrop(camera) }
       last_camera = camera
       if strokes.start(canvas, camera) is some(pen) {
-        scene.paint(pen, sheet, world, camera, options())
+        scene.paint(pen, sheet, world, camera, options(camera))
       }
 
       now = await Window.next_frame()
@@ -66,15 +64,15 @@ fn animate(canvas: HTMLCanvasElement) {
   }
 }
 
-fn options() -> scene.Options {
-  // A finger would hide the magnifier, so then it's held above.
-  lift = Point { y: if hands.device == :finger { magnifier_radius + 50.0 } else { 0.0 } }
-  glass = scene.Magnifier {
-    focus: hands.cursor,
-    center: hands.cursor - lift,
-    radius: magnifier_radius,
+fn options(camera: Camera) -> scene.Options {
+  focus = hands.cursor
+  center = if hands.device == :finger {
+    magnifier.center_for(focus, camera.top_left())
+  } else {
+    focus
   }
 
+  glass = scene.Magnifier { focus, center, radius: magnifier.radius }
   scene.Options {
     shows_strain: toy.shows_strain,
     ring: if hands.device == :keys { hands.cursor } else { none },
