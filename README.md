@@ -41,6 +41,7 @@ Two things are only tested, for every rule below:
 | Best is the most that the load has stayed at or above for five seconds. | Once 300 loads in a row have been recorded, it rises to the lightest of them, if that's more, and it rises in no other way. No tick lowers it, or raises it while anything is pinched. Starting over keeps it, and so does fitting the pond to the window. Only the slider can clear it, short of making a whole new world. | Each tick records the load, so that 300 are five seconds. A pinch or a moving twig restarts the five seconds, and a pause only holds them up. The slider clears it just when it changes the gap, and the page makes a new world only to start over. |
 | Ants that are holding tight keep their grips, and don't leave to go crawling. | This is proved for three steps of a tick, and not for the whole of it. When they'd trade grips, they give one up only if it's overloaded, on a sinking pebble or on a squeezed ant. When they take new holds, they give up none. When they'd leave to crawl, they give up none, and an ant that has a hold stays. | Which ants are squeezed, and which have a hold. No other step drops a grip that's in reach, or sends off an ant that has one. Spare legs take new holds. Those that were crawling link up, and don't fall off. |
 | The switch changes only how the ants behave. | Switching moves no ant or pebble, makes or breaks no grip, and keeps the best. No tick changes the switch, and nor does starting over. | Until it's used, the ants and the pebbles go exactly where they did before there was a switch, in five recorded runs. |
+| A finger's magnifier stays in the picture. | For a finger anywhere in the picture, the place that's chosen has the whole glass inside, and its rim 11 mm or more from the finger. It's above the finger wherever there's room. | It's drawn there, and shows what's under the finger. It stays near the finger, and leaves the pinch's circle in view unless the finger is in the water. |
 
 That no spot on a twig lies beyond its tip is checked at run time, wherever the compiler can't prove it. Everything else is only tested, including the behaviors below, how high a pinch reaches, and that the caption and the figures are clear, which is tried at thousands of sizes, but in only one font. REVIEWS.md lists the known bugs.
 
@@ -122,6 +123,7 @@ At 30 mm the strand is a stout bridge from the start, which usually carries all 
 - The slider goes to 180 mm, as its hard end. There are barely enough ants for that, and about one strand in fifteen parts when that gap is closed again.
 - Until the slider is used, the gap follows the window, from 70 mm on an upright phone to 100 mm on a sideways one. That can part a young strand, though rarely.
 - Where the gap is under 70 mm, the ball is dropped from beneath the twigs, so that it doesn't catch on them.
+- With a finger, the magnifier is held above it. Near the top it slides round to the finger's left, or else its right, and goes below only if neither has room. With the mouse or the keys, it's centered on them.
 - The ripples are only for show, and don't move the ants, so one can wash over them.
 - The pond is 500 mm wide at most, so in a wider window a pinch stops short of the sides.
 - The pond follows the window's width, and takes a moment to catch up with a resize. Until it has, the picture is drawn back to show all of it. While the page is paused, the edges and the twigs wait for Play.

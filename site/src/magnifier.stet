@@ -5,6 +5,12 @@ import ./point { Point }
 import ./pond { Pond }
 
 pub const radius = 135.0
+pub const rim_width = 8.0
+const outer_radius = radius + rim_width / 2.0
+
+// A fingertip is about this big, and so is the white circle of its pinch.
+const fingertip_radius = 46.0
+const lift = outer_radius + fingertip_radius
 
 // The corner is the picture's top left one.
 pub fn center_for(finger: Point, corner: Point) -> Point {
@@ -28,7 +34,26 @@ pub fn center_for(finger: Point, corner: Point) -> Point {
     result.y == finger.y - 185.0 and (finger.x.abs() > -corner.x - 139.0 or result.x == finger.x)
   }
 
-  finger - Point { y: radius + 50.0 }
+  (side, top) = (-corner.x - outer_radius, corner.y + outer_radius)
+  x = finger.x.clamp(-side, side)
+
+  // A finger that's dragging can go on below the picture.
+  if finger.y - lift >= top {
+    return Point { x, y: min(finger.y - lift, pond.height - outer_radius) }
+  }
+
+  // The hand would hide it underneath, so it slides round the finger along the top, if either side
+  // has room. It goes by the pinch, which stops short of the picture's edges.
+  edge = -corner.x - fingertip_radius
+  tip = Point { x: finger.x.clamp(-edge, edge), y: max(finger.y, corner.y + fingertip_radius) }
+  rise = max(finger.y - top, 0.0)
+  across = (lift * lift - rise * rise).sqrt()
+  for beside in [min(tip.x - across, side), max(tip.x + across, -side)] {
+    center = Point { x: beside, y: top }
+    if beside.abs() <= side and not center.is_within(lift - 1.0, finger) { return center }
+  }
+
+  Point { x, y: tip.y + lift }
 }
 
 test "in any window, the glass is whole and near the finger, and leaves its pinch in view" (
@@ -46,6 +71,9 @@ test "in any window, the glass is whole and near the finger, and leaves its pinc
       center = center_for(finger, corner)
       expect center.x.abs() + 138.9 <= -corner.x and center.y - 138.9 >= corner.y
       expect 184.0 < center.distance_to(finger) < 275.0
+
+      // Only a narrow picture has no room for it above or beside.
+      if corner.x < -325.0 { expect center.y <= max(finger.y, corner.y + 139.0) }
 
       // A finger in the water is below its pinch.
       if finger.y <= 575.0 {

@@ -2,6 +2,7 @@
 import browser
 
 import ../camera { Camera }
+import ../magnifier { rim_width }
 import ../point { Point }
 import ../world { World }
 import ./ants
@@ -60,7 +61,7 @@ fn paint_magnifier(pen: Pen, glass: Magnifier, world: World, camera: Camera, opt
 
   pen.begin_path()
   circle(pen, glass.center, glass.radius)
-  stroke(pen, "#5c4316", 8.0)
+  stroke(pen, "#5c4316", rim_width)
   stroke(pen, "#d9b45f", 4.5)
 }
 
