@@ -439,36 +439,43 @@ test "the magnifier shows the ants right out to its rim" {
   for x in [-120.0, 0.0, 120.0] { expect has_ants(tab, x, 105, 195) }
 }
 
-fn is_near(color: TestColor, r: Int, g: Int, b: Int) -> Bool {
-  color.a == 255 and (color.r - r).abs() + (color.g - g).abs() + (color.b - b).abs() < 20
+fn is_color_at(tab: BrowserTab, pixel: Point, wanted: TestColor) -> Bool {
+  color = tab.color_at(css(canvas), pixel.x, pixel.y)
+  error = (color.r - wanted.r).abs() + (color.g - wanted.g).abs() + (color.b - wanted.b).abs()
+  color.a == 255 and error < 20
 }
 
-// The first pixel of the magnifier's brass rim that lies this way, if there's one in the picture.
-fn find_rim(tab: BrowserTab, picture: BoundingBox, from: Point, way: Point) -> Point? {
+// The first pixel of a color that lies this way, if there's one in the picture.
+fn find_color(tab: BrowserTab, color: TestColor, from: Point, way: Point) -> Point? {
+  picture = tab.bounding_box(css(canvas))
   var pixel = from
   while 0.0 <= pixel.x < picture.width - 1.0 and 0.0 <= pixel.y < picture.height - 1.0 {
-    if is_near(tab.color_at(css(canvas), pixel.x, pixel.y), 217, 180, 95) { return pixel }
+    if is_color_at(tab, pixel, color) { return pixel }
     pixel += way
   }
 
   none
 }
 
-// The middle of the magnifier, unless part of it is outside the picture.
+// The middle of the circle of this color that's round a pixel, if all of it is in the picture.
+fn find_circle(tab: BrowserTab, color: TestColor, inside: Point) -> Point? {
+  var middle = inside
+  for way in [Point { x: 1.0 }, Point { y: 1.0 }, Point { x: 1.0 }] {
+    from = Point { x: middle.x.round(), y: middle.y.round() }
+    ends = (try find_color(tab, color, from, way), try find_color(tab, color, from, -way))
+    middle += way * ((ends.0 + ends.1) / 2.0 - middle).dot(way)
+  }
+
+  middle
+}
+
 fn find_whole_glass(tab: BrowserTab) -> Point? {
   picture = tab.bounding_box(css(canvas))
-  (right, down) = (Point { x: 1.0 }, Point { y: 1.0 })
+  (lens, rim) = (TestColor { r: 245, g: 243, b: 216 }, TestColor { r: 217, g: 180, b: 95 })
   for y in 20..picture.height.to_int_clamped() by 40 {
     for x in 20..picture.width.to_int_clamped() by 40 {
-      var pixel = Point { x: F64(x), y: F64(y) }
-      if not is_near(tab.color_at(css(canvas), pixel.x, pixel.y), 245, 243, 216) { continue }
-      for way in [right, down, right] {
-        (one, other) =
-          (try find_rim(tab, picture, pixel, way), try find_rim(tab, picture, pixel, -way))
-        pixel = (one + other) / 2.0
-      }
-
-      return pixel
+      pixel = Point { x: F64(x), y: F64(y) }
+      if is_color_at(tab, pixel, lens) { return find_circle(tab, rim, pixel) }
     }
   }
 
@@ -528,6 +535,45 @@ test "the keys can pinch the strand and lift it, and tabbing away lets go" {
   tab.press(each("space", "tab"))
   wait(1500ms)
   expect not has_ants(tab, 0.0, 105, 150)
+}
+
+// The ring starts near here, on the strand.
+const first_ring = Point { x: 610.0, y: 330.0 }
+
+fn find_ring(tab: BrowserTab, near: Point) -> Point {
+  color = TestColor { r: 23, g: 96, b: 122 }
+  find_circle(tab, color, near) else panic("the ring should be near {near.x}, {near.y}")
+}
+
+test "twenty presses of Right move the ring, though each is over before the next frame" {
+  set_time_limit(120s)
+  tab = open_toy()
+  tab.press("tab")
+  wait(100ms)
+  start = find_ring(tab, first_ring)
+  for _ in 0..20 { tab.press("right") }
+  wait(100ms)
+  end = find_ring(tab, start + Point { x: 80.0 })
+  expect end.x - start.x >= 80.0 and end.y == start.y
+}
+
+test "short presses of Down take the keys' pinch along" {
+  set_time_limit(120s)
+  tab = open_toy()
+  tab.press("tab")
+  tab.press("space")
+  wait(100ms)
+  start = find_ring(tab, first_ring)
+  below = start.y.to_int_clamped() + 40
+  expect not has_ants(tab, start.x - 610.0, below - 6, below + 12)
+  for _ in 0..10 {
+    tab.press("down")
+    wait(200ms)
+  }
+
+  wait(1s)
+  expect find_ring(tab, start + Point { y: 40.0 }).y - start.y >= 40.0
+  expect has_ants(tab, start.x - 610.0, below - 6, below + 12)
 }
 
 type Interruption = hover | click | touch
