@@ -576,6 +576,61 @@ test "short presses of Down take the keys' pinch along" {
   expect has_ants(tab, start.x - 610.0, below - 6, below + 12)
 }
 
+const arrows = [
+  ("right", Point { x: 1.0 }),
+  ("up", Point { y: -1.0 }),
+  ("left", Point { x: -1.0 }),
+  ("down", Point { y: 1.0 }),
+]
+
+test "each press of any arrow moves the ring 1 mm, however short it is and however slow the frames" {
+  set_time_limit(300s)
+  tab = open_toy()
+  tab.press_in("Pause", "enter")
+  tab.focus(css(canvas))
+  frame_rate = each(5, 60, 240)
+  wait(200ms)
+  var ring = find_ring(tab, first_ring)
+  for held in [0ms, 5ms, 12ms, 20ms] {
+    for (arrow, way) in arrows {
+      tab.set_frame_rate(frame_rate)
+      for _ in 0..4 {
+        tab.key_down(arrow)
+        wait(held)
+        tab.key_up(arrow)
+      }
+
+      tab.set_frame_rate(20)
+      wait(200ms)
+      before = ring
+      ring = find_ring(tab, before + way * 16.0)
+
+      // The ring is found to the nearest half pixel.
+      expect (ring - before).dot(way) >= 15.5 and ring.is_within(32.0, before)
+      expect (ring - before).dot(Point { x: way.y, y: way.x }).abs() <= 0.5
+    }
+  }
+}
+
+test "a held arrow goes at 150 a second and no farther, and a press of another meanwhile counts" {
+  set_time_limit(120s)
+  tab = open_toy()
+  tab.press("tab")
+  wait(100ms)
+  start = find_ring(tab, first_ring)
+  tab.key_down("up")
+  for _ in 0..5 {
+    wait(200ms)
+    tab.press("left")
+    tab.key_repeat("up")
+  }
+
+  tab.key_up("up")
+  wait(100ms)
+  goal = start + Point { x: -20.0, y: -150.0 }
+  expect find_ring(tab, goal).is_within(1.5, goal)
+}
+
 type Interruption = hover | click | touch
 
 fn interrupt(tab: BrowserTab, interruption: Interruption) {
