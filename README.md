@@ -4,7 +4,7 @@ Four hundred fire ants hang between two twigs above a puddle, linked into a mate
 
 - **Drag** to pinch some ants and draw them out. A quick yank tears off a handful. On a touch screen, each finger has its own pinch.
 - **Click** to tap them.
-- **With a keyboard,** Tab to the picture. The arrows move, Space pinches and lets go, and Enter taps.
+- **With a keyboard,** Tab to the picture. The arrows move the ring, at least 1 mm for each press unless it's at its limit. Space pinches and lets go, and Enter taps.
 - **The three pebble buttons** set one down, to see what the ants can carry. Pinch it to move it.
 - **Strand, Clump and Drop** start over, and **Gap** moves the twigs. **Strain** shows every grip and where the free ants are heading, and **Magnifier** looks closely.
 - **Hold tight** stops them trading grips, so that you can compare taffy with rubber.
@@ -43,7 +43,7 @@ Two things are only tested, for every rule below:
 | The switch changes only how the ants behave. | Switching moves no ant or pebble, makes or breaks no grip, and keeps the best. No tick changes the switch, and nor does starting over. | Until it's used, the ants and the pebbles go exactly where they did before there was a switch, in five recorded runs. |
 | A finger's magnifier stays in the picture. | For a finger anywhere in the picture, the place that's chosen has the whole glass inside, and its rim 11 mm or more from the finger. It's above the finger wherever there's room. | It's drawn there, and shows what's under the finger. It stays near the finger, and leaves the pinch's circle in view unless the finger is in the water. |
 
-That no spot on a twig lies beyond its tip is checked at run time, wherever the compiler can't prove it. Everything else is only tested, including the behaviors below, how high a pinch reaches, and that the caption and the figures are clear, which is tried at thousands of sizes, but in only one font. REVIEWS.md lists the known bugs.
+That no spot on a twig lies beyond its tip is checked at run time, wherever the compiler can't prove it. Everything else is only tested, including the behaviors below, how high a pinch reaches, how the arrows move, and that the caption and the figures are clear, which is tried at thousands of sizes, but in only one font. REVIEWS.md lists the known bugs.
 
 The scripts in test/ show in Chromium that the words stay in the sky, that the picture comes back after its GPU crashes, that a switch that's on stays gold under the pointer, and that the mouse lets go at a right click or a move with no button down. No real menu is shown there, and a finger's long press is only a made-up event, so that fix is untested on a real phone.
 
@@ -146,4 +146,4 @@ It's all in site/src. The scripts in test/ drive Chromium directly, for what a p
 | paint/, legs, camera | The drawing |
 | trials, experiments | The trials of the behaviors, which the page doesn't load |
 
-The page uses Stet's look, icons, dialog and tooltips. It leaves out extra/gestures, which merges fingers into one pan or zoom, where each finger here needs its own pinch. It also leaves out widgets/shortcuts, which runs a command for each press, where the arrows here are held down.
+The page uses Stet's look, icons, dialog and tooltips. It leaves out extra/gestures, which merges fingers into one pan or zoom, where each finger here needs its own pinch. It also leaves out widgets/shortcuts, which runs a command for each press, where the arrows here can be held down.
