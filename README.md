@@ -43,7 +43,7 @@ Two things are only tested, for every rule below:
 | The switch changes only how the ants behave. | Switching moves no ant or pebble, makes or breaks no grip, and keeps the best. No tick changes the switch, and nor does starting over. | Until it's used, the ants and the pebbles go exactly where they did before there was a switch, in five recorded runs. |
 | A finger's magnifier stays in the picture. | For a finger anywhere in the picture, the place that's chosen has the whole glass inside, and its rim 11 mm or more from the finger. It's above the finger wherever there's room. | It's drawn there, and shows what's under the finger. It stays near the finger, and leaves the pinch's circle in view unless the finger is in the water. |
 
-That no spot on a twig lies beyond its tip is checked at run time, wherever the compiler can't prove it. Everything else is only tested, including the behaviors below, how high a pinch reaches, how the arrows move, and that the caption and the figures are clear, which is tried at thousands of sizes, but in only one font. REVIEWS.md lists the known bugs.
+That no spot on a twig lies beyond its tip is checked at run time, wherever the compiler can't prove it. Everything else is only tested, including the behaviors below, how high a pinch reaches, how the arrows move, and that the caption and the figures are clear, which is tried at thousands of sizes, but in only one font. "Known limits" below lists what the reviews found that's still so.
 
 The scripts in test/ show in Chromium that the words stay in the sky, that the picture comes back after its GPU crashes, that a switch that's on stays gold under the pointer, and that the mouse lets go at a right click or a move with no button down. No real menu is shown there, and a finger's long press is only a made-up event, so that fix is untested on a real phone.
 
@@ -74,11 +74,12 @@ The ants flow because they trade old grips for new ones, and this switch stops t
 - Every ant keeps its grips, on ants, twigs and pebbles. It doesn't free a leg for a slipping neighbor or for a pebble, but one with a leg to spare still takes a new hold.
 - No linked ant leaves to go crawling. Those that are free or linking carry on until they've linked up.
 - So a strand doesn't thicken, a dropped ball doesn't spread, and what's pulled slowly springs back. The caption's hint says so.
+- A raft may carry all six pebbles.
 
 The rules above outrank the switch:
 
 - A grip still goes when it's overloaded, out of reach or on a sinking pebble. So a long pull tears a strand that would have flowed.
-- No ant is left crushed. One that has 11 linked ants within 3 mm, as when several fingers squeeze one spot, goes on trading until it has room.
+- No ant is left crushed. One that has 11 linked ants within 3 mm, as when several fingers squeeze one spot, goes on trading until it has room. Short of that, squeezed ants may stay packed.
 
 Where the ticket was silent:
 
@@ -118,10 +119,10 @@ At 30 mm the strand is a stout bridge from the start, which usually carries all 
 - Two ants hook claw to claw, so a grip takes a leg of each. An ant that's walking or being pinched needs no grip for that.
 - An ant senses strain up to about nine body lengths away. With none to sense, a free ant roams, and at an edge it follows the edge. When it arrives, or has searched for 12 seconds, it steps to the nearest room and links up. Meanwhile it's violet, and counted as linking.
 - The ants and the grips are counted twice a second, and at Pause, so those figures can be a moment behind the colors. The load and the best are always up to date.
-- The ants follow a few more habits, which were tuned by eye and aren't taken from real ones. They heave along a pull, and they trade grips faster when they're handled or afloat. Where a span is thin, a calm ant keeps a hold that bears weight. A free ant wades, but doesn't dive.
-- Squeezing isn't hurt, so long as the ants spring back within two seconds of being let go. Several fingers on one spot can pack them up to three times as tightly as usual.
+- The ants follow a few more habits, which were tuned by eye and aren't taken from real ones. They heave along a pull, and they trade grips faster when they're handled or afloat. Where a span is thin, a calm ant keeps a hold that bears weight. Free ants may wade beneath a raft, half a millimeter deep at most.
+- Squeezing isn't hurt, so long as no ant is still crushed two seconds after being let go. They spring back, unless they're holding tight. Several fingers on one spot can pack them up to three times as tightly as usual.
 - The slider goes to 180 mm, as its hard end. There are barely enough ants for that, and about one strand in fifteen parts when that gap is closed again.
-- Until the slider is used, the gap follows the window, from 70 mm on an upright phone to 100 mm on a sideways one. That can part a young strand, though rarely.
+- Until the slider is used, the gap follows the window, from 70 mm on an upright phone to 100 mm on a sideways one.
 - Where the gap is under 70 mm, the ball is dropped from beneath the twigs, so that it doesn't catch on them.
 - With a finger, the magnifier is held above it. Near the top it slides round to the finger's left, or else its right, and goes below only if neither has room. With the mouse or the keys, it's centered on them.
 - The ripples are only for show, and don't move the ants, so one can wash over them.
@@ -131,6 +132,17 @@ At 30 mm the strand is a stout bridge from the start, which usually carries all 
 - A context menu ends the mouse's pinch with no tap, and so does a move with no button down. A pen counts as a mouse. The fingers and the keys keep their pinches, and a finger's long press on the picture opens no menu.
 - If the browser loses the canvases and restores them, the picture is painted afresh, even while it's paused.
 - For someone who has asked for reduced motion, the page starts paused.
+
+## Known limits
+
+- The keys can't pick up a small pebble that's at the very side of the picture. The mouse can.
+- A narrower window can leave the keys' ring outside the picture, until an arrow is pressed.
+- With the mouse or the keys, the magnifier hides the ring and the pinch's circle, so nothing shows whether Space pinched or let go.
+- While one finger holds the ants, another can't press a button.
+- A sideways phone that's only about 320 high scrolls, with the last row of buttons cut off until it does.
+- A window that moves the twigs can part the span. Turning a phone did about once in a hundred tries, and narrowing a laptop's window to a phone's four times.
+- The page goes on painting while it's paused, so Pause doesn't rest the machine.
+- With forced colors, the key to the ants' colors and the stones on the pebbles' buttons are lost.
 
 ## The code
 
@@ -143,7 +155,7 @@ It's all in site/src. The scripts in test/ drive Chromium directly, for what a p
 | census, pieces | The counts, and the name of what the ants have made |
 | toy, hands, keys | The page's state and its input |
 | app, stage, caption, toolbar, about | The views |
-| paint/, legs, camera | The drawing |
+| paint/, legs, camera, magnifier | The drawing |
 | trials, experiments | The trials of the behaviors, which the page doesn't load |
 
 The page uses Stet's look, icons, dialog and tooltips. It leaves out extra/gestures, which merges fingers into one pan or zoom, where each finger here needs its own pinch. It also leaves out widgets/shortcuts, which runs a command for each press, where the arrows here can be held down.

@@ -76,14 +76,12 @@ test "wherever the slider is, a dropped ball falls clear of the twigs and reache
   expect world.colony.places.any(is_wet)
 }
 
-test "once a ball has landed, no ant walks down under the raft" {
+test "once a ball has landed, no ant is more than half a millimeter deep beneath the raft" {
   set_time_limit(120s)
   var world = world_after(3.5, :ball, seed: each(1..=3))
   for _ in 0..360 {
     world.tick()
-    for ant, place in world.colony.places {
-      expect place.y < water_level + if world.ants[ant].role == :linked { 15.0 } else { 7.0 }
-    }
+    expect world.colony.places.all(place => place.y <= water_level + 2.0)
   }
 }
 
