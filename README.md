@@ -38,10 +38,10 @@ Two things are only tested, for every rule below:
 | No pebble hurts an ant. | No pebble can take an ant out of the pond, or more than half a millimeter under water. Each tick releases every grip on a sinking pebble before the ants move. Outside the magnifier, the ants are drawn after the pebbles, so that none is hidden. | No ant grips a sinking pebble afresh. Two seconds after rough play, or being rammed with all six, no ant is crushed and no linked one is inside a pebble. |
 | Each pebble is either out or at its button. | For each size, those that are out and those that are left come to two. Starting over returns them all. Each one that's out is wholly in the picture, and the moment of a resize moves none. | A pebble goes back when it has sunk, and not before. Where and how gently one is set down, and how they fall, rest and are handled. |
 | The load is the weight of just those pebbles that the ants are holding up. | Given which ants are joined to a twig or afloat, a pebble counts exactly when "The pebbles" below says so, and its weight is added once. | Finding those ants, which is compared with a slow model. The weights themselves. |
-| Best is the most that the load has stayed at or above for five seconds. | Once 300 loads in a row have been recorded, it rises to the lightest of them, if that's more, and it rises in no other way. No tick lowers it, or raises it while anything is pinched. Starting over keeps it, and so does fitting the pond to the window. Only the slider can clear it, short of making a whole new world. | Each tick records the load, so that 300 are five seconds. A pinch or a moving twig restarts the five seconds, and a pause only holds them up. The slider clears it just when it changes the gap, and the page makes a new world only to start over. |
+| Best is the most that the load has stayed at or above for five seconds. | Once 300 loads in a row have been recorded, it rises to the lightest of them, if that's more, and it rises in no other way. No tick lowers it, or raises it while anything is pinched. Starting over keeps it, and so does fitting the pond to the window. Only the slider asks for it to be cleared. | Each tick records the load, so that 300 are five seconds. A pinch or a moving twig restarts the five seconds, and a pause only holds them up. The slider clears it just when it changes the gap, and nothing throws it away with the rest of the play. |
 | Ants that are holding tight keep their grips, and don't leave to go crawling. | This is proved for three steps of a tick, and not for the whole of it. When they'd trade grips, they give one up only if it's overloaded, on a sinking pebble or on a squeezed ant. When they take new holds, they give up none. When they'd leave to crawl, they give up none, and an ant that has a hold stays. | Which ants are squeezed, and which have a hold. No other step drops a grip that's in reach, or sends off an ant that has one. Spare legs take new holds. Those that were crawling link up, and don't fall off. |
 | The switch changes only how the ants behave. | Switching moves no ant or pebble, makes or breaks no grip, and keeps the best. No tick changes the switch, and nor does starting over. | Until it's used, the ants and the pebbles go exactly where they did before there was a switch, in five recorded runs. |
-| A finger's magnifier stays in the picture. | For a finger anywhere in the picture, the place that's chosen has the whole glass inside, and its rim 11 mm or more from the finger. It's above the finger wherever there's room. | It's drawn there, and shows what's under the finger. It stays near the finger, and leaves the pinch's circle in view unless the finger is in the water. |
+| A finger's magnifier stays in the picture. | For a finger anywhere in the picture, the place that's chosen has the whole glass inside, and its rim 11 mm or more from the finger. It's above the finger wherever there's room for all of it there. | It's drawn there, at that size, and shows what's under the finger. It stays near the finger, and leaves the pinch's circle in view unless the finger is in the water. |
 
 That no spot on a twig lies beyond its tip is checked at run time, wherever the compiler can't prove it. Everything else is only tested, including the behaviors below, how high a pinch reaches, how the arrows move, and that the caption and the figures are clear, which is tried at thousands of sizes, but in only one font. "Known limits" below lists what the reviews found that's still so.
 
@@ -49,7 +49,7 @@ The scripts in test/ show in Chromium that the words stay in the sky, that the p
 
 ## The pebbles
 
-There are six, two of each size: 7 mm across and as heavy as 25 ants, 11 mm and 100, and 16 mm and 300. Each is either out or at its button. With none out, the ants behave exactly as they did before there were pebbles, which a test checks against three recorded runs.
+There are six, two of each size: 7 mm across and as heavy as 25 ants, 11 mm and 100, and 16 mm and 300. Each is either out or at its button. With none out, the ants behave exactly as they did before there were pebbles, which a test checks against three recorded runs. Four more check where pebbles go when they're set down on ants.
 
 - A button sets one down in the middle of the gap, on the topmost ants or pebble there, or else drops it from the twigs' height. The ants take its weight gradually, over two seconds, however many pebbles are beneath it. The button is disabled when none is left, and while paused. One that sinks returns to its button, and starting over returns them all.
 - A press on a pebble picks it up, and no ants. A tap knocks it. Pebbles rest on ants, twigs and each other, and stay in the picture.

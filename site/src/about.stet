@@ -50,8 +50,8 @@ pub view About(on.close) {
     <p>
       <strong>"Best"</strong>
       " is the most that they've carried for five seconds, with nothing pinched. "
-      "Only changing the gap with the slider clears it. Starting over keeps it, and so does turning "
-      "your phone or resizing the window."
+      "Only changing the gap with the slider clears it. Starting over keeps it, and so does "
+      "turning your phone or resizing the window."
     </p>
     <button class="primary" on.click={on.close()}>"Back to the ants"</button>
   </dialog.Dialog>

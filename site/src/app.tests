@@ -583,7 +583,7 @@ const arrows = [
   ("down", Point { y: 1.0 }),
 ]
 
-test "each press of any arrow moves the ring 1 mm, however short it is and however slow the frames" {
+test "each press of any arrow moves the ring 1 mm, however short, and however slow the frames" {
   set_time_limit(300s)
   tab = open_toy()
   tab.press_in("Pause", "enter")

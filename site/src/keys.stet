@@ -11,7 +11,7 @@ const pinch_id = -100
 // This is slow enough to draw the ants out, and not tear them.
 const speed = 150.0
 
-// Any press moves the ring this far. It's a little over a millimeter, so rounding can't make it less.
+// Any press moves the ring this far. It's just over a millimeter, to allow for rounding.
 const least_step = 1.025 * units_per_mm
 
 // These are the arrows that are down, and how much of its least step each has still to go.

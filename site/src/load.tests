@@ -176,7 +176,7 @@ test "starting over returns the pebbles and keeps the best, but not a part of fi
   expect world.best.weight == best
 }
 
-test "a best that's cleared for a new gap is earned afresh, and its five seconds start when the twigs have stopped" {
+test "a best that's cleared for a new gap takes five seconds from when the twigs have stopped" {
   var world = strand_with_small_pebble()
   run(edit world, 6.0)
   world.reshape(Pond { half_width: 500.0, top: -100.0 })

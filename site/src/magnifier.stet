@@ -56,7 +56,7 @@ pub fn center_for(finger: Point, corner: Point) -> Point {
   Point { x, y: tip.y + lift }
 }
 
-test "in any window, the glass is whole and near the finger, and leaves its pinch in view" (
+test "in a picture of any shape, the glass is whole and near the finger, and clear of its pinch" (
   width: u8,
   height: u8,
 ) {
