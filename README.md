@@ -103,7 +103,7 @@ The material is chaotic, and the page picks a new seed each time. This is how ma
 | After 30 seconds, the span carries a medium pebble for 20 more | 100 | 100 | 100 | 100 |
 | It carries a large one instead | 97 | 100 | 100 | 90 |
 | It does, and sags farther than for the medium one | 97 | 79 | | 90 |
-| Under all six it tears or drops one within 30 seconds, and no ant is hurt | 98 | 72 | | 100 |
+| Under all six it tears or drops one within 30 seconds, and no ant is hurt | 93 | 60 | | 99 |
 | A raft carries a small pebble for 20 seconds | 100 | 100 | 100 | 100 |
 | A large one sinks through it within a minute | 100 | 100 | 100 | 100 |
 | Holding tight, a strand gives up no grip for 30 seconds, and no ant crawls | 100 | 100 | 100 | 100 |
@@ -111,6 +111,8 @@ The material is chaotic, and the page picks a new seed each time. This is how ma
 | Drawn down 5 mm and held, it springs back with every grip | 100 | 100 | | 100 |
 | A dropped ball stays a clump, and is a raft within 30 seconds of being let off | 100 | 100 | 100 | 100 |
 | A raft that starts to hold tight keeps a small pebble, and its free ants link up | 100 | 100 | 100 | 100 |
+
+A large pebble that's set down on a small one, on a laptop's bridge, has sunk a median of 6 mm after a second, and both are still carried on 37 of 40 seeds.
 
 At 30 mm the strand is a stout bridge from the start, which usually carries all six pebbles and is so stiff that a 5 mm pull overloads a grip or two, so the blanks aren't expected. A phone's bridge is stiffer and stronger than a laptop's too. At 180 mm there are barely enough ants, and a strand can take minutes to become a bridge, hence that blank. The other tests of behavior are examples, with fixed seeds.
 

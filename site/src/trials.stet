@@ -48,7 +48,8 @@ pub table least_percent(setting: Setting, behavior: Behavior) -> Int? {
   :narrowest | :sags or :gives_way                => none
   :narrowest | :stays_thin or :rebounds           => none
   // A shorter bridge is stiffer and stronger.
-  :phone     | :sags or :gives_way                => 65
+  :phone     | :sags                              => 65
+  :phone     | :gives_way                         => 55
   // There are barely enough ants for this gap.
   :widest    | :stays_thin                        => none
   :widest    | :spans                             => 70
