@@ -4,7 +4,7 @@ Four hundred fire ants hang between two twigs above a puddle, linked into a mate
 
 - **Drag** to pinch some ants and draw them out. A quick yank tears off a handful. On a touch screen, each finger has its own pinch.
 - **Click** to tap them.
-- **With a keyboard,** Tab to the picture. The arrows move the ring, at least 1 mm for each press unless it's at its limit. Space pinches and lets go, and Enter taps.
+- **With a keyboard,** Tab to the picture. The arrows move the ring, at least 1 mm for each press unless it's at its limit. Space pinches and lets go, Escape lets go, and Enter taps.
 - **The three pebble buttons** set one down, to see what the ants can carry. Pinch it to move it.
 - **Strand, Clump and Drop** start over, and **Gap** moves the twigs. **Strain** shows every grip and where the free ants are heading, and **Magnifier** looks closely.
 - **Hold tight** stops them trading grips, so that you can compare taffy with rubber.
@@ -140,6 +140,7 @@ At 30 mm the strand is a stout bridge from the start, which usually carries all 
 - The keys can't pick up a small pebble that's at the very side of the picture. The mouse can.
 - A narrower window can leave the keys' ring outside the picture, until an arrow is pressed.
 - With the mouse or the keys, the magnifier hides the ring and the pinch's circle, so nothing shows whether Space pinched or let go.
+- The caption and the figures are drawn over a magnifier that's near the top.
 - While one finger holds the ants, another can't press a button.
 - A sideways phone that's only about 320 high scrolls, with the last row of buttons cut off until it does.
 - A window that moves the twigs can part the span. Turning a phone did about once in a hundred tries, and narrowing a laptop's window to a phone's four times.
