@@ -25,10 +25,13 @@ fn open_toy_at(width: Int, height: Int, has_touch_screen: Bool = false) -> Brows
 // With the toolbar under it, the canvas has one pixel for each unit of the pond.
 fn open_toy() -> BrowserTab { open_toy_at(1220, 670 + 56) }
 
+// Every x and y here is in the canvas's pixels. This is the x of the gap's middle after `open_toy`.
+const middle = 610.0
+
 // Whether any of a column of points has an ant's color, which is redder than a twig or a leaf.
 fn has_ants(tab: BrowserTab, x: F64, from_y: Int, to_y: Int) -> Bool {
   for y in from_y..to_y by 3 {
-    color = tab.color_at(css(canvas), 610.0 + x, F64(y))
+    color = tab.color_at(css(canvas), x, F64(y))
     if color.a > 200 and color.r > 2 * color.b + 20 and color.r > color.g + 30 { return true }
   }
 
@@ -38,38 +41,38 @@ fn has_ants(tab: BrowserTab, x: F64, from_y: Int, to_y: Int) -> Bool {
 test "the page opens on a strand that hangs between two twigs, above the puddle" {
   set_time_limit(120s)
   tab = open_toy()
-  expect has_ants(tab, 0.0, 300, 350)
-  expect not has_ants(tab, 0.0, 200, 280) and not has_ants(tab, 0.0, 380, 430)
+  expect has_ants(tab, middle, 300, 350)
+  expect not has_ants(tab, middle, 200, 280) and not has_ants(tab, middle, 380, 430)
   expect tab.color_at(css(canvas), 30.0, 273.0).a == 255
-  water = tab.color_at(css(canvas), 610.0, 650.0)
+  water = tab.color_at(css(canvas), middle, 650.0)
   expect water.b > water.r and water.a > 100
 }
 
-fn point_at(tab: BrowserTab, x: F64, y: F64) { tab.point_at(css(canvas), 610.0 + x, y) }
+fn point_at(tab: BrowserTab, x: F64, y: F64) { tab.point_at(css(canvas), x, y) }
 
 test "dragging the strand carries it along, and it falls back when it's let go" {
   set_time_limit(120s)
   tab = open_toy()
-  point_at(tab, 0.0, 325.0)
+  point_at(tab, middle, 325.0)
   tab.pointer_down()
-  point_at(tab, 0.0, 120.0)
+  point_at(tab, middle, 120.0)
   wait(1s)
-  expect has_ants(tab, 0.0, 100, 140) and not has_ants(tab, 0.0, 300, 350)
+  expect has_ants(tab, middle, 100, 140) and not has_ants(tab, middle, 300, 350)
   tab.pointer_up()
   wait(2s)
-  expect not has_ants(tab, 0.0, 100, 140)
+  expect not has_ants(tab, middle, 100, 140)
 }
 
 test "a click knocks the strand down, and a long press doesn't" {
   set_time_limit(120s)
   tab = open_toy()
   is_long = each(false, true)
-  point_at(tab, 0.0, 325.0)
+  point_at(tab, middle, 325.0)
   tab.pointer_down()
   wait(if is_long { 400ms } else { 50ms })
   tab.pointer_up()
   wait(150ms)
-  expect has_ants(tab, 0.0, 365, 410) == not is_long
+  expect has_ants(tab, middle, 365, 410) == not is_long
 }
 
 test "two fingers each carry their own ants, and drop them if the touch is interrupted" {
@@ -80,10 +83,10 @@ test "two fingers each carry their own ants, and drop them if the touch is inter
   tab.finger_move(css(canvas), 460.0, 70.0, finger: 1)
   tab.finger_move(css(canvas), 760.0, 70.0, finger: 2)
   wait(700ms)
-  expect has_ants(tab, -150.0, 55, 90) and has_ants(tab, 150.0, 55, 90)
+  expect has_ants(tab, middle - 150.0, 55, 90) and has_ants(tab, middle + 150.0, 55, 90)
   tab.cancel_touch()
   wait(2s)
-  expect not has_ants(tab, -150.0, 55, 90) and not has_ants(tab, 150.0, 55, 90)
+  expect not has_ants(tab, middle - 150.0, 55, 90) and not has_ants(tab, middle + 150.0, 55, 90)
 }
 
 test "Pause stops the ants, and a click meanwhile isn't saved up" {
@@ -91,16 +94,16 @@ test "Pause stops the ants, and a click meanwhile isn't saved up" {
   tab = open_toy()
   tab.click("Drop")
   tab.click("Pause")
-  point_at(tab, 0.0, 150.0)
+  point_at(tab, middle, 150.0)
   tab.pointer_down()
   tab.pointer_up()
   wait(1s)
-  expect has_ants(tab, 0.0, 40, 70)
+  expect has_ants(tab, middle, 40, 70)
   tab.click("Play")
   wait(150ms)
-  expect has_ants(tab, 0.0, 40, 70) and not has_ants(tab, 0.0, 285, 320)
+  expect has_ants(tab, middle, 40, 70) and not has_ants(tab, middle, 285, 320)
   wait(1s)
-  expect not has_ants(tab, 0.0, 40, 70)
+  expect not has_ants(tab, middle, 40, 70)
 }
 
 test "starting over lays the ants out afresh, and plays" {
@@ -110,10 +113,10 @@ test "starting over lays the ants out afresh, and plays" {
   tab.click("Clump")
   wait(100ms)
   expect tab.is_visible("Pause")
-  expect has_ants(tab, -250.0, 300, 350) and not has_ants(tab, 250.0, 190, 220)
+  expect has_ants(tab, middle - 250.0, 300, 350) and not has_ants(tab, middle + 250.0, 190, 220)
   tab.click("Strand")
   wait(100ms)
-  expect has_ants(tab, 250.0, 190, 220) and has_ants(tab, 0.0, 300, 350)
+  expect has_ants(tab, middle + 250.0, 190, 220) and has_ants(tab, middle, 300, 350)
 }
 
 test "a phone opens on the gap that the trials use" {
@@ -122,27 +125,27 @@ test "a phone opens on the gap that the trials use" {
   tab.resize(390, 800)
   tab.visit("/")
   wait(100ms)
-  expect tab.texts(css(".gap .number")) == ["{Setting.phone.gap_mm} mm"]
+  expect gap(tab) == "{Setting.phone.gap_mm} mm"
   expect tab.is_visible("A sagging strand.")
 }
 
 test "the slider moves the twigs, and a narrow window limits it" {
   set_time_limit(120s)
   tab = open_toy()
-  expect tab.texts(css(".gap .number")) == ["100 mm"]
-  expect tab.color_at(css(canvas), 610.0 + 110.0, 236.0).a == 0
+  expect gap(tab) == "100 mm"
+  expect tab.color_at(css(canvas), middle + 110.0, 236.0).a == 0
   tab.type("Gap between the twigs", "40")
   tab.click("Clump")
   wait(100ms)
-  expect tab.texts(css(".gap .number")) == ["40 mm"]
-  expect tab.color_at(css(canvas), 610.0 + 110.0, 236.0).a == 255
+  expect gap(tab) == "40 mm"
+  expect tab.color_at(css(canvas), middle + 110.0, 236.0).a == 255
 
   tab.type("Gap between the twigs", "180")
   wait(1s)
-  expect tab.color_at(css(canvas), 610.0 + 95.0, 236.0).a == 0
+  expect tab.color_at(css(canvas), middle + 95.0, 236.0).a == 0
   tab.resize(390, 800)
   wait(100ms)
-  expect tab.texts(css(".gap .number")) == ["95 mm"]
+  expect gap(tab) == "95 mm"
   expect not tab.overflows_horizontally(css("html"))
 }
 
@@ -155,10 +158,10 @@ test "narrowing the window cuts off no ants, whether it's paused or still catchi
 
   // Both heaps are well inside the picture, and nothing is in its first column or its last.
   for heap in [113.0, 277.0] {
-    expect [-4.0, 0.0, 4.0].any(x => has_ants(tab, heap + x - 610.0, 540, 610))
+    expect [-4.0, 0.0, 4.0].any(x => has_ants(tab, heap + x, 540, 610))
   }
 
-  for x in [1.0, 388.0] { expect not has_ants(tab, x - 610.0, 350, 650) }
+  for x in [1.0, 388.0] { expect not has_ants(tab, x, 350, 650) }
 }
 
 test "the pointer is over what it seems to be, while the picture is drawn back" {
@@ -171,7 +174,7 @@ test "the pointer is over what it seems to be, while the picture is drawn back" 
 
   // The pond is at half its size, so this is on the right twig, 430 from the middle.
   (x, y) = (305.0 + 215.0, tab.bounding_box(css(canvas)).height - (670.0 - 258.0) / 2.0)
-  tab.point_at(css(canvas), x, y)
+  point_at(tab, x, y)
   wait(100ms)
   bark = tab.color_at(css(canvas), x, y - 12.0)
   expect bark.a == 255 and bark.b < 140
@@ -179,8 +182,8 @@ test "the pointer is over what it seems to be, while the picture is drawn back" 
 
 // Whether there are ants within about 15 pixels of one in the middle of the canvas's width.
 fn has_ants_at_height(tab: BrowserTab, y: Int) -> Bool {
-  middle = tab.bounding_box(css(canvas)).width / 2.0
-  [-8.0, -4.0, 0.0, 4.0, 8.0].any(x => has_ants(tab, middle + x - 610.0, y - 15, y + 15))
+  half_width = tab.bounding_box(css(canvas)).width / 2.0
+  [-8.0, -4.0, 0.0, 4.0, 8.0].any(x => has_ants(tab, half_width + x, y - 15, y + 15))
 }
 
 // In an upright window, draws the middle of the strand up to 60 pixels from the top.
@@ -224,14 +227,14 @@ test "on an upright phone, a press on the sky doesn't catch the ball beneath it"
   tab.click("Drop")
   tab.finger_down(css(canvas), 195.0, 160.0)
   wait(3s)
-  expect not has_ants(tab, 195.0 - 610.0, 100, 420) and has_ants_at_height(tab, 650)
+  expect not has_ants(tab, 195.0, 100, 420) and has_ants_at_height(tab, 650)
 }
 
 // Whether there's an ant in the picture's first row, near its middle.
 fn is_cut_off_at_top(tab: BrowserTab) -> Bool {
-  middle = tab.bounding_box(css(canvas)).width / 2.0
+  half_width = tab.bounding_box(css(canvas)).width / 2.0
   for x in -16..=16 {
-    if has_ants(tab, middle + F64(x) - 610.0, 0, 1) { return true }
+    if has_ants(tab, half_width + F64(x), 0, 1) { return true }
   }
 
   false
@@ -322,7 +325,7 @@ test "the settling ants are counted as linking, and the four counts always come 
 // Whether any of a column of points is mainly blue, as an ant at ease is in the strain view.
 fn has_blue(tab: BrowserTab, x: F64, from_y: Int, to_y: Int) -> Bool {
   for y in from_y..to_y by 2 {
-    color = tab.color_at(css(canvas), 610.0 + x, F64(y))
+    color = tab.color_at(css(canvas), x, F64(y))
     if color.a > 200 and color.b > color.r + 60 { return true }
   }
 
@@ -337,10 +340,10 @@ test "the strain view shows a falling ball as unstrained, and can be turned off 
   tab.click("Drop")
   tab.click("Pause")
   wait(100ms)
-  expect has_blue(tab, 0.0, 130, 170) and not has_ants(tab, 0.0, 130, 170)
+  expect has_blue(tab, middle, 130, 170) and not has_ants(tab, middle, 130, 170)
   tab.click("Strain")
   wait(100ms)
-  expect has_ants(tab, 0.0, 130, 170) and not has_blue(tab, 0.0, 130, 170)
+  expect has_ants(tab, middle, 130, 170) and not has_blue(tab, middle, 130, 170)
 }
 
 // No other ant is as yellow as a free one, or as purple as one that's linking.
@@ -351,7 +354,7 @@ fn is_violet(color: TestColor) -> Bool { color.b > color.r + 20 and color.r > co
 fn has_color(tab: BrowserTab, is_wanted: fn(TestColor) -> Bool) -> Bool {
   for y in 190..340 by 7 {
     for x in -330..330 by 7 {
-      color = tab.color_at(css(canvas), 610.0 + F64(x), F64(y))
+      color = tab.color_at(css(canvas), middle + F64(x), F64(y))
       if color.a > 200 and is_wanted(color) { return true }
     }
   }
@@ -405,7 +408,7 @@ test "there's an ant in the picture at each of the 400 places, and in the strain
 
   // The ball is in clear air, so an opaque pixel there is an ant.
   for place in Layout.ball.places(Pond {}) {
-    expect tab.color_at(css(canvas), 610.0 + place.x, place.y).a > 240
+    expect tab.color_at(css(canvas), middle + place.x, place.y).a > 240
   }
 }
 
@@ -416,14 +419,14 @@ test "the magnifier follows the pointer and enlarges what's under it, even while
   tab.click("Magnifier")
 
   // The twig is 20 thick here, so it doesn't reach this far up unless it's enlarged.
-  expect tab.color_at(css(canvas), 610.0 + 430.0, 235.0).a == 0
-  point_at(tab, 430.0, 258.0)
+  expect tab.color_at(css(canvas), middle + 430.0, 235.0).a == 0
+  point_at(tab, middle + 430.0, 258.0)
   wait(100ms)
-  bark = tab.color_at(css(canvas), 610.0 + 430.0, 235.0)
+  bark = tab.color_at(css(canvas), middle + 430.0, 235.0)
   expect bark.a == 255 and bark.b < 140
   tab.click("Magnifier")
   wait(100ms)
-  expect tab.color_at(css(canvas), 610.0 + 430.0, 235.0).a == 0
+  expect tab.color_at(css(canvas), middle + 430.0, 235.0).a == 0
 }
 
 test "the magnifier shows the ants right out to its rim" {
@@ -432,11 +435,11 @@ test "the magnifier shows the ants right out to its rim" {
   tab.click("Drop")
   tab.click("Pause")
   tab.click("Magnifier")
-  point_at(tab, 0.0, 150.0)
+  point_at(tab, middle, 150.0)
   wait(100ms)
 
   // The glass has a radius of 135, and hides the whole ball behind it.
-  for x in [-120.0, 0.0, 120.0] { expect has_ants(tab, x, 105, 195) }
+  for x in [-120.0, 0.0, 120.0] { expect has_ants(tab, middle + x, 105, 195) }
 }
 
 fn is_color_at(tab: BrowserTab, pixel: Point, wanted: TestColor) -> Bool {
@@ -459,14 +462,14 @@ fn find_color(tab: BrowserTab, color: TestColor, from: Point, way: Point) -> Poi
 
 // The middle of the circle of this color that's round a pixel, if all of it is in the picture.
 fn find_circle(tab: BrowserTab, color: TestColor, inside: Point) -> Point? {
-  var middle = inside
+  var center = inside
   for way in [Point { x: 1.0 }, Point { y: 1.0 }, Point { x: 1.0 }] {
-    from = Point { x: middle.x.round(), y: middle.y.round() }
+    from = Point { x: center.x.round(), y: center.y.round() }
     ends = (try find_color(tab, color, from, way), try find_color(tab, color, from, -way))
-    middle += way * ((ends.0 + ends.1) / 2.0 - middle).dot(way)
+    center += way * ((ends.0 + ends.1) / 2.0 - center).dot(way)
   }
 
-  middle
+  center
 }
 
 fn find_whole_glass(tab: BrowserTab) -> Point? {
@@ -495,7 +498,7 @@ test "with a finger near the top, the whole magnifier shows the pinched ants, be
   // The glass's radius is 139 with its rim, and the pinch's white circle's is 45.
   expect center.distance_to(Point { x: 422.0, y: 55.0 }) > (139.0 + 45.0) * scale - 1.0
   y = center.y.to_int_clamped()
-  expect has_ants(tab, center.x - 610.0, y - 12, y + 12)
+  expect has_ants(tab, center.x, y - 12, y + 12)
 }
 
 test "at each edge and corner the magnifier is whole, and over the strand it's above the finger" {
@@ -531,14 +534,14 @@ test "the keys can pinch the strand and lift it, and tabbing away lets go" {
   wait(1300ms)
   tab.key_up("up")
   wait(500ms)
-  expect has_ants(tab, 0.0, 105, 150) and not has_ants(tab, 0.0, 40, 70)
+  expect has_ants(tab, middle, 105, 150) and not has_ants(tab, middle, 40, 70)
   tab.press(each("space", "tab"))
   wait(1500ms)
-  expect not has_ants(tab, 0.0, 105, 150)
+  expect not has_ants(tab, middle, 105, 150)
 }
 
 // The ring starts near here, on the strand.
-const first_ring = Point { x: 610.0, y: 330.0 }
+const first_ring = Point { x: middle, y: 330.0 }
 
 fn find_ring(tab: BrowserTab, near: Point) -> Point {
   color = TestColor { r: 23, g: 96, b: 122 }
@@ -565,7 +568,7 @@ test "short presses of Down take the keys' pinch along" {
   wait(100ms)
   start = find_ring(tab, first_ring)
   below = start.y.to_int_clamped() + 40
-  expect not has_ants(tab, start.x - 610.0, below - 6, below + 12)
+  expect not has_ants(tab, start.x, below - 6, below + 12)
   for _ in 0..10 {
     tab.press("down")
     wait(200ms)
@@ -573,7 +576,7 @@ test "short presses of Down take the keys' pinch along" {
 
   wait(1s)
   expect find_ring(tab, start + Point { y: 40.0 }).y - start.y >= 40.0
-  expect has_ants(tab, start.x - 610.0, below - 6, below + 12)
+  expect has_ants(tab, start.x, below - 6, below + 12)
 }
 
 const arrows = [
@@ -635,12 +638,12 @@ type Interruption = hover | click | touch
 
 fn interrupt(tab: BrowserTab, interruption: Interruption) {
   if interruption == :touch {
-    tab.finger_down(css(canvas), 610.0 + 500.0, 80.0)
+    tab.finger_down(css(canvas), middle + 500.0, 80.0)
     tab.finger_up()
     return
   }
 
-  point_at(tab, 500.0, 80.0)
+  point_at(tab, middle + 500.0, 80.0)
   if interruption == :click {
     tab.pointer_down()
     tab.pointer_up()
@@ -660,7 +663,7 @@ test "whatever a pointer does elsewhere, and whenever, the keys' pinch goes wher
   wait(700ms)
   tab.key_up("up")
   wait(500ms)
-  expect has_ants(tab, 0.0, 105, 150) and not has_ants(tab, 500.0, 20, 110)
+  expect has_ants(tab, middle, 105, 150) and not has_ants(tab, middle + 500.0, 20, 110)
 }
 
 test "About explains the ants, and closes again" {
@@ -689,10 +692,10 @@ test "About opens at its title, even in a window that's too small for all of it"
 test "a pull shows in the count of straining ants, before any has had time to come free" {
   set_time_limit(120s)
   tab = open_toy()
-  point_at(tab, 0.0, 325.0)
+  point_at(tab, middle, 325.0)
   tab.pointer_down()
   for step in 1..=6 {
-    point_at(tab, 0.0, 325.0 + 25.0 * F64(step))
+    point_at(tab, middle, 325.0 + 25.0 * F64(step))
     wait(100ms)
   }
 
@@ -707,10 +710,10 @@ test "Enter taps the strand" {
   tab = open_toy()
   tab.press("tab")
   wait(400ms)
-  expect not has_ants(tab, 0.0, 365, 410)
+  expect not has_ants(tab, middle, 365, 410)
   tab.press("enter")
   wait(150ms)
-  expect has_ants(tab, 0.0, 365, 410)
+  expect has_ants(tab, middle, 365, 410)
 }
 
 test "someone who has asked for less motion gets a still picture, until they press Play" {
@@ -732,15 +735,15 @@ test "random use doesn't break the page" {
 test "leaving the tab in the middle of a drag lets go" {
   set_time_limit(120s)
   tab = open_toy()
-  point_at(tab, 0.0, 325.0)
+  point_at(tab, middle, 325.0)
   tab.pointer_down()
-  point_at(tab, 0.0, 120.0)
+  point_at(tab, middle, 120.0)
   wait(700ms)
-  expect has_ants(tab, 0.0, 100, 140)
+  expect has_ants(tab, middle, 100, 140)
   tab.hide()
   tab.show()
   wait(2s)
-  expect not has_ants(tab, 0.0, 100, 140)
+  expect not has_ants(tab, middle, 100, 140)
 }
 
 fn open_menu(tab: BrowserTab) { tab.fire_event(css(canvas), "contextmenu") }
@@ -748,25 +751,25 @@ fn open_menu(tab: BrowserTab) { tab.fire_event(css(canvas), "contextmenu") }
 test "a context menu ends the mouse's pinch" {
   set_time_limit(120s)
   tab = open_toy()
-  point_at(tab, 0.0, 325.0)
+  point_at(tab, middle, 325.0)
   tab.pointer_down()
   wait(100ms)
   open_menu(tab)
-  point_at(tab, 0.0, 120.0)
+  point_at(tab, middle, 120.0)
   wait(1s)
-  expect not has_ants(tab, 0.0, 100, 140) and has_ants(tab, 0.0, 300, 350)
+  expect not has_ants(tab, middle, 100, 140) and has_ants(tab, middle, 300, 350)
 }
 
 test "a click that opens a context menu doesn't tap" {
   set_time_limit(120s)
   tab = open_toy()
-  point_at(tab, 0.0, 325.0)
+  point_at(tab, middle, 325.0)
   tab.pointer_down()
   wait(50ms)
   open_menu(tab)
   tab.pointer_up()
   wait(150ms)
-  expect not has_ants(tab, 0.0, 365, 410)
+  expect not has_ants(tab, middle, 365, 410)
 }
 
 test "a finger keeps its pinch when a context menu opens, and so do the keys" {
@@ -782,7 +785,7 @@ test "a finger keeps its pinch when a context menu opens, and so do the keys" {
   wait(1300ms)
   tab.key_up("up")
   wait(500ms)
-  expect has_ants(tab, 250.0, 55, 90) and has_ants(tab, 0.0, 105, 150)
+  expect has_ants(tab, middle + 250.0, 55, 90) and has_ants(tab, middle, 105, 150)
 }
 
 const pebble_buttons = [".pebble-small", ".pebble-medium", ".pebble-large"]
@@ -844,13 +847,13 @@ test "a bridge carries a pebble, which stops counting when it's picked up or put
   wait(20s)
   expect weights(tab) == ["100", "100"] and tab.is_visible("A living bridge.")
   stone = find_stone(tab, 510, 230, 710, 360) else panic("the pebble should be on the bridge")
-  tab.point_at(css(canvas), stone.x, stone.y)
+  point_at(tab, stone.x, stone.y)
   tab.pointer_down()
   expect weights(tab) == ["0", "100"]
 
   // These are over the heap, and over bare bark.
   for x in [260.0, 560.0] {
-    point_at(tab, x, 150.0)
+    point_at(tab, middle + x, 150.0)
     wait(1s)
     tab.pointer_up()
     for _ in 0..12 {
@@ -859,8 +862,8 @@ test "a bridge carries a pebble, which stops counting when it's picked up or put
     }
 
     rest = find_stone(tab, 800, 150, 1210, 260) else panic("the pebble should be over the twig")
-    expect (rest.x - 610.0 - x).abs() < 50.0
-    tab.point_at(css(canvas), rest.x, rest.y)
+    expect (rest.x - middle - x).abs() < 50.0
+    point_at(tab, rest.x, rest.y)
     tab.pointer_down()
   }
 
@@ -972,15 +975,15 @@ test "a pebble is drawn at its size, in the picture, the strain view and the mag
   set_down(tab, size)
   tab.click("Pause")
   wait(100ms)
-  expect is_stone(tab, 610.0 + 0.85 * radius, 235.0)
-  expect tab.color_at(css(canvas), 610.0 + 1.15 * radius, 235.0).a == 0
+  expect is_stone(tab, middle + 0.85 * radius, 235.0)
+  expect tab.color_at(css(canvas), middle + 1.15 * radius, 235.0).a == 0
 
   tab.click("Magnifier")
-  point_at(tab, 0.0, 235.0)
+  point_at(tab, middle, 235.0)
   wait(100ms)
-  inside = tab.color_at(css(canvas), 610.0 + 2.5 * radius, 235.0)
-  outside = tab.color_at(css(canvas), 610.0 + 3.9 * radius, 235.0)
-  expect is_stone(tab, 610.0 + 2.5 * radius, 235.0) and inside != outside
+  inside = tab.color_at(css(canvas), middle + 2.5 * radius, 235.0)
+  outside = tab.color_at(css(canvas), middle + 3.9 * radius, 235.0)
+  expect is_stone(tab, middle + 2.5 * radius, 235.0) and inside != outside
 }
 
 test "on a phone, the pebbles' buttons and all seven figures show, clear of the twigs" {
@@ -1059,7 +1062,7 @@ test "one finger carries a pebble to the top while another pinches, and a resize
   wait(1s)
   stone = find_stone(tab, 140, 20, 220, 100) else panic("the pebble should be at the top")
   expect stone.is_within(10.0, Point { x: 180.0, y: 60.0 })
-  expect has_ants(tab, 70.0 - 610.0, 185, 215)
+  expect has_ants(tab, 70.0, 185, 215)
 
   tab.press_in("Pause", "enter")
   tab.resize(800, 360)
@@ -1101,7 +1104,7 @@ fn is_holding_tight(tab: BrowserTab) -> Bool {
 
 // The colors down the middle of the strand and across its heaps.
 fn sample_picture(tab: BrowserTab) -> List<TestColor> {
-  List.filled_by(60, step => tab.color_at(css(canvas), 610.0, 270.0 + 2.0 * F64(step)))
+  List.filled_by(60, step => tab.color_at(css(canvas), middle, 270.0 + 2.0 * F64(step)))
     + List.filled_by(60, step => tab.color_at(css(canvas), 310.0 + 10.0 * F64(step), 210.0))
 }
 
