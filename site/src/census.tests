@@ -1,12 +1,10 @@
 import ./colony { Grip }
-import ./experiments { drag, run }
-import ./helpers { world_after }
+import ./experiments { drag, run, sight }
+import ./helpers { plain_ants, world_after }
 import ./pebble { Pebble, PebbleId }
 import ./point { Point }
 import ./pond { Spot }
 import ./world { World }
-
-fn sight(world: World) -> Sight { Census(world.colony, world.ants).sight }
 
 test "one row of ants between the twigs is a strand, until any grip in it is gone" {
   // The other 379 are loose on the water.
@@ -89,6 +87,6 @@ test "two rows of ants that grip one pebble are a strand, but not if they grip t
     each((PebbleId.first_small, Sight.strand), (PebbleId.second_small, Sight.raft))
   expect colony.take_hold(Grip { ant: 9, hold: :pebble(:first_small) })
   expect colony.take_hold(Grip { ant: 11, hold: :pebble(other) })
-  census = Census(colony, List.filled(ant_count, Ant { radius: 5.0 }))
+  census = Census(colony, plain_ants())
   expect census.sight == expected and census.grips == 22
 }

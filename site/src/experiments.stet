@@ -1,10 +1,13 @@
 // Ways to handle and measure a world, for the tests and the trials. The page doesn't use this file.
+import ./census { Census, Sight }
 import ./point { Point }
 import ./world { World, tick_seconds }
 
 pub fn run(edit world: World, seconds: F64) {
   for _ in 0..(seconds / tick_seconds).round().to_int_clamped() { world.tick() }
 }
+
+pub fn sight(world: World) -> Sight { Census(world.colony, world.ants).sight }
 
 // The ants in a column that's 40 wide.
 pub fn column_at(x: F64, world: World) -> List<Point> {

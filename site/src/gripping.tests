@@ -2,11 +2,10 @@ import random
 
 import ./ant { Role }
 import ./colony { ant_count }
+import ./helpers { plain_ants }
 import ./pebble { Pebble }
 import ./point { Point }
 import ./pond { Pond, Side, Spot }
-
-fn ants() -> List<Ant> { List.filled(ant_count, Ant { radius: 5.0 }) }
 
 // The first ants are in a row at these places, and the rest are far away.
 fn row(xs: [F64]) -> Colony {
@@ -19,7 +18,7 @@ test "an overloaded hold is released at once, though it's still in reach" {
   var colony = row([0.0, 24.0, -13.0]), rng = random.new(1)
   expect colony.take_hold(Grip { ant: 0, hold: :ant(1), rest_length: 11.0 })
   expect colony.take_hold(Grip { ant: 0, hold: :ant(2), rest_length: 11.0 })
-  release(ants(), edit colony, edit rng, 0.0)
+  release(plain_ants(), edit colony, edit rng, 0.0)
   expect colony.grips.map(grip => grip.hold) == [:ant(2)]
 }
 
@@ -28,7 +27,7 @@ test "a hold on an ant is kept up to a load of 70,000, and no further" {
   (rest_length, is_kept) = each((8.2, true), (8.1, false))
   var colony = row([0.0, 20.0]), rng = random.new(1)
   expect colony.take_hold(Grip { ant: 0, hold: :ant(1), rest_length })
-  release(ants(), edit colony, edit rng, 0.0)
+  release(plain_ants(), edit colony, edit rng, 0.0)
   expect colony.grips.size == if is_kept { 1 } else { 0 }
 }
 
@@ -41,7 +40,7 @@ test "a hold on a twig is kept up to a load of 70,000, and no further" {
   easy = Grip { ant: 0, hold: :twig(Spot { side, from_tip: 0.0 }), rest_length: 22.0 }
   hard = Grip { ..easy, rest_length }
   expect colony.take_hold(easy) and colony.take_hold(hard)
-  release(ants(), edit colony, edit rng, 0.0)
+  release(plain_ants(), edit colony, edit rng, 0.0)
   expect colony.grips == if is_kept { [easy, hard] } else { [easy] }
 }
 
@@ -53,7 +52,7 @@ test "a calm ant in a thin span keeps a hold that bears weight, and trades any o
     (300.0, 0.9, 8.0, false),  // They're over a twig.
   )
 
-  var colony = row([x, x + 11.0]), pair = ants(), rng = random.new(1)
+  var colony = row([x, x + 11.0]), pair = plain_ants(), rng = random.new(1)
   pair[each(0, 1)].crowding = crowding
   expect colony.take_hold(Grip { ant: 0, hold: :ant(1), rest_length })
   for _ in 0..60 { release(pair, edit colony, edit rng, 1.0) }
@@ -71,15 +70,15 @@ test "a new hold isn't overloaded, however far the ant reaches and however hard 
     runniness: each(0.0, 1.0),
   }
 
-  var survey = Survey(ants(), colony)
+  var survey = Survey(plain_ants(), colony)
   grip_nearest(0, List.filled(ant_count, ant), edit colony, edit survey)
   expect colony.grips.size == 1 and load_on(colony.grips[0], colony) < 70_000.0
 }
 
 test "an ant grips its nearest neighbor first, and nobody twice" {
   var colony = row([0.0, 15.0, -12.0, 40.0])
-  var survey = Survey(ants(), colony)
-  for _ in 0..6 { grip_nearest(0, ants(), edit colony, edit survey) }
+  var survey = Survey(plain_ants(), colony)
+  for _ in 0..6 { grip_nearest(0, plain_ants(), edit colony, edit survey) }
   expect colony.grips.map(grip => grip.hold) == [:ant(2), :ant(1)]
 }
 
@@ -89,7 +88,7 @@ test "a hold on a pebble is kept up to a load of 70,000, and no further" {
   var colony = row([34.0]), rng = random.new(1)
   colony.bring_out(Pebble { id: :first_medium, place: Point { y: 100.0 } })
   expect colony.take_hold(Grip { ant: 0, hold: :pebble(:first_medium), rest_length })
-  release(ants(), edit colony, edit rng, 0.0)
+  release(plain_ants(), edit colony, edit rng, 0.0)
   expect colony.grips.size == if is_kept { 1 } else { 0 }
 }
 
@@ -105,9 +104,9 @@ test "an ant grips a pebble with just one leg, and lets go for good once it's si
     colony.move(Pond {}, copy colony.places, moved: [
       Pebble { id: :first_small, place: Point { y } },
     ])
-    release(ants(), edit colony, edit rng, 0.0)
-    var survey = Survey(ants(), colony)
-    for _ in 0..6 { grip_nearest(0, ants(), edit colony, edit survey) }
+    release(plain_ants(), edit colony, edit rng, 0.0)
+    var survey = Survey(plain_ants(), colony)
+    for _ in 0..6 { grip_nearest(0, plain_ants(), edit colony, edit survey) }
     expect colony.grips.size == grips
   }
 }
@@ -123,8 +122,8 @@ test "an ant with no leg to spare frees the one that bears least, to grip a pebb
   }
 
   colony.bring_out(Pebble { id: :first_small, place: Point { x: -20.0, y: 100.0 } })
-  var survey = Survey(ants(), colony)
-  relink(ants()[..1], edit colony, edit survey, edit rng, 1.0)
+  var survey = Survey(plain_ants(), colony)
+  relink(plain_ants()[..1], edit colony, edit survey, edit rng, 1.0)
   expect colony.grips.map(grip => grip.hold)
     == [:ant(1), :ant(2), :ant(3), :ant(5), :ant(6), :pebble(:first_small)]
 }
@@ -155,7 +154,7 @@ test "holding tight, they still let go of an overloaded hold and of a sinking pe
   }
 
   colony.hold_tight(true)
-  release(ants(), edit colony, edit rng, 0.0)
+  release(plain_ants(), edit colony, edit rng, 0.0)
   expect colony.grips.map(grip => grip.hold) == [:ant(2)]
 }
 
@@ -174,7 +173,7 @@ test "holding tight, an ant takes a pebble or a slipping neighbor only with a le
   var reaching = List.filled(ant_count, Ant { radius: 5.0, role: :free })
   reaching[if is_pebble { 0 } else { 7 }].role = :linked
   before = copy colony.grips
-  var survey = Survey(ants(), colony)
+  var survey = Survey(plain_ants(), colony)
   colony.hold_tight(true)
   relink(reaching, edit colony, edit survey, edit rng, 1.0)
   expect colony.grips[..held] == before and colony.grips.size == 6
@@ -183,7 +182,9 @@ test "holding tight, an ant takes a pebble or a slipping neighbor only with a le
 test "holding tight, only an ant with 11 linked ones within 12 of it trades its grips" {
   (last_x, last_role, is_kept) =
     each((-12.0, Role.linked, false), (-12.1, Role.linked, true), (-12.0, Role.free, true))
-  var colony = row([0.0, last_x, 23.0] + List.filled(10, 11.5)), crowd = ants(), rng = random.new(1)
+  var colony = row([0.0, last_x, 23.0] + List.filled(10, 11.5))
+  var crowd = plain_ants()
+  var rng = random.new(1)
   crowd[1].role = last_role
   (one, other) = each((0, 2), (2, 0))
   expect colony.take_hold(Grip { ant: one, hold: :ant(other), rest_length: 23.0 })

@@ -1,5 +1,5 @@
 import ./experiments { run }
-import ./helpers { world_after }
+import ./helpers { plain_ants, world_after }
 import ./pond { Pond, Spot }
 
 test "every ant is drawn with six legs, none too long, and each grip has a foot on it" {
@@ -40,7 +40,7 @@ test "a leg that holds a twig ends on its bark, and two that hold each other mee
   // The tip is at (200, 235), which is 20 from the first ant, and the twig's radius is 10.
   expect colony.take_hold(Grip { ant: 0, hold: :twig(Spot { side: :right, from_tip: 0.0 }) })
   expect colony.take_hold(Grip { ant: 1, hold: :ant(0) })
-  legs = pose(colony, List.filled(ant_count, Ant { radius: 5.0 }))
+  legs = pose(colony, plain_ants())
   expect legs[0][..2].map(leg => leg.foot)
     == [Point { x: 194.0, y: 243.0 }, Point { x: 178.0, y: 256.0 }]
   expect legs[1][0].foot == Point { x: 178.0, y: 256.0 }

@@ -1,11 +1,8 @@
 import ./colony { AntId, Grip }
-import ./experiments { drag, run }
-import ./helpers { world_after }
+import ./experiments { run }
+import ./helpers { plain_ants, strand_with, world_after }
 import ./pebble { PebbleId }
 import ./pinch { HeldPebble }
-import ./world { World }
-
-fn ants() -> List<Ant> { List.filled(ant_count, Ant { radius: 5.0 }) }
 
 // The first 21 ants make a chain that starts here and runs along this step. The rest are far away.
 fn chain(start: Point, step: Point, is_on_twig: Bool = true) -> Colony {
@@ -29,7 +26,7 @@ fn span(is_on_twig: Bool = true) -> Colony {
 
 fn load_with(take colony: Colony, pebbles: [(PebbleId, F64, F64)]) -> Int {
   for (id, x, y) in pebbles { colony.bring_out(Pebble { id, place: Point { x, y } }) }
-  of(colony, ants(), [])
+  of(colony, plain_ants(), [])
 }
 
 test "a pebble counts if it rests on ants that are joined to a twig or afloat" {
@@ -44,17 +41,17 @@ test "one that's under the ants or beside them only counts if it's gripped" {
   (ant, place) = each((10, Point { x: -100.0, y: 277.0 }), (20, Point { x: 26.5, y: 248.0 }))
   var colony = chain(Point { x: -200.0, y: 250.0 }, Point { x: 10.0 })
   colony.bring_out(Pebble { id: :first_medium, place })
-  expect of(colony, ants(), []) == 0
+  expect of(colony, plain_ants(), []) == 0
   expect colony.take_hold(Grip { ant, hold: :pebble(:first_medium) })
-  expect of(colony, ants(), []) == 100
+  expect of(colony, plain_ants(), []) == 100
   colony.let_go(grip => grip.hold is :twig(_))
-  expect of(colony, ants(), []) == 0
+  expect of(colony, plain_ants(), []) == 0
 }
 
 test "a free ant on the water holds nothing up" {
   var colony = Colony(Pond {}, List.filled(ant_count, Point { y: 597.0 }))
   colony.bring_out(Pebble { id: :first_small, place: Point { y: 578.0 } })
-  expect of(colony, ants(), []) == 25
+  expect of(colony, plain_ants(), []) == 25
   expect of(colony, List.filled(ant_count, Ant { radius: 5.0, role: :free }), []) == 0
 }
 
@@ -71,7 +68,7 @@ test "each pebble in a pile counts once, in any order, down to one that's pinche
     expect colony.take_hold(Grip { ant, hold: :pebble(:first_large) })
   }
 
-  expect of(colony, ants(), []) == 425
+  expect of(colony, plain_ants(), []) == 425
   (id, load) =
     each((PebbleId.first_small, 400), (PebbleId.second_medium, 300), (PebbleId.first_large, 0))
   fingers = Pinch {
@@ -81,7 +78,7 @@ test "each pebble in a pile counts once, in any order, down to one that's pinche
     pebble: HeldPebble { id, offset: Point {} },
   }
 
-  expect of(colony, ants(), [fingers]) == load
+  expect of(colony, plain_ants(), [fingers]) == load
 }
 
 test "a pebble doesn't count above a twig or touching one, but does if it hangs beneath" {
@@ -92,7 +89,7 @@ test "a pebble doesn't count above a twig or touching one, but does if it hangs 
   var colony = chain(Point { x: 300.0 * side, y }, Point { x: side })
   colony.bring_out(Pebble { id: :first_small, place: Point { x: 300.0 * side, y: pebble_y } })
   expect colony.take_hold(Grip { ant: 0, hold: :pebble(:first_small) })
-  expect of(colony, ants(), []) == load
+  expect of(colony, plain_ants(), []) == load
 }
 
 test "a pebble is above a twig once its middle is past the end of the wood" {
@@ -106,7 +103,7 @@ test "a pebble that's wholly under water doesn't count, even if it's gripped" {
   var colony = Colony(Pond {}, List.filled(ant_count, Point { y: 597.0 }))
   colony.bring_out(Pebble { id: :first_small, place: Point { y } })
   expect colony.take_hold(Grip { ant: 0, hold: :pebble(:first_small) })
-  expect of(colony, ants(), []) == load
+  expect of(colony, plain_ants(), []) == load
 }
 
 // The slow way: spread the word along every grip, until it reaches nobody new.
@@ -143,14 +140,8 @@ test "the anchored ants are those that a chain of grips joins to a twig or the w
   }
 }
 
-fn strand_with_small_pebble() -> World {
-  var world = world_after(5.0, :strand)
-  world.set_down(:small)
-  world
-}
-
 test "a load is the best after five seconds, unless something is pinched meanwhile" {
-  var world = strand_with_small_pebble()
+  var world = strand_with(:small)
   run(edit world, 2.0)
   (place, is_on_time) =
     each((Point { x: 400.0, y: 60.0 }, true), (Point { x: 260.0, y: 210.0 }, false))
@@ -166,7 +157,7 @@ test "a load is the best after five seconds, unless something is pinched meanwhi
 }
 
 test "starting over returns the pebbles and keeps the best, but not a part of five seconds" {
-  var world = strand_with_small_pebble()
+  var world = strand_with(:small)
   (seconds, best) = each((5.1, 25), (4.9, 0))
   run(edit world, seconds)
   world.start_over(:strand, 2)
@@ -177,7 +168,7 @@ test "starting over returns the pebbles and keeps the best, but not a part of fi
 }
 
 test "a best that's cleared for a new gap takes five seconds from when the twigs have stopped" {
-  var world = strand_with_small_pebble()
+  var world = strand_with(:small)
   run(edit world, 6.0)
   world.reshape(Pond { half_width: 500.0, top: -100.0 })
   expect world.best.weight == 25
@@ -193,7 +184,7 @@ test "a best that's cleared for a new gap takes five seconds from when the twigs
 }
 
 test "a window that moves the twigs keeps the best, and the next five seconds wait for them" {
-  var world = strand_with_small_pebble()
+  var world = strand_with(:small)
   run(edit world, 6.0)
   world.set_down(:small)
   run(edit world, 3.0)

@@ -1,6 +1,6 @@
 import ./gripping
 import ./experiments { column_at, drag, mean_y, run }
-import ./helpers { world_after }
+import ./helpers { strand_with, world_after }
 import ./pebble { Kind }
 import ./pond { twig_radius }
 import ./world { World }
@@ -70,18 +70,11 @@ test "two pinches never share an ant, and letting go of one leaves the other" {
   expect world.ants.count(ant => ant.is_held) == second.held.size
 }
 
-fn strand_with(kind: Kind) -> World {
-  var world = world_after(5.0, :strand)
-  world.set_down(kind)
-  run(edit world, 3.0)
-  world
-}
-
 fn pebble_place(world: World) -> Point { world.colony.pebbles[0].place }
 
 test "a press on a pebble picks up no ants, even as it's swept through them" {
   kind = each(Kind.small, Kind.medium)
-  var world = strand_with(kind)
+  var world = strand_with(kind, seconds_later: 3.0)
   rim = Point { y: kind.radius() }
   drag(edit world, pebble_place(world) + rim, Point { x: 260.0, y: 190.0 }, 1.0)
   run(edit world, 0.5)
@@ -90,13 +83,13 @@ test "a press on a pebble picks up no ants, even as it's swept through them" {
 }
 
 test "a press beside a pebble picks up ants, and not the pebble" {
-  var world = strand_with(:medium)
+  var world = strand_with(:medium, seconds_later: 3.0)
   world.pinch(1, pebble_place(world) + Point { y: 29.0 })
   expect world.pinches[0].pebble is none and world.pinches[0].held.size > 3
 }
 
 test "the ants that grip a pebble come along, and it falls when it's let go" {
-  var world = strand_with(:medium)
+  var world = strand_with(:medium, seconds_later: 3.0)
   (start, grips) = (pebble_place(world), world.colony.grips.filter(grip => grip.hold is :pebble(_)))
   before = mean_y(grips.map(grip => world.colony.places[grip.ant]))
   drag(edit world, start, start - Point { y: 100.0 }, 0.7)

@@ -1,9 +1,9 @@
 // The brief's behaviors, the pebbles' and those of holding tight, as trials that can be run with
 // any seed. The material is chaotic, so what matters is how often each one shows. trials.tests runs
 // a few seeds and slow/trials.stet runs many.
-import ./census { Census, Sight }
+import ./census { Sight }
 import ./colony { Grip }
-import ./experiments { column_at, drag, is_any_crushed, mean_y, run }
+import ./experiments { column_at, drag, is_any_crushed, mean_y, run, sight }
 import ./layouts { Layout }
 import ./pebble { Kind, PebbleId }
 import ./point { Point }
@@ -287,8 +287,6 @@ fn has_kept(grips: [Grip], world: World) -> Bool {
 }
 
 fn crawlers(world: World) -> Int { world.ants.count(ant => ant.role != :linked) }
-
-fn sight(world: World) -> Sight { Census(world.colony, world.ants).sight }
 
 fn is_spanning(world: World) -> Bool { sight(world) is :strand | :bridge }
 
