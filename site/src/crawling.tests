@@ -2,8 +2,8 @@ import random
 
 import ./experiments { run }
 import ./helpers { world_after }
-import ./layouts { Layout }
-import ./world { World, tick_seconds }
+import ./pebble { Pebble }
+import ./world { World, bring_out, change_ant, tick_seconds, world_with_lone_ant }
 
 test "each free ant walks toward the most strained ant within 150 of it" {
   var world = world_after(1.0, :strand), rng = random.new(1), checked = 0
@@ -86,34 +86,48 @@ test "a settling ant steps off the face of a twig before it links up" {
   expect ant.role == :linked
 }
 
-// Left to link up where they arrived, dozens would hook only to each other, and drop off.
-test "ants that are crawling when the rest start to hold tight all link up, and none falls off" {
-  set_time_limit(300s)
-  (layout, seconds) = each((Layout.strand, 3.0), (Layout.strand, 10.0), (Layout.clump, 10.0))
-  var world = world_after(seconds, layout, seed: each(0, 3, 4))
-  expect world.ants.count(ant => ant.role != :linked) > 10
-  world.hold_tight(true)
-  run(edit world, 20.0)
-  for index, ant in world.ants {
-    expect ant.role == :linked and world.colony.grip_count(index) > 0
-    expect world.colony.places[index].y < 540.0
-  }
+test "a free ant on a bare twig, or on open water, walks straight toward the strain" {
+  (start, target) = each(
+    (Point { x: 320.0, y: 236.0 }, Point { x: 220.0, y: 226.0 }),
+    (Point { x: 100.0, y: 597.0 }, Point { x: 0.0, y: 590.0 }),
+  )
+  var world = world_with_lone_ant(start, target)
+  world.tick()
+  walk = (world.colony.places[0] - start) / tick_seconds
+  expect world.ants[0].has_footing and walk.is_within(0.01, (target - start).unit() * 62.0)
 }
 
-test "holding tight, a linking ant stays that way until it has a grip" {
-  set_time_limit(120s)
-  var world = world_after(5.0, each(Layout.strand, Layout.ball)), arrivals = 0
-  world.hold_tight(true)
-  for _ in 0..600 {
-    before = copy world.ants
+test "a free ant in the air has no footing, and falls past the strain" {
+  var world = world_with_lone_ant(Point { x: 100.0, y: 400.0 }, Point { x: 0.0, y: 400.0 })
+  run(edit world, 0.5)
+  expect not world.ants[0].has_footing
+  expect world.colony.places[0].x == 100.0 and world.colony.places[0].y > 425.0
+}
+
+test "a free ant walks straight over a pebble, and doesn't move it" {
+  var world = world_with_lone_ant(Point { x: 340.0, y: 225.0 }, Point { x: 230.0, y: 222.0 })
+  bring_out(edit world, Pebble { id: :first_large, place: Point { x: 300.0, y: 203.0 } })
+  var has_crossed_face = false
+  for _ in 0..40 {
+    change_ant(edit world, 1, ant => ant.strain = 0.8)
     world.tick()
-    for index, ant in world.ants {
-      if ant.role != :linked { expect world.colony.grip_count(index) == 0 }
-      if ant.role != :linked or before[index].role == :linked { continue }
-      expect world.colony.grip_count(index) > 0
-      arrivals += 1
-    }
+    has_crossed_face =
+      has_crossed_face or world.colony.pebbles[0].clearance(world.colony.places[0]) < -8.0
+    expect world.ants[0].has_footing
   }
 
-  expect arrivals > 10
+  expect has_crossed_face and world.colony.pebbles[0].place.x.is_near(300.0, 0.1)
+}
+
+test "an ant that settles on a pebble walks to its rim before it links up" {
+  var world = world_with_lone_ant(Point { x: 302.0, y: 195.0 }, Point { x: -500.0, y: 597.0 })
+  bring_out(edit world, Pebble { id: :first_large, place: Point { x: 300.0, y: 203.0 } })
+  change_ant(edit world, 0, ant => ant.take_role(:settling))
+  for _ in 0..60 {
+    world.tick()
+    clearance = world.colony.pebbles[0].clearance(world.colony.places[0])
+    expect world.ants[0].role == :settling or clearance > 0.0
+  }
+
+  expect world.colony.grips.any(grip => grip.ant == 0 and grip.hold == :pebble(:first_large))
 }

@@ -3,7 +3,7 @@ import ./experiments { column_at, drag, mean_y, run }
 import ./helpers { strand_with, world_after }
 import ./pebble { Kind }
 import ./pond { twig_radius }
-import ./world { World }
+import ./world { World, bring_out }
 
 fn middle_of(world: World) -> Point { Point { y: mean_y(column_at(0.0, world)) } }
 
@@ -144,4 +144,17 @@ test "a tap knocks a pebble as it does an ant" {
   (distance, speed) = each((0.0, 360.0), (47.5, 270.0), (96.0, 0.0))
   world.tap(pebble_place(world) + Point { x: distance })
   expect world.colony.pebbles[0].velocity == Point { y: speed }
+}
+
+test "a pebble that's caught too late sinks, and the pinch doesn't get it when it's next out" {
+  var world = world_after(0.0, :clump)
+  place = Point { y: 641.5 }
+  bring_out(edit world, Pebble { id: :first_small, place, velocity: Point { y: 1200.0 } })
+  world.pinch(1, place)
+  expect world.pinches[0].holds_pebble(:first_small)
+  world.tick()
+  expect world.colony.pebbles.is_empty()
+  world.set_down(:small)
+  run(edit world, 0.2)
+  expect world.pinches.is_empty() and world.colony.pebbles[0].place.y < 250.0
 }
