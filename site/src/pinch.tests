@@ -60,6 +60,17 @@ test "a hold that a yank overloads is gone a tick later" {
   expect released > 0
 }
 
+test "a pinch holds 30 ants at most, even as it's swept through more" {
+  var world = world_after(0.0, :ball)
+  place = Point { y: 150.0 }
+  expect world.colony.places.count(there => there.is_within(pinch_radius, place)) == 38
+  world.pinch(1, place)
+  expect world.pinches[0].held.size == 30
+  world.aim(1, Point { x: 80.0, y: 200.0 })
+  run(edit world, 0.5)
+  expect world.pinches[0].held.size == 30 and world.ants.count(ant => ant.is_held) == 30
+}
+
 test "two pinches never share an ant, and letting go of one leaves the other" {
   var world = world_after(0.0, :ball)
   world.pinch(1, Point { y: 150.0 })
