@@ -35,6 +35,17 @@ test "paused time doesn't count toward the best, and a window that moves the gap
   expect weights(tab) == ["25", "25"]
 }
 
+test "at 10 frames a second the toy plays at half speed, so a best takes ten seconds" {
+  set_time_limit(120s)
+  tab = open_toy()
+  tab.set_frame_rate(10)
+  set_down(tab, "small")
+  wait(9s)
+  expect weights(tab) == ["25", "0"]
+  wait(2s)
+  expect weights(tab) == ["25", "25"]
+}
+
 test "turning a paused phone, and turning it back, keeps the best" {
   set_time_limit(120s)
   tab = open_toy_at(390, 664, has_touch_screen: true)

@@ -35,6 +35,20 @@ test "a click knocks the strand down, and a long press doesn't" {
   expect has_ants(tab, middle, 365, 410) == not is_long
 }
 
+test "a click still taps if it strays 7 pixels and comes back, but not if it strays 9" {
+  set_time_limit(120s)
+  tab = open_toy()
+  (stray, is_tap) = each((7.0, true), (9.0, false))
+  point_at(tab, middle, 325.0)
+  tab.pointer_down()
+  point_at(tab, middle + stray, 325.0)
+  point_at(tab, middle, 325.0)
+  wait(50ms)
+  tab.pointer_up()
+  wait(150ms)
+  expect has_ants(tab, middle, 365, 410) == is_tap
+}
+
 test "two fingers each carry their own ants, and drop them if the touch is interrupted" {
   set_time_limit(120s)
   tab = open_toy()

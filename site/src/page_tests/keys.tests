@@ -40,7 +40,7 @@ fn interrupt(tab: BrowserTab, interruption: Interruption) {
   }
 }
 
-test "the keys can pinch the strand and lift it, and tabbing away lets go" {
+test "the keys can pinch the strand and lift it, and Space, Escape or tabbing away lets go" {
   set_time_limit(120s)
   tab = open_toy()
   tab.press("tab")
@@ -51,9 +51,11 @@ test "the keys can pinch the strand and lift it, and tabbing away lets go" {
   tab.key_up("up")
   wait(500ms)
   expect has_ants(tab, middle, 105, 150) and not has_ants(tab, middle, 40, 70)
-  tab.press(each("space", "tab"))
+  key = each("space", "escape", "tab")
+  tab.press(key)
   wait(1500ms)
   expect not has_ants(tab, middle, 105, 150)
+  expect tab.is_focused(css(canvas)) == (key != "tab")
 }
 
 test "Enter taps the strand" {
@@ -199,6 +201,32 @@ test "a held arrow goes at 150 a second and no farther, and a press of another m
   wait(100ms)
   goal = start + Point { x: -20.0, y: -150.0 }
   expect find_ring(tab, goal).is_within(1.5, goal)
+}
+
+test "two arrows that are held together move the ring no faster than one" {
+  set_time_limit(120s)
+  tab = open_toy()
+  tab.press("tab")
+  wait(100ms)
+  goal = find_ring(tab, first_ring) + Point { x: 106.0, y: -106.0 }
+  for arrow in ["up", "right"] { tab.key_down(arrow) }
+  wait(1s)
+  for arrow in ["up", "right"] { tab.key_up(arrow) }
+  wait(100ms)
+  expect find_ring(tab, goal).is_within(2.0, goal)
+}
+
+test "an arrow that's pressed with Ctrl, Alt or Meta leaves the ring where it is" {
+  set_time_limit(120s)
+  tab = open_toy()
+  tab.press("tab")
+  wait(100ms)
+  start = find_ring(tab, first_ring)
+  for shortcut in ["ctrl+right", "alt+up", "meta+down"] {
+    for _ in 0..5 { tab.press(shortcut) }
+    wait(100ms)
+    expect find_ring(tab, start) == start
+  }
 }
 
 test "the keys' ring comes down with the top of a window that gets shorter" {

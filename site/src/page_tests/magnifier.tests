@@ -21,6 +21,19 @@ fn find_whole_glass(tab: BrowserTab) -> Point? {
   none
 }
 
+test "the magnifier starts on the strand, and not where the pointer left the picture" {
+  set_time_limit(120s)
+  tab = open_toy()
+  tab.click("Pause")
+  point_at(tab, 1100.0, 640.0)
+  tab.click("Magnifier")
+  wait(100ms)
+  center = find_whole_glass(tab) else panic("the glass should be in the picture")
+  expect center.is_within(15.0, Point { x: middle, y: 325.0 })
+  y = center.y.to_int_clamped()
+  expect has_ants(tab, center.x, y - 12, y + 12)
+}
+
 test "the magnifier follows the pointer and enlarges what's under it, even while paused" {
   set_time_limit(120s)
   tab = open_toy()
