@@ -4,8 +4,8 @@ import math { pi, tau }
 import ./point { Point }
 
 // A linked ant is part of the material. A free one holds nothing, and crawls over the others. When
-// it gets where it was going, it settles: it steps to the nearest room, and links up there.
-pub type Role = linked | free | settling
+// it gets where it was going, it's linking: it steps to the nearest room, and links up there.
+pub type Role = linked | free | linking
 
 // What an ant is doing, as the page shows it.
 pub type Effort = holding | straining | free | linking
@@ -72,7 +72,7 @@ pub fn Ant.effort(self) -> Effort {
   match @role {
     :linked => if @strain >= straining_from { :straining } else { :holding }
     :free => :free
-    :settling => :linking
+    :linking => :linking
   }
 }
 

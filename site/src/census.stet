@@ -24,7 +24,7 @@ pub data Census { holding: Int, straining: Int, free: Int, linking: Int, grips: 
 pub fn Census.new(colony: Colony, ants: [Ant]) -> Census {
   claim result.holding + result.straining + result.free + result.linking == ants.size
   claim result.free == ants.count(ant => ant.role == :free)
-  claim result.linking == ants.count(ant => ant.role == :settling)
+  claim result.linking == ants.count(ant => ant.role == :linking)
   claim result.straining == ants.count(ant => ant.role == :linked and ant.strain >= straining_from)
   claim result.grips == colony.grips.size
 

@@ -18,7 +18,7 @@ test "one row of ants between the twigs is a strand, until any grip in it is gon
   for ant in 0..20 { colony.take_hold(Grip { ant: ant + 1, hold: :ant(ant) }) }
   ants = List.filled_by(ant_count, ant => Ant {
     radius: 5.0,
-    role: if ant <= 20 { :linked } else if ant < 30 { :settling } else { :free },
+    role: if ant <= 20 { :linked } else if ant < 30 { :linking } else { :free },
     strain: if ant < 5 { 0.5 } else { 0.3 },
   })
 

@@ -23,7 +23,7 @@ const thin_crowd = 11
 
 // These are in seconds. After that long, an ant makes do with where it is.
 const longest_search = 12.0
-const longest_settling = 1.5
+const longest_linking = 1.5
 
 // An ant stays linked for this long at least, since it takes a moment to feel its load.
 const shortest_stay = 1.5
@@ -103,7 +103,7 @@ pub fn steer(edit ants: [Ant], colony: Colony, survey: Survey, edit rng: Rng, se
 
     if ants[index].role == :linked { continue }
     found = footing.find(index, ants, colony, survey)
-    is_seeking_leg = colony.is_holding_tight and ants[index].role == :settling
+    is_seeking_leg = colony.is_holding_tight and ants[index].role == :linking
     spare_leg = if is_seeking_leg { distant_spare_leg(index, colony, survey) } else { none }
     edit ant = ants[index]
     ant.has_footing = found is not none
@@ -111,15 +111,15 @@ pub fn steer(edit ants: [Ant], colony: Colony, survey: Survey, edit rng: Rng, se
     place = colony.places[index]
     crowd = survey.around[index].near.map(other => colony.places[other])
     pebble = colony.pebble_behind(place)
-    if ant.role == :settling and pebble is some(behind) {
+    if ant.role == :linking and pebble is some(behind) {
       // There's no room inside a pebble, so it makes for the rim.
       ant.heading = (place - behind.place).angle()
     } else if spare_leg is some(there) {
       // It meanders, or it would be stuck for good at a gap that's too wide to step over.
       ant.heading += 1.2 * rng.normal() * seconds.sqrt()
       ant.turn_toward(there - place, 0.03)
-    } else if ant.role == :settling {
-      settle(edit ant, place, crowd, colony.pond)
+    } else if ant.role == :linking {
+      link_up(edit ant, place, crowd, colony.pond)
     } else if most_strained(colony.places, strains, place) is some(target) {
       head_for(edit ant, place, colony.places[target])
     } else {
@@ -161,7 +161,7 @@ spec fn has_found_footing(
 fn head_for(edit ant: Ant, place: Point, target: Point) {
   ant.heading = (target - place).angle()
   if place.is_within(arrival_range, target) or ant.seconds_in_role > longest_search {
-    ant.take_role(:settling)
+    ant.take_role(:linking)
   }
 }
 
@@ -169,7 +169,7 @@ fn head_for(edit ant: Ant, place: Point, target: Point) {
 // One on a heap roams downhill, and stops at the water's edge, which is how a raft spreads.
 fn wander(edit ant: Ant, place: Point, crowd: [Point], is_on_pebble: Bool) {
   if ant.seconds_in_role > longest_search {
-    ant.take_role(:settling)
+    ant.take_role(:linking)
   } else if crowd.is_empty() {
     ant.turn_toward(Point { x: -place.x }, 0.05)
   } else if is_wet(place) and has_room(place, crowd) and not is_on_pebble {
@@ -180,9 +180,9 @@ fn wander(edit ant: Ant, place: Point, crowd: [Point], is_on_pebble: Bool) {
 }
 
 // It makes for the surface, and the upper one by choice, so that a sagging strand is built up.
-fn settle(edit ant: Ant, place: Point, crowd: [Point], pond: Pond) {
+fn link_up(edit ant: Ant, place: Point, crowd: [Point], pond: Pond) {
   is_over_twig = place.is_within(twig_radius + 3.0, pond.nearest_twig_place(place))
-  if (has_room(place, crowd) and not is_over_twig) or ant.seconds_in_role > longest_settling {
+  if (has_room(place, crowd) and not is_over_twig) or ant.seconds_in_role > longest_linking {
     ant.take_role(:linked)
     return
   }
@@ -211,7 +211,7 @@ fn distant_spare_leg(ant: AntId, colony: Colony, survey: Survey) -> Point? {
 }
 
 // Among ants that are holding tight, one that holds nothing takes a grip at once, or else goes on
-// settling. If it waited, other newcomers would hook on to it, and they'd all drop off together.
+// linking. If it waited, other newcomers would hook on to it, and they'd all drop off together.
 pub fn hook_on(edit ants: [Ant], edit colony: Colony, edit survey: Survey) {
   claim colony.has_only_added_to(old colony)
 
@@ -219,6 +219,6 @@ pub fn hook_on(edit ants: [Ant], edit colony: Colony, edit survey: Survey) {
     if ants[index].role != :linked or ants[index].is_held { continue }
     if survey.around[index].holds.is_empty() { grip_nearest(index, ants, edit colony, edit survey) }
     around = survey.around[index]
-    if around.holds.is_empty() and not around.near.is_empty() { ants[index].take_role(:settling) }
+    if around.holds.is_empty() and not around.near.is_empty() { ants[index].take_role(:linking) }
   }
 }

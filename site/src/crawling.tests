@@ -78,11 +78,11 @@ test "an ant that isn't linked holds nothing, and nothing holds it" {
   }
 }
 
-test "a settling ant steps off the face of a twig before it links up" {
-  var ant = Ant { radius: 5.0, role: :settling }
-  settle(edit ant, Point { x: 300.0, y: 240.0 }, [], Pond {})
-  expect ant.role == :settling
-  settle(edit ant, Point { x: 300.0, y: 230.0 }, [], Pond {})
+test "a linking ant steps off the face of a twig before it takes hold" {
+  var ant = Ant { radius: 5.0, role: :linking }
+  link_up(edit ant, Point { x: 300.0, y: 240.0 }, [], Pond {})
+  expect ant.role == :linking
+  link_up(edit ant, Point { x: 300.0, y: 230.0 }, [], Pond {})
   expect ant.role == :linked
 }
 
@@ -119,14 +119,14 @@ test "a free ant walks straight over a pebble, and doesn't move it" {
   expect has_crossed_face and world.colony.pebbles[0].place.x.is_near(300.0, 0.1)
 }
 
-test "an ant that settles on a pebble walks to its rim before it links up" {
+test "a linking ant that's on a pebble walks to its rim before it takes hold" {
   var world = world_with_lone_ant(Point { x: 302.0, y: 195.0 }, Point { x: -500.0, y: 597.0 })
   bring_out(edit world, Pebble { id: :first_large, place: Point { x: 300.0, y: 203.0 } })
-  change_ant(edit world, 0, ant => ant.take_role(:settling))
+  change_ant(edit world, 0, ant => ant.take_role(:linking))
   for _ in 0..60 {
     world.tick()
     clearance = world.colony.pebbles[0].clearance(world.colony.places[0])
-    expect world.ants[0].role == :settling or clearance > 0.0
+    expect world.ants[0].role == :linking or clearance > 0.0
   }
 
   expect world.colony.grips.any(grip => grip.ant == 0 and grip.hold == :pebble(:first_large))

@@ -31,7 +31,7 @@ test "a pebble's weight strains a bridge, and free ants come to help" {
     before = copy laden.ants
     laden.tick()
     for ant, place in laden.colony.places {
-      has_arrived = before[ant].role == :free and laden.ants[ant].role == :settling
+      has_arrived = before[ant].role == :free and laden.ants[ant].role == :linking
       if has_arrived and place.x.abs() < 200.0 { helpers += 1 }
     }
   }

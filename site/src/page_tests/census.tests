@@ -60,7 +60,7 @@ test "the figures account for all 400 ants, and the caption follows what they do
   expect tab.is_visible("Paused.")
 }
 
-test "the settling ants are counted as linking, and the four counts always come to 400" {
+test "some ants are counted as linking, and the four counts always come to 400" {
   set_time_limit(300s)
   tab = open_toy()
   expect tab.texts(css(".census dt")) == ["holding", "straining", "free", "linking", "grips"]

@@ -18,14 +18,14 @@ pub fn paint(pen: Pen, world: World, paint_body: fn(Coat, Ant, Point)) {
 
   // The linked ants go first, since the others crawl over them.
   paint_layer(pen, :linked, world, all_legs, paint_body)
-  paint_layer(pen, :settling, world, all_legs, paint_body)
+  paint_layer(pen, :linking, world, all_legs, paint_body)
   paint_layer(pen, :free, world, all_legs, paint_body)
 }
 
 table leg_color(role: Role) -> Str {
-  :linked   => "#4d2210"
-  :free     => "#8a4a0c"
-  :settling => "#4f2391"
+  :linked  => "#4d2210"
+  :free    => "#8a4a0c"
+  :linking => "#4f2391"
 }
 
 fn paint_layer(
@@ -69,7 +69,7 @@ fn trace_legs(pen: Pen, index: AntId, all_legs: [List<Leg>]) {
 
 fn coat_of(ant: Ant) -> Coat {
   claim (result == :golden) == (ant.role == :free)
-  claim (result == :violet) == (ant.role == :settling)
+  claim (result == :violet) == (ant.role == :linking)
   claim (result == :flushed) == (ant.effort() == :straining)
 
   match ant.effort() {
@@ -83,4 +83,4 @@ fn coat_of(ant: Ant) -> Coat {
 expect coat_of(Ant { radius: 5.0, strain: 0.39 }) == :red
 expect coat_of(Ant { radius: 5.0, strain: 0.4 }) == :flushed
 expect coat_of(Ant { radius: 5.0, role: :free }) == :golden
-expect coat_of(Ant { radius: 5.0, role: :settling }) == :violet
+expect coat_of(Ant { radius: 5.0, role: :linking }) == :violet

@@ -40,7 +40,7 @@ pub fn paint(pen: Pen, world: World) {
   }
 
   paint_headings(pen, world)
-  trace_dots(pen, world, ant => ant.role == :settling)
+  trace_dots(pen, world, ant => ant.role == :linking)
   fill(pen, linking_color)
   stroke(pen, outline_color, 0.8)
   trace_dots(pen, world, ant => ant.role == :free)
