@@ -103,28 +103,17 @@ pub fn steer(edit ants: [Ant], colony: Colony, survey: Survey, edit rng: Rng, se
 
     if ants[index].role == :linked { continue }
     found = footing.find(index, ants, colony, survey)
-    is_seeking_leg = colony.is_holding_tight and ants[index].role == :linking
-    spare_leg = if is_seeking_leg { distant_spare_leg(index, colony, survey) } else { none }
     edit ant = ants[index]
     ant.has_footing = found is not none
     ground = found else continue
     place = colony.places[index]
-    crowd = survey.around[index].near.map(other => colony.places[other])
-    pebble = colony.pebble_behind(place)
-    if ant.role == :linking and pebble is some(behind) {
-      // There's no room inside a pebble, so it makes for the rim.
-      ant.heading = (place - behind.place).angle()
-    } else if spare_leg is some(there) {
-      // It meanders, or it would be stuck for good at a gap that's too wide to step over.
-      ant.heading += 1.2 * rng.normal() * seconds.sqrt()
-      ant.turn_toward(there - place, 0.03)
-    } else if ant.role == :linking {
-      link_up(edit ant, place, crowd, colony.pond)
+    if ant.role == :linking {
+      seek_hold(edit ant, index, colony, survey, edit rng, seconds)
     } else if most_strained(colony.places, strains, place) is some(target) {
       head_for(edit ant, place, colony.places[target])
     } else {
-      ant.heading += 1.2 * rng.normal() * seconds.sqrt()
-      wander(edit ant, place, crowd, pebble is not none)
+      meander(edit ant, edit rng, seconds)
+      wander(edit ant, index, colony, survey)
     }
 
     ant.velocity = ground.carry(Point.at_angle(ant.heading) * (walking_speed * ant.size()))
@@ -158,6 +147,14 @@ spec fn has_found_footing(
   }
 }
 
+fn crowd_around(ant: AntId, colony: Colony, survey: Survey) -> List<Point> {
+  survey.around[ant].near.map(other => colony.places[other])
+}
+
+fn meander(edit ant: Ant, edit rng: Rng, seconds: F64) {
+  ant.heading += 1.2 * rng.normal() * seconds.sqrt()
+}
+
 fn head_for(edit ant: Ant, place: Point, target: Point) {
   ant.heading = (target - place).angle()
   if place.is_within(arrival_range, target) or ant.seconds_in_role > longest_search {
@@ -167,15 +164,38 @@ fn head_for(edit ant: Ant, place: Point, target: Point) {
 
 // With no strain to go to, a lone ant makes for the middle, where it's likeliest to find company.
 // One on a heap roams downhill, and stops at the water's edge, which is how a raft spreads.
-fn wander(edit ant: Ant, place: Point, crowd: [Point], is_on_pebble: Bool) {
+fn wander(edit ant: Ant, index: AntId, colony: Colony, survey: Survey) {
+  (place, crowd) = (colony.places[index], crowd_around(index, colony, survey))
   if ant.seconds_in_role > longest_search {
     ant.take_role(:linking)
   } else if crowd.is_empty() {
     ant.turn_toward(Point { x: -place.x }, 0.05)
-  } else if is_wet(place) and has_room(place, crowd) and not is_on_pebble {
+  } else if is_wet(place) and has_room(place, crowd) and colony.pebble_behind(place) is none {
     ant.take_role(:linked)
   } else {
     ant.turn_toward(Point { y: 1.0 }, 0.02)
+  }
+}
+
+// A linking ant has to get to somewhere that it can take hold.
+fn seek_hold(
+  edit ant: Ant,
+  index: AntId,
+  colony: Colony,
+  survey: Survey,
+  edit rng: Rng,
+  seconds: F64,
+) {
+  place = colony.places[index]
+  if colony.pebble_behind(place) is some(pebble) {
+    // There's no room inside a pebble, so it makes for the rim.
+    ant.heading = (place - pebble.place).angle()
+  } else if distant_spare_leg(index, colony, survey) is some(there) {
+    // It meanders, or it would be stuck for good at a gap that's too wide to step over.
+    meander(edit ant, edit rng, seconds)
+    ant.turn_toward(there - place, 0.03)
+  } else {
+    link_up(edit ant, place, crowd_around(index, colony, survey), colony.pond)
   }
 }
 
@@ -197,9 +217,10 @@ fn has_room(place: Point, crowd: [Point]) -> Bool {
 }
 
 // Ants that are holding tight free no leg for a newcomer, so it has to find one that's spare. This
-// is the nearest, unless the ant has got there, or has no others to walk over.
+// is the nearest, unless they aren't holding tight, or the ant has got there, or it has no others
+// to walk over.
 fn distant_spare_leg(ant: AntId, colony: Colony, survey: Survey) -> Point? {
-  if survey.around[ant].near.is_empty() { return none }
+  if not colony.is_holding_tight or survey.around[ant].near.is_empty() { return none }
   var offers = List<Point>()
   for other, around in survey.around {
     if around.has_spare_leg() and not around.holds.is_empty() { offers.push(colony.places[other]) }
@@ -215,6 +236,7 @@ fn distant_spare_leg(ant: AntId, colony: Colony, survey: Survey) -> Point? {
 pub fn hook_on(edit ants: [Ant], edit colony: Colony, edit survey: Survey) {
   claim colony.has_only_added_to(old colony)
 
+  if not colony.is_holding_tight { return }
   for index in 0..ant_count {
     if ants[index].role != :linked or ants[index].is_held { continue }
     if survey.around[index].holds.is_empty() { grip_nearest(index, ants, edit colony, edit survey) }

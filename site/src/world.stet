@@ -118,7 +118,7 @@ pub fn World.tick(edit self) {
   stirring.spread(edit @ants, @colony.places, @pinches, @wanted_pond.gap > @colony.pond.gap, survey)
   gripping.relink(@ants, edit @colony, edit survey, edit @rng, tick_seconds)
   crawling.steer(edit @ants, @colony, survey, edit @rng, tick_seconds)
-  if @colony.is_holding_tight { crawling.hook_on(edit @ants, edit @colony, edit survey) }
+  crawling.hook_on(edit @ants, edit @colony, edit survey)
   pond = @colony.pond.moved_toward(@wanted_pond, tick_seconds)
   widening = (pond.gap - @colony.pond.gap) / tick_seconds
   (places, pebbles) = motion.advance(edit @ants, @colony, survey, @pinches, widening, tick_seconds)
