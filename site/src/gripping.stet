@@ -63,42 +63,39 @@ pub fn release(ants: [Ant], edit colony: Colony, edit rng: Rng, seconds: F64) {
     }
   }
 
-  squeezed = if colony.is_holding_tight { squeezed_ants(ants, colony) } else { List<AntId>() }
-  released = colony.grips.filter(grip => {
-    load = load_on(grip, colony)
-    may_trade = not colony.is_holding_tight or squeezed.any(ant => grip.takes_leg_of(ant))
-    load > overload
-      or (may_trade and rng.chance(trades_per_second(grip, load, ants, colony) * seconds))
-  })
+  (given_up, sinking) = (grips_to_give_up(ants, colony, edit rng, seconds), sinking_holds(colony))
+  colony.let_go(grip => given_up.has(grip) or sinking.has(grip.hold))
+}
 
-  prove every grip in colony.grips {
-    if load_on(grip, colony) > overload { released.has(grip) }
-  } by {
-    can_be_found_again(grip, colony)
+// These are the grips that are overloaded, and some others by chance, which are traded.
+fn grips_to_give_up(ants: [Ant], colony: Colony, edit rng: Rng, seconds: F64) -> List<Grip> {
+  claim every grip in colony.grips {
+    if load_on(grip, colony) > overload { result.has(grip) }
   }
 
-  prove if colony.is_holding_tight {
+  claim if colony.is_holding_tight {
     every grip in colony.grips {
-      if released.has(grip) {
+      if result.has(grip) {
         any same in colony.grips { same == grip and may_go(same, ants, colony) }
       }
     }
   }
 
-  sinking = colony.pebbles.filter(pebble => pebble.is_sinking())
-  prove every grip in colony.grips {
-    if sinking.any(pebble => grip.hold == :pebble(pebble.id)) { is_on_sinking_pebble(grip, colony) }
-  }
+  proof overloaded_grips_can_be_found(colony)
 
-  colony.let_go(
-    grip => released.has(grip) or sinking.any(pebble => grip.hold == :pebble(pebble.id))
-  )
+  squeezed = if colony.is_holding_tight { squeezed_ants(ants, colony) } else { List<AntId>() }
+  colony.grips.filter(grip => {
+    load = load_on(grip, colony)
+    may_trade = not colony.is_holding_tight or squeezed.any(ant => grip.takes_leg_of(ant))
+    load > overload
+      or (may_trade and rng.chance(trades_per_second(grip, load, ants, colony) * seconds))
+  })
+}
 
-  prove every grip in old colony.grips {
-    released.has(grip)
-      or sinking.any(pebble => grip.hold == :pebble(pebble.id))
-      or any kept in colony.grips { identical(kept, grip) }
-  }
+fn sinking_holds(colony: Colony) -> List<Hold> {
+  claim every grip in colony.grips { result.has(grip.hold) == is_on_sinking_pebble(grip, colony) }
+
+  colony.pebbles.filter(pebble => pebble.is_sinking()).map(pebble => Hold.pebble(pebble.id))
 }
 
 // These trade even while the rest hold tight, or their grips would keep them crushed for good.
@@ -127,14 +124,10 @@ spec fn is_on_sinking_pebble(grip: Grip, colony: Colony) -> Bool {
 }
 
 // A grip with a NaN in it wouldn't equal itself, but then its load wouldn't be a number either.
-proof fn can_be_found_again(grip: Grip, colony: Colony) {
-  require if grip.hold is :pebble(id) {
-    colony.pebbles.any(pebble => pebble.id == id)
-  } else {
-    true
+proof fn overloaded_grips_can_be_found(colony: Colony) {
+  claim every grip in colony.grips {
+    if load_on(grip, colony) > overload { grip == grip }
   }
-
-  claim if load_on(grip, colony) > overload { grip == grip }
 }
 
 pub fn load_on(grip: Grip, colony: Colony) -> F64 { tension(grip, colony.length_of(grip)) }
