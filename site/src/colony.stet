@@ -201,6 +201,11 @@ pub fn Colony.bring_out(edit self, pebble: Pebble) {
   if find(pebble.id, @pebbles) is none { @pebbles.push(pebble.kept_in(@pond)) }
 }
 
+// Adds to each pebble's downward speed, by where it is.
+pub fn Colony.knock_pebbles(edit self, speed_at: fn(Point) -> F64) {
+  for edit pebble in @pebbles { pebble.velocity.y += speed_at(pebble.place) }
+}
+
 // Moves the twigs, the ants and any of the pebbles, as far as is safe. A pebble that has sunk goes
 // back to its button, and a grip that no longer reaches is let go.
 pub fn Colony.move(edit self, pond: Pond, places: [Point], moved: [Pebble] = []) {

@@ -1,9 +1,10 @@
 // What several files of tests share. The page's tests have their own, in page_tests/.
 import ./ant { Ant }
 import ./colony { ant_count }
-import ./experiments { is_any_crushed, run }
+import ./experiments { column_at, is_any_crushed, mean_y, run }
 import ./layouts { Layout }
 import ./pebble { Kind, find }
+import ./point { Point }
 import ./pond { Pond }
 import ./world { World }
 
@@ -22,6 +23,8 @@ pub fn strand_with(kind: Kind, seconds_later: F64 = 0.0) -> World {
   run(edit world, seconds_later)
   world
 }
+
+pub fn middle_of(world: World) -> Point { Point { y: mean_y(column_at(0.0, world)) } }
 
 // This is over the ants that are between these distances from the middle.
 pub fn mean_strain(world: World, nearest: F64, farthest: F64) -> F64 {

@@ -1,11 +1,9 @@
 import ./gripping
-import ./experiments { column_at, drag, mean_y, run }
-import ./helpers { strand_with, world_after }
+import ./experiments { drag, mean_y, run }
+import ./helpers { middle_of, strand_with, world_after }
 import ./pebble { Kind }
 import ./pond { twig_radius }
 import ./world { World, bring_out }
-
-fn middle_of(world: World) -> Point { Point { y: mean_y(column_at(0.0, world)) } }
 
 // Whether every band between these heights has an ant in it, in the stretch between two x's.
 fn is_unbroken(world: World, from_y: Int, to_y: Int, left: F64, right: F64) -> Bool {
@@ -15,17 +13,6 @@ fn is_unbroken(world: World, from_y: Int, to_y: Int, left: F64, right: F64) -> B
   }
 
   true
-}
-
-test "a tapped bridge dips, and springs back" {
-  set_time_limit(120s)
-  var world = world_after(15.0, :strand)
-  before = middle_of(world)
-  world.tap(before)
-  run(edit world, 0.25)
-  expect middle_of(world).y > before.y + 30.0
-  run(edit world, 0.6)
-  expect middle_of(world).y < before.y + 15.0
 }
 
 test "a bridge that's pulled slowly flows into two long strands, and keeps most of the stretch" {
@@ -147,14 +134,6 @@ test "a pebble can't be pushed under water, and one that's sinking can be rescue
 
   drag(edit world, pebble_place(world) - Point { y: 37.0 }, Point { y: 9000.0 }, 2.0)
   expect pebble_place(world).is_within(1.0, Point { y: 575.0 })
-}
-
-test "a tap knocks a pebble as it does an ant" {
-  var world = world_after(0.0, :clump)
-  world.set_down(each(Kind.all))
-  (distance, speed) = each((0.0, 360.0), (47.5, 270.0), (96.0, 0.0))
-  world.tap(pebble_place(world) + Point { x: distance })
-  expect world.colony.pebbles[0].velocity == Point { y: speed }
 }
 
 test "a pebble that's caught too late sinks, and the pinch doesn't get it when it's next out" {

@@ -1,6 +1,8 @@
 // The puddle's surface. The ants disturb it, but it's only for show, and doesn't move them.
+import ./ant { Ant }
+import ./colony { Colony }
 import ./point { Point }
-import ./pond { water_level }
+import ./pond { is_wet, water_level }
 
 const spacing = 10.0
 const column_count = 241
@@ -23,6 +25,18 @@ pub fn Ripples.push(edit self, x: F64, speed: F64) {
   middle = ((x - x_of(0)) / spacing).round().to_int_clamped(3, column_count - 4)
   for offset in -2..=2 {
     @columns[middle + offset].speed += speed * F64(3 - offset.abs()) / 9.0
+  }
+}
+
+// The ants and the pebbles that are at the surface take it up or down with them.
+pub fn Ripples.push_by(edit self, colony: Colony, ants: [Ant]) {
+  for ant, place in colony.places {
+    if is_wet(place) { @push(place.x, 0.12 * ants[ant].velocity.y) }
+  }
+
+  for pebble in colony.pebbles {
+    is_at_surface = (pebble.place.y - water_level).abs() < pebble.radius()
+    if is_at_surface { @push(pebble.place.x, 0.5 * pebble.velocity.y) }
   }
 }
 

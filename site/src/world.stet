@@ -13,20 +13,13 @@ import ./motion
 import ./pebble { Kind, Pebble }
 import ./pinch { Held, Pinch, pinch_radius, within_bounds }
 import ./point { Point }
-import ./pond { Pond, Top, is_wet, tip_level, water_level }
+import ./pond { Pond, Top, tip_level }
 import ./ripples { Ripples }
 import ./stirring
 import ./survey { Survey }
+import ./tapping { Tap }
 
 pub const tick_seconds = 1.0 / 60.0
-
-pub const tap_radius = 95.0
-const tap_speed = 360.0
-
-// A tap is remembered for this long, so that it can be shown.
-pub const tap_seconds = 0.4
-
-pub data Tap { place: Point, age: F64 = 0.0 }
 
 pub type World {
   pub readonly colony: Colony,
@@ -128,22 +121,9 @@ pub fn World.tick(edit self) {
   for edit ant in @ants { ant.pass_time(tick_seconds) }
   is_fair_try = @pinches.all(fingers => fingers.is_empty()) and pond.gap == @wanted_pond.gap
   if is_fair_try { @best.note(@load()) } else { @best.interrupt() }
-  @ripple()
-  for edit tap in @taps { tap.age += tick_seconds }
-  @taps.retain(tap => tap.age < tap_seconds)
-}
-
-fn World.ripple(edit self) {
-  for ant, place in @colony.places {
-    if is_wet(place) { @ripples.push(place.x, 0.12 * @ants[ant].velocity.y) }
-  }
-
-  for pebble in @colony.pebbles {
-    is_at_surface = (pebble.place.y - water_level).abs() < pebble.radius()
-    if is_at_surface { @ripples.push(pebble.place.x, 0.5 * pebble.velocity.y) }
-  }
-
+  @ripples.push_by(@colony, @ants)
   @ripples.advance(tick_seconds)
+  tapping.fade(edit @taps, tick_seconds)
 }
 
 // The twigs and the edges take a while to get there, so the ants have time to follow. The top goes
@@ -244,17 +224,7 @@ pub fn World.release(edit self, id: Int) {
   }
 }
 
-// Knocks the ants and the pebbles near a place downward, and the nearest hardest.
 pub fn World.tap(edit self, place: Point) {
   @taps.push(Tap { place })
-  if is_wet(place) { @ripples.push(place.x, tap_speed) }
-  for ant, there in @colony.places { @ants[ant].velocity.y += knock_at(there, place) }
-  var knocked = copy @colony.pebbles
-  for edit pebble in knocked { pebble.velocity.y += knock_at(pebble.place, place) }
-  @colony.move(@colony.pond, copy @colony.places, moved: knocked)
-}
-
-fn knock_at(place: Point, tap: Point) -> F64 {
-  nearness = 1.0 - tap.squared_distance_to(place) / (tap_radius * tap_radius)
-  if nearness > 0.0 { tap_speed * nearness } else { 0.0 }
+  tapping.knock(place, edit @ants, edit @colony, edit @ripples)
 }

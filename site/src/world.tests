@@ -2,6 +2,7 @@
 import ./experiments { column_at, mean_y, run }
 import ./helpers { mean_strain, world_after }
 import ./pieces
+import ./pond { water_level }
 
 // These three let the tests in other files arrange a world by hand.
 pub fn change_ant(edit world: World, index: Int, change: fn(edit Ant)) {

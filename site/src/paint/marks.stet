@@ -3,7 +3,8 @@ import browser
 
 import ../pinch { pinch_radius }
 import ../point { Point }
-import ../world { World, tap_radius, tap_seconds }
+import ../tapping { tap_radius, tap_seconds }
+import ../world { World }
 import ./strokes { Pen, circle, stroke }
 
 pub fn paint(pen: Pen, world: World) {
