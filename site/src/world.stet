@@ -11,7 +11,8 @@ import ./layouts { Layout }
 import ./load
 import ./motion
 import ./pebble { Kind, Pebble }
-import ./pinch { Held, Pinch, pinch_radius, within_bounds }
+import ./pinch { Pinch }
+import ./pinching
 import ./point { Point }
 import ./pond { Pond, Top, tip_level }
 import ./ripples { Ripples }
@@ -101,11 +102,7 @@ pub fn World.tick(edit self) {
   // The ants never change their ways by themselves.
   claim @colony.is_holding_tight == old @colony.is_holding_tight
 
-  for index in 0..@pinches.size {
-    @pinches[index].follow_aim(@colony.pond, tick_seconds)
-    @gather(index)
-  }
-
+  pinching.follow_aims(edit @pinches, edit @ants, @colony, tick_seconds)
   gripping.release(@ants, edit @colony, edit @rng, tick_seconds)
   var survey = Survey(@ants, @colony)
   stirring.spread(edit @ants, @colony.places, @pinches, @wanted_pond.gap > @colony.pond.gap, survey)
@@ -136,14 +133,7 @@ pub fn World.reshape(edit self, pond: Pond) {
   claim @best.weight == old @best.weight
 
   @wanted_pond = pond
-  var top = pond.top
-  for fingers in @pinches {
-    if fingers.is_empty() { continue }
-    just_above = fingers.place.y - pinch_radius - 1.0
-    if just_above < top { top = min(top, max(just_above, @colony.pond.top)) }
-  }
-
-  @colony.move_top(top)
+  @colony.move_top(pinching.top_clear_of(@pinches, @colony.pond.top, pond.top))
 }
 
 // Sets a pebble down in the middle of the gap, if there's one of that size left. If the pile there
@@ -187,28 +177,8 @@ fn level_on(place: Point, distance: F64) -> F64? {
   place.y - (distance * distance - place.x * place.x).sqrt()
 }
 
-// A press on a pebble picks up just that, and takes it from any other pinch.
 pub fn World.pinch(edit self, id: Int, place: Point) {
-  @release(id)
-  var fingers = Pinch { id, aim: place, place: within_bounds(place, @colony.pond) }
-  fingers.pick_from(@colony.pebbles)
-  if fingers.pebble is some(held) { @pinches.retain(other => not other.holds_pebble(held.id)) }
-  @pinches.push(fingers)
-  @gather(@pinches.size - 1)
-}
-
-// A pinch picks up the ants that it touches until it's full, so it can also be swept through them.
-fn World.gather(edit self, index: Int) {
-  edit fingers = @pinches[index]
-  for ant, place in @colony.places {
-    if @ants[ant].is_held or not fingers.has_room_for(place) { continue }
-
-    // One that's walking over a pebble would be linked up inside it.
-    if @ants[ant].role != :linked and @colony.pebble_behind(place) is not none { continue }
-    fingers.held.push(Held { ant, offset: place - fingers.place })
-    if @ants[ant].role != :linked { @ants[ant].take_role(:linked) }
-    @ants[ant].is_held = true
-  }
+  pinching.start(id, place, edit @pinches, edit @ants, @colony)
 }
 
 pub fn World.aim(edit self, id: Int, place: Point) {
@@ -217,12 +187,7 @@ pub fn World.aim(edit self, id: Int, place: Point) {
   }
 }
 
-pub fn World.release(edit self, id: Int) {
-  @pinches.retain(fingers => fingers.id != id)
-  for index in 0..ant_count {
-    @ants[index].is_held = @pinches.any(fingers => fingers.holds(index))
-  }
-}
+pub fn World.release(edit self, id: Int) { pinching.end(id, edit @pinches, edit @ants) }
 
 pub fn World.tap(edit self, place: Point) {
   @taps.push(Tap { place })
