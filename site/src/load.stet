@@ -62,7 +62,7 @@ fn which_count(colony: Colony, ants: [Ant], pinches: [Pinch], is_anchored: [Bool
   may_count = pebbles.map(pebble => not is_ruled_out(pebble, colony.pond, pinches))
   var counts = List.filled_by(
     pebbles.size,
-    index => may_count[index] and is_on_ants(pebbles[index], colony, ants, is_anchored),
+    index => may_count[index] and is_carried_by_ants(pebbles[index], colony, ants, is_anchored),
   )
   loop {
     invariant every index, pebble in pebbles {
@@ -110,7 +110,7 @@ fn is_ruled_out(pebble: Pebble, pond: Pond, pinches: [Pinch]) -> Bool {
     or pebble.is_under_water()
 }
 
-fn is_on_ants(pebble: Pebble, colony: Colony, ants: [Ant], is_anchored: [Bool]) -> Bool {
+fn is_carried_by_ants(pebble: Pebble, colony: Colony, ants: [Ant], is_anchored: [Bool]) -> Bool {
   require ants.size == ant_count, is_anchored.size == ant_count
   claim result == is_held_up(pebble, colony, ants, is_anchored)
 

@@ -7,6 +7,7 @@ import ./pebble { Pebble, find }
 import ./pinch { Pinch }
 import ./point { Point }
 import ./pond { Pond, twig_radius, water_level }
+import ./setting_down
 import ./survey { Survey }
 import ./tumbling
 
@@ -23,9 +24,6 @@ const finger_damping = 40.0
 
 // This is the most that fingers speed a pebble up, whatever it weighs.
 const strongest_heft = 20_000.0
-
-// A pebble that's set down takes this many seconds to put its whole weight on what's beneath it.
-const easing_time = 2.0
 
 // An ant's load adds up each force on it, times the distance that it acts over. This much is a
 // strain of 1, and it's averaged over about this many seconds.
@@ -78,11 +76,8 @@ pub fn advance(
     }
 
     for pair in close_pairs { push_apart(edit bodies, pair, step) }
-    for index in 0..pebbles.size {
-      is_on_ants = press_on(edit bodies, edit pebbles[index], step)
-      ease(edit pebbles, index, is_on_ants, step)
-    }
-
+    for edit pebble in pebbles { press_on(edit bodies, edit pebble, step) }
+    setting_down.ease(edit pebbles, pebble => bodies.any(body => body.is_pressed_by(pebble)), step)
     for pinch in pinches {
       carry(edit bodies, pinch, step)
       for edit pebble in pebbles { carry_pebble(edit pebble, pinch, step) }
@@ -145,31 +140,21 @@ fn pull_together(edit bodies: [Body], edit pebbles: [Pebble], grip: Grip, pond: 
   }
 }
 
-// Returns whether any ant bears the pebble. One that isn't linked only walks over its face.
-fn press_on(edit bodies: [Body], edit pebble: Pebble, step: F64) -> Bool {
-  var is_borne = false
+// An ant that isn't linked only walks over a pebble's face.
+fn Body.is_pressed_by(self, pebble: Pebble) -> Bool {
+  @is_linked and @place.distance_to(pebble.place) < @radius + pebble.radius()
+}
+
+fn press_on(edit bodies: [Body], edit pebble: Pebble, step: F64) {
   for edit body in bodies {
-    if not body.is_linked { continue }
+    if not body.is_pressed_by(pebble) { continue }
     offset = pebble.place - body.place
     length = max(offset.length(), 0.01)
     force = firmness * (body.radius + pebble.radius() - length)
-    if force <= 0.0 { continue }
     body.bear(offset, -force, length, step)
     body.burden += force / F64(steps_per_tick)
     pebble.push(offset * (force * step / length))
-    is_borne = true
   }
-
-  is_borne
-}
-
-// The hand that sets a pebble down lets go gradually, but doesn't hold it up in the air.
-fn ease(edit pebbles: [Pebble], index: Size, is_on_ants: Bool, step: F64) {
-  is_on_pile =
-    pebbles[index].was_set_on_pebble and pebbles.any(other => pebbles[index].is_on(other))
-  edit pebble = pebbles[index]
-  if is_on_ants or is_on_pile { pebble.velocity.y -= gravity * pebble.easing * step }
-  pebble.easing = max(pebble.easing - step / easing_time, 0.0)
 }
 
 fn push_apart(edit bodies: [Body], pair: Pair, step: F64) {

@@ -1,6 +1,7 @@
 // The six pebbles. The Colony has those that are out, and the rest are at their buttons.
 import ./point { Point }
 import ./pond { Pond, height, units_per_mm, water_level }
+import ./setting_down { Easing }
 
 // A weight is in ants.
 pub table Kind | label: Str | width_mm: Int | weight: Int {
@@ -24,10 +25,8 @@ pub data Pebble {
   id: PebbleId,
   place: Point,
   velocity: Point = Point {},
-  // This share of its weight is still in the hand that sets it down.
-  easing: F64 = 0.0,
-  // If so, the hand goes on helping while it's on a pebble, and not only while it's on ants.
-  was_set_on_pebble: Bool = false,
+  // It has this only while it's being set down.
+  easing: Easing? = none,
 }
 
 pub fn Pebble.radius(self) -> F64 { @id.kind.radius() }
@@ -38,10 +37,6 @@ pub fn Pebble.push(edit self, impulse: Point) { @velocity += impulse / @mass() }
 
 // How far a place is outside the pebble, which is negative if it's inside.
 pub fn Pebble.clearance(self, place: Point) -> F64 { @place.distance_to(place) - @radius() }
-
-pub fn Pebble.is_on(self, other: Pebble) -> Bool {
-  other.place.y > @place.y and @clearance(other.place) < other.radius()
-}
 
 // The water has reached its middle, so any ant that held on would be dragged under.
 pub fn Pebble.is_sinking(self) -> Bool { @place.y > water_level }

@@ -1,4 +1,3 @@
-// Where a pebble is set down, and how gently.
 import ./colony { ant_count }
 import ./experiments { run }
 import ./helpers { world_after }

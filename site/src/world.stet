@@ -10,12 +10,13 @@ import ./gripping
 import ./layouts { Layout }
 import ./load
 import ./motion
-import ./pebble { Kind, Pebble }
+import ./pebble { Kind }
 import ./pinch { Pinch }
 import ./pinching
 import ./point { Point }
-import ./pond { Pond, Top, tip_level }
+import ./pond { Pond }
 import ./ripples { Ripples }
+import ./setting_down
 import ./stirring
 import ./survey { Survey }
 import ./tapping { Tap }
@@ -136,46 +137,7 @@ pub fn World.reshape(edit self, pond: Pond) {
   @colony.move_top(pinching.top_clear_of(@pinches, @colony.pond.top, pond.top))
 }
 
-// Sets a pebble down in the middle of the gap, if there's one of that size left. If the pile there
-// is too high for it, the top goes up to make room.
-pub fn World.set_down(edit self, kind: Kind) {
-  id = @colony.spares(kind).first() else return
-  on_pebbles = @level_on_pebbles(kind.radius())
-  y = highest([@level_on_ants(kind.radius()), on_pebbles]) else tip_level
-  top = @colony.pond.top
-  @colony.move_top(Top.of(min(y - kind.radius() - 1.0, top)) else top)
-  @colony.bring_out(Pebble {
-    id,
-    place: Point { y },
-    easing: 1.0,
-    was_set_on_pebble: on_pebbles == y,
-  })
-}
-
-// Where a circle that's lowered down the middle of the gap first touches an ant. Only linked ants
-// can bear it.
-fn World.level_on_ants(self, radius: F64) -> F64? {
-  var levels = List<F64?>()
-  for index, ant in @ants {
-    if ant.role == :linked {
-      levels.push(level_on(@colony.places[index], radius + ant.radius))
-    }
-  }
-
-  highest(levels)
-}
-
-fn World.level_on_pebbles(self, radius: F64) -> F64? {
-  in_air = @colony.pebbles.filter(pebble => not pebble.is_under_water())
-  highest(in_air.map(pebble => level_on(pebble.place, radius + pebble.radius())))
-}
-
-fn highest(levels: [F64?]) -> F64? { levels.filter_map(level => level).min() }
-
-fn level_on(place: Point, distance: F64) -> F64? {
-  if place.x.abs() >= distance { return none }
-  place.y - (distance * distance - place.x * place.x).sqrt()
-}
+pub fn World.set_down(edit self, kind: Kind) { setting_down.set_down(kind, edit @colony, @ants) }
 
 pub fn World.pinch(edit self, id: Int, place: Point) {
   pinching.start(id, place, edit @pinches, edit @ants, @colony)

@@ -1,6 +1,7 @@
 // What the ants do when they're left alone.
 import ./experiments { column_at, mean_y, run }
 import ./helpers { mean_strain, world_after }
+import ./pebble { Pebble }
 import ./pieces
 import ./pond { water_level }
 
