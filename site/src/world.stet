@@ -84,46 +84,6 @@ pub fn World.clear_best(edit self) {
 
 pub fn World.load(self) -> Int { load.of(@colony, @ants, @pinches) }
 
-pub fn World.tick(edit self) {
-  // No tick goes by without overloaded holds being released, before they can pull on anything.
-  claim gripping.release called
-  claim before motion.advance(_, _, _, _, _, _) { gripping.release called }
-  claim before motion.advance(_, _, _, _, _, _) { crawling.steer called }
-
-  // However the window changes, the ants are left about six body lengths of each twig to hold.
-  claim @colony.pond.gap / 2.0 + 100.0 <= @colony.pond.half_width
-
-  // A best is never lost in play, and isn't earned while anything is pinched.
-  claim @best.weight >= old @best.weight
-  claim if (any fingers in @pinches { not fingers.is_empty() }) { @best.weight == old @best.weight }
-
-  // Only `reshape` lowers the top, so it never comes down on an ant.
-  claim @colony.pond.top == old @colony.pond.top
-
-  // The ants never change their ways by themselves.
-  claim @colony.is_holding_tight == old @colony.is_holding_tight
-
-  pinching.follow_aims(edit @pinches, edit @ants, @colony, tick_seconds)
-  gripping.release(@ants, edit @colony, edit @rng, tick_seconds)
-  var survey = Survey(@ants, @colony)
-  stirring.spread(edit @ants, @colony.places, @pinches, @wanted_pond.gap > @colony.pond.gap, survey)
-  gripping.relink(@ants, edit @colony, edit survey, edit @rng, tick_seconds)
-  crawling.steer(edit @ants, @colony, survey, edit @rng, tick_seconds)
-  crawling.hook_on(edit @ants, edit @colony, edit survey)
-  pond = @colony.pond.moved_toward(@wanted_pond, tick_seconds)
-  widening = (pond.gap - @colony.pond.gap) / tick_seconds
-  (places, pebbles) = motion.advance(edit @ants, @colony, survey, @pinches, widening, tick_seconds)
-  @colony.move(pond, places, moved: pebbles)
-  @pinches.retain(fingers => not fingers.has_lost_pebble(@colony.pebbles))
-  crawling.free_idle_ants(edit @ants, edit @colony, survey, edit @rng, tick_seconds)
-  for edit ant in @ants { ant.pass_time(tick_seconds) }
-  is_fair_try = @pinches.all(fingers => fingers.is_empty()) and pond.gap == @wanted_pond.gap
-  if is_fair_try { @best.note(@load()) } else { @best.interrupt() }
-  @ripples.push_by(@colony, @ants)
-  @ripples.advance(tick_seconds)
-  tapping.fade(edit @taps, tick_seconds)
-}
-
 // The twigs and the edges take a while to get there, so the ants have time to follow. The top goes
 // at once, as far as it can without disturbing any, so call this again as they come down.
 pub fn World.reshape(edit self, pond: Pond) {
@@ -154,4 +114,88 @@ pub fn World.release(edit self, id: Int) { pinching.end(id, edit @pinches, edit 
 pub fn World.tap(edit self, place: Point) {
   @taps.push(Tap { place })
   tapping.knock(place, edit @ants, edit @colony, edit @ripples)
+}
+
+pub fn World.tick(edit self) {
+  // No tick goes by without overloaded holds being released, before they can pull on anything.
+  claim gripping.release called
+  claim before motion.advance(_, _, _, _, _, _) { gripping.release called }
+  claim before motion.advance(_, _, _, _, _, _) { crawling.steer called }
+
+  // However the window changes, the ants are left about six body lengths of each twig to hold.
+  claim @colony.pond.gap / 2.0 + 100.0 <= @colony.pond.half_width
+
+  // A best is never lost in play, and isn't earned while anything is pinched.
+  claim @best.weight >= old @best.weight
+  claim if (any fingers in @pinches { not fingers.is_empty() }) { @best.weight == old @best.weight }
+
+  // Only `reshape` lowers the top, so it never comes down on an ant.
+  claim @colony.pond.top == old @colony.pond.top
+
+  // The ants never change their ways by themselves.
+  claim @colony.is_holding_tight == old @colony.is_holding_tight
+
+  // Each step's comment says why it comes where it does. The steps also share one random number
+  // generator, so any other order of those that use it would alter the recorded runs.
+  @move_fingers()
+  var survey = @change_grips()
+  @steer_crawlers(edit survey)
+  @move_bodies(survey)
+  @free_idle_ants(survey)
+  @keep_score()
+  @pass_time()
+}
+
+// This is first, since an ant that's picked up is linked from then on, and the survey has to know.
+fn World.move_fingers(edit self) {
+  pinching.follow_aims(edit @pinches, edit @ants, @colony, tick_seconds)
+}
+
+// This comes before the move, so that no overloaded hold pulls on anything. The survey is taken
+// after the release, so that it sees the legs that were freed. The stir is spread before they
+// relink, since it sets how they reach and heave.
+fn World.change_grips(edit self) -> Survey {
+  gripping.release(@ants, edit @colony, edit @rng, tick_seconds)
+  var survey = Survey(@ants, @colony)
+  are_twigs_parting = @wanted_pond.gap > @colony.pond.gap
+  stirring.spread(edit @ants, @colony.places, @pinches, are_twigs_parting, survey)
+  gripping.relink(@ants, edit @colony, edit survey, edit @rng, tick_seconds)
+  survey
+}
+
+// This sets the crawlers' velocities for the move. Hooking on is second, so that it catches the
+// ants that have just linked up.
+fn World.steer_crawlers(edit self, edit survey: Survey) {
+  crawling.steer(edit @ants, @colony, survey, edit @rng, tick_seconds)
+  crawling.hook_on(edit @ants, edit @colony, edit survey)
+}
+
+// The twigs, the ants and the pebbles move together, so that a grip isn't broken by moving just one
+// of its ends. A pebble can sink as they do, and its pinch goes with it.
+fn World.move_bodies(edit self, survey: Survey) {
+  pond = @colony.pond.moved_toward(@wanted_pond, tick_seconds)
+  widening = (pond.gap - @colony.pond.gap) / tick_seconds
+  (places, pebbles) = motion.advance(edit @ants, @colony, survey, @pinches, widening, tick_seconds)
+  @colony.move(pond, places, moved: pebbles)
+  @pinches.retain(fingers => not fingers.has_lost_pebble(@colony.pebbles))
+}
+
+// This doesn't tell the survey which ants have left, so it has to be the last step that uses it.
+fn World.free_idle_ants(edit self, survey: Survey) {
+  crawling.free_idle_ants(edit @ants, edit @colony, survey, edit @rng, tick_seconds)
+}
+
+// This comes after every change of place or grip, so that it notes the load that the page shows.
+fn World.keep_score(edit self) {
+  are_twigs_still = @colony.pond.gap == @wanted_pond.gap
+  is_fair_try = are_twigs_still and @pinches.all(fingers => fingers.is_empty())
+  if is_fair_try { @best.note(@load()) } else { @best.interrupt() }
+}
+
+// This is last, so that the ants' clocks and all that's only for show follow what has happened.
+fn World.pass_time(edit self) {
+  for edit ant in @ants { ant.pass_time(tick_seconds) }
+  @ripples.push_by(@colony, @ants)
+  @ripples.advance(tick_seconds)
+  tapping.fade(edit @taps, tick_seconds)
 }
