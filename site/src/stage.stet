@@ -46,7 +46,7 @@ fn animate(canvas: HTMLCanvasElement) {
     sheet = bodies.Sheet(document.element("canvas#bodies"), fitted)
     var last_camera: Camera? = none
     while measure(canvas) == fitted and not @is_wiped {
-      toy.follow_window()
+      toy.apply_window_and_gap()
       world = toy.world
       camera = fitted.taking_in(world.colony.pond)
       if last_camera != camera { paint_backdrop(camera) }

@@ -25,7 +25,7 @@ var seconds_owed = 0.0
 
 // However narrow the window is, a stretch of each twig stays in view.
 pub live widest_gap_mm = min(room_mm(shortest_twig), 180)
-pub live gap_mm = min(@chosen_gap_mm else min(room_mm(150.0), 100), @widest_gap_mm)
+pub live gap_mm = fitted_gap_mm(@chosen_gap_mm else min(room_mm(150.0), 100))
 
 // Unlike the counts, these seldom change, so they're always up to date.
 pub live load = @world.load()
@@ -44,6 +44,8 @@ live wanted_pond = Pond {
 fn room_mm(twig_length: F64) -> Int {
   (2.0 * (@camera.half_width() - twig_length) / units_per_mm).to_int_clamped()
 }
+
+fn fitted_gap_mm(wanted_mm: Int) -> Int { min(wanted_mm, @widest_gap_mm) }
 
 fn new_seed() -> Int { Random.below(1_000_000) }
 
@@ -68,24 +70,25 @@ pub fn fit(camera: Camera) {
   @is_paused = Window.matches_media("(prefers-reduced-motion: reduce)")
 }
 
-// Call this before each frame is painted, paused or not, so that the pond's top is the picture's.
-pub fn follow_window() { @world.reshape(@wanted_pond) }
+// Gives the world the pond that the window and the slider call for. Call this before each frame is
+// painted, paused or not, so that the pond's top is the picture's.
+pub fn apply_window_and_gap() { @world.reshape(@wanted_pond) }
 
 // The place that's drawn at a pixel of the canvas.
 pub fn place_at(x: F64, y: F64) -> Point { @camera.taking_in(@world.colony.pond).place_at(x, y) }
 
 pub fn start_over(layout: Layout) {
-  follow_window()
+  apply_window_and_gap()
   @world.start_over(layout, new_seed())
   @census = take_census()
   @is_paused = false
 }
 
 pub fn set_gap(mm: Int) {
-  old_gap_mm = @gap_mm
-  @chosen_gap_mm = max(mm, narrowest_gap_mm)
-  if @gap_mm != old_gap_mm { @world.clear_best() }
-  follow_window()
+  chosen_mm = max(mm, narrowest_gap_mm)
+  if fitted_gap_mm(chosen_mm) != @gap_mm { @world.clear_best() }
+  @chosen_gap_mm = chosen_mm
+  apply_window_and_gap()
 }
 
 pub fn toggle_strain() { @shows_strain = not @shows_strain }
