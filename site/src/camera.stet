@@ -4,7 +4,7 @@ import ./point { Point }
 import ./pond { HalfWidth, Pond, Top, highest_top, lowest_top }
 
 // The ants are kept this far in from the canvas's edges.
-const margin = 10.0
+pub const margin = 10.0
 
 // The canvas's size is in CSS pixels, each of which is `density` pixels on the screen.
 pub data Camera {

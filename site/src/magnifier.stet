@@ -1,6 +1,6 @@
 // Where the magnifier is held, so that a finger doesn't hide it.
-import ./camera { Camera }
-import ./pinch { within_bounds }
+import ./camera { Camera, margin }
+import ./pinch { pinch_radius, within_bounds }
 import ./point { Point }
 import ./pond { Pond }
 
@@ -8,9 +8,15 @@ pub const radius = 135.0
 pub const rim_width = 8.0
 const outer_radius = radius + rim_width / 2.0
 
-// A fingertip is about this big, and so is the white circle of its pinch.
-const fingertip_radius = 46.0
-const lift = outer_radius + fingertip_radius
+// A pinch stops this far short of the picture's edges: its own radius inside the pond, which is a
+// margin inside the picture. A fingertip is about as big, and so is the white circle of its pinch.
+const fingertip_radius = pinch_radius + margin
+
+// With its center this far from a finger, the glass just clears the fingertip.
+const clearance = outer_radius + fingertip_radius
+
+// The whole glass is in the picture while its center is between these.
+data Room { left: F64, right: F64, top: F64, bottom: F64 }
 
 // The corner is the picture's top left one.
 pub fn center_for(finger: Point, corner: Point) -> Point {
@@ -34,26 +40,50 @@ pub fn center_for(finger: Point, corner: Point) -> Point {
     result.y == finger.y - 185.0 and (finger.x.abs() > -corner.x - 139.0 or result.x == finger.x)
   }
 
-  (side, top) = (-corner.x - outer_radius, corner.y + outer_radius)
-  x = finger.x.clamp(-side, side)
+  room = room_in(corner)
+  pinch = pinch_under(finger, corner)
+  above(finger, room) else beside(finger, pinch, room) else below(finger, pinch, room)
+}
+
+fn room_in(corner: Point) -> Room {
+  right = -corner.x - outer_radius
+  Room { left: -right, right, top: corner.y + outer_radius, bottom: pond.height - outer_radius }
+}
+
+// Near the top or a side, the pinch is farther in than its finger, and the glass has to clear that.
+fn pinch_under(finger: Point, corner: Point) -> Point {
+  farthest_x = -corner.x - fingertip_radius
+  Point {
+    x: finger.x.clamp(-farthest_x, farthest_x),
+    y: max(finger.y, corner.y + fingertip_radius),
+  }
+}
+
+fn above(finger: Point, room: Room) -> Point? {
+  y = finger.y - clearance
+  if y < room.top { return none }
 
   // A finger that's dragging can go on below the picture.
-  if finger.y - lift >= top {
-    return Point { x, y: min(finger.y - lift, pond.height - outer_radius) }
+  Point { x: finger.x.clamp(room.left, room.right), y: min(y, room.bottom) }
+}
+
+// The glass slides round the finger along the top: to its left if there's room, or else its right.
+fn beside(finger: Point, pinch: Point, room: Room) -> Point? {
+  height_above = max(finger.y - room.top, 0.0)
+  sideways = (clearance * clearance - height_above * height_above).sqrt()
+  for x in [min(pinch.x - sideways, room.right), max(pinch.x + sideways, room.left)] {
+    center = Point { x, y: room.top }
+
+    // The unit that's taken off allows for rounding.
+    if x.abs() <= room.right and not center.is_within(clearance - 1.0, finger) { return center }
   }
 
-  // The hand would hide it underneath, so it slides round the finger along the top, if either side
-  // has room. It goes by the pinch, which stops short of the picture's edges.
-  edge = -corner.x - fingertip_radius
-  tip = Point { x: finger.x.clamp(-edge, edge), y: max(finger.y, corner.y + fingertip_radius) }
-  rise = max(finger.y - top, 0.0)
-  across = (lift * lift - rise * rise).sqrt()
-  for beside in [min(tip.x - across, side), max(tip.x + across, -side)] {
-    center = Point { x: beside, y: top }
-    if beside.abs() <= side and not center.is_within(lift - 1.0, finger) { return center }
-  }
+  none
+}
 
-  Point { x, y: tip.y + lift }
+// This is the last resort, since the hand hides it there.
+fn below(finger: Point, pinch: Point, room: Room) -> Point {
+  Point { x: finger.x.clamp(room.left, room.right), y: pinch.y + clearance }
 }
 
 test "in a picture of any shape, the glass is whole and near the finger, and clear of its pinch" (
