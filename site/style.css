@@ -35,12 +35,13 @@ body { margin: 0; }
 .stage .caption { max-width: 24rem; margin: 0.25rem 0 0; font-size: 0.95rem; color: var(--soft-ink); }
 .caption strong { color: var(--accent-ink); }
 
-/* The counts double as a key to the ants' colors. */
 .census { display: flex; gap: clamp(0.7rem, 1.6vw, 1.25rem); margin: 0.2rem 0 0; }
 .census div { display: flex; flex-direction: column-reverse; align-items: end; min-width: 3.5rem; }
 .figures dd { margin: 0; font-size: 1.3rem; font-weight: 600; line-height: 1.2; font-variant-numeric: tabular-nums; }
 .figures dt { font-size: 0.8rem; color: var(--soft-ink); white-space: nowrap; }
-.census [class] dt::before {
+
+/* Each count of ants has a dot in the color of their coats, so they double as a key. */
+.census .coat dt::before {
   content: "";
   display: inline-block;
   width: 0.6rem;
@@ -54,11 +55,72 @@ body { margin: 0; }
 .census .free { --coat: #e8991c; }
 .census .linking { --coat: #8f4be0; }
 
-/* These come and go, so they have a line of their own, under the counts. */
+/* The weights come and go, so they go under the counts, except in the one-line layout below. */
 .figures { display: grid; justify-items: end; }
 .weights { display: flex; gap: 1rem; margin: 0.3rem 0 0; }
 .weights div { display: flex; gap: 0.35rem; align-items: baseline; }
 .weights dd { color: var(--accent-ink); }
+
+/* The rules above are for a roomy sky. Any other takes just one of these layouts. In rem:
+
+     width          under 31.25   31.25 to 40   40 to 46   46 to 50   50 or more
+     10 or higher   stacked       stacked       roomy      roomy      roomy
+     7 to 10        one-line      close         close      low        roomy
+     under 7        one-line      close         close      low        low */
+
+/* Stacked: the figures go under the caption. */
+@container (width <= 40rem) and (height >= 10rem) {
+  .stage header { inset: 0.75rem 1rem auto; flex-direction: column; }
+  .stage .caption { min-height: 3em; font-size: 0.875rem; }
+  .figures { justify-items: start; width: min(100%, 25rem); }
+  .figures dd { font-size: 1.05rem; }
+  .census { gap: 0; width: 100%; margin: 0; }
+  .census div { align-items: start; min-width: 0; }
+  .census .coat { flex: auto; }
+  .census .grips { flex: 0 0 2.9rem; }
+}
+
+/* The other three share smaller words, and then each places them in its own way. */
+@container (height < 7rem) or ((width < 50rem) and (height < 10rem)) {
+  .stage h1 { font-size: 1.15rem; }
+  .stage .caption { margin: 0; font-size: 0.8rem; line-height: 1.2; }
+  .figures dd { font-size: 1rem; line-height: 1.15; }
+  .figures dt { font-size: 0.75rem; line-height: 1.15; }
+  .census, .weights { margin: 0; }
+
+  /* Low: the figures are beside the caption. */
+  @container (width > 46rem) {
+    .stage header { inset: 0.25rem 1.5rem auto; gap: 0.15rem 1rem; }
+    .census div { min-width: 2.9rem; }
+  }
+
+  /* Close: they're still beside it, but close up. */
+  @container (31.25rem <= width <= 46rem) {
+    .stage header { inset: 0.25rem 0.5rem auto; gap: 0.15rem 0.5rem; }
+    .census { gap: 0.35rem; }
+    .census .coat { min-width: 0; }
+    .census .grips { min-width: 2.9rem; }
+  }
+
+  /* One-line: all seven share a line under the caption, which keeps a place for the weights. */
+  @container (width < 31.25rem) {
+    .stage header { inset: 0.25rem 0.5rem auto; flex-direction: column; gap: 0.15rem 0.5rem; }
+    .stage .caption { min-height: 2.4em; }
+    .figures { grid-template-columns: 1fr 4rem; justify-items: start; width: min(100%, 25rem); }
+    .census { gap: 0; width: 100%; }
+    .census div { align-items: start; min-width: 0; }
+    .census .coat { flex: auto; }
+    .census .coat dt::before { width: 0.5rem; height: 0.5rem; margin-inline-end: 0.15rem; }
+    .census .grips { flex: 0 0 2.6rem; }
+    .weights { gap: 0; width: 100%; }
+    .weights div { flex: 1; flex-direction: column-reverse; gap: 0; align-items: end; }
+  }
+}
+
+/* In the smallest skies the title gives way, though a screen reader still gets it. */
+@container (width <= 40rem) and (height < 6rem) {
+  .stage h1 { position: absolute; width: 1px; height: 1px; overflow: hidden; clip-path: inset(50%); }
+}
 
 /* The diagram's colors need a dark ground. */
 .shows-strain { color: #eef5f2; background: #0d1c23; --soft-ink: #b9cdd0; --accent-ink: #ffd84d; }
@@ -68,7 +130,10 @@ body { margin: 0; }
 .shows-strain .free { --coat: #ffd84d; }
 .shows-strain .linking { --coat: #c77dff; }
 
-/* The toolbar is the color of the puddle's depths, so the water seems to run on under it. */
+/* The toolbar is the color of the puddle's depths, so the water seems to run on under it.
+
+   Each of its parts is followed by its own queries, and none of those undoes another. They aim at
+   one row above 46rem, where most sideways phones are, two above 32rem, and otherwise three. */
 .toolbar {
   --background: #173f45;
   --muted-foreground: #b3cfca;
@@ -90,8 +155,29 @@ body { margin: 0; }
 .toolbar button[aria-pressed="true"] { color: #2b1d05; background: #f2c260; }
 .toolbar .muted { margin-inline-end: 0.25rem; font-weight: normal; }
 
-.switches { gap: 0.1rem; }
-.switches button { padding-inline: 0.55rem; }
+@media (58rem < width <= 82rem), (23rem < width <= 46rem) {
+  .toolbar { gap: 0.4rem 0.75rem; padding-inline: 0.75rem; }
+}
+@media (46rem < width <= 58rem) {
+  .toolbar { gap: 0.4rem 0.5rem; padding-inline: 0.75rem; }
+}
+@media (width <= 23rem) {
+  .toolbar { gap: 0.4rem 0.25rem; padding-inline: 0.5rem; }
+}
+
+/* The starts lose their label where it would crowd the row. A touch screen's words are bigger. */
+@media (46rem < width <= 58rem),
+    (pointer: coarse) and ((58rem < width <= 64rem) or (75rem < width <= 82rem)) {
+  .layouts .wide-only { display: none; }
+}
+@media (23rem < width <= 40rem) {
+  .layouts { gap: 0.3rem; }
+  .layouts button { padding-inline: 0.6rem; }
+}
+@media (width <= 23rem) {
+  .layouts { gap: 0.3rem; }
+  .layouts button { padding-inline: 0.4rem; }
+}
 
 .gap { flex: 1 1 8rem; max-width: 20rem; }
 .gap input { flex: 1; min-width: 0; accent-color: #f2b544; }
@@ -112,98 +198,44 @@ body { margin: 0; }
 .pebble-medium { --width: 0.85rem; }
 .pebble-large { --width: 1.2rem; }
 
-.about { max-width: min(34rem, 100vw - 2rem); }
-.about > * { margin-block: 0 0.8rem; }
-.about > :last-child { margin-block: 0.4rem 0; }
-.about h2:focus { outline: none; }
-
-@media (max-width: 82rem) {
-  .toolbar { gap: 0.4rem 0.75rem; padding-inline: 0.75rem; }
-}
-
-/* The switches close up wherever they'd crowd the slider. A touch screen's words are bigger. */
-@media (min-width: 75.01rem) and (max-width: 82rem), (min-width: 46.01rem) and (max-width: 64rem) {
-  .switches button { padding-inline: 0.4rem; }
-  @media (pointer: coarse) { .toolbar .wide-only { display: none; } }
-}
-
-/* A smaller toolbar keeps only its icons, though a screen reader still gets the words. */
-@media (max-width: 75rem) {
-  .switches span { position: absolute; width: 1px; overflow: hidden; clip-path: inset(50%); }
-}
-
-/* This keeps it to one row on most sideways phones. */
-@media (min-width: 46.01rem) and (max-width: 58rem) {
-  .toolbar { column-gap: 0.5rem; }
-  .toolbar .wide-only, .pebbles .unit { display: none; }
+/* The pebbles close up to stay in a single row. Narrower than that, they and the gap share a row
+   above the rest, and on an upright phone they get a row each. */
+@media (46rem < width <= 58rem) {
   .pebbles { gap: 0.25rem; }
   .pebbles button { gap: 0 0.25rem; padding-inline: 0.35rem; }
+  .pebbles .unit { display: none; }
 }
-
-/* The gap and the pebbles get a row above the rest, and on an upright phone a row each. */
-@media (max-width: 46rem) {
+@media (32rem < width <= 46rem) {
   .gap { flex-basis: calc(100% - 20rem); order: -1; max-width: none; }
   .pebbles { flex: 0 0 18rem; order: -1; }
   .pebbles button { flex: 1; }
 }
+@media (width <= 32rem) {
+  .gap { flex-basis: 100%; order: -1; max-width: none; }
+  .pebbles { flex: 0 0 100%; order: -1; }
+  .pebbles button { flex: 1; }
+}
 
-/* The switches share out what the starts leave of the last row. */
-@media (max-width: 32rem) {
-  .gap, .pebbles { flex-basis: 100%; }
+.switches { gap: 0.1rem; }
+.switches button { padding-inline: 0.55rem; }
+
+/* Smaller switches keep only their icons, though a screen reader still gets the words. */
+@media (width <= 75rem) {
+  .switches span { position: absolute; width: 1px; overflow: hidden; clip-path: inset(50%); }
+}
+
+/* They close up wherever they'd crowd the slider. */
+@media (75rem < width <= 82rem), (46rem < width <= 64rem) {
+  .switches button { padding-inline: 0.4rem; }
+}
+
+/* On an upright phone, they share out what the starts leave of the last row. */
+@media (width <= 32rem) {
   .switches { flex: 1 1 7.5rem; gap: 0; max-width: 11rem; }
   .switches button { flex: 1; padding-inline: 0; }
 }
 
-@media (max-width: 40rem) {
-  .layouts { gap: 0.3rem; }
-  .layouts button { padding-inline: 0.6rem; }
-}
-
-@media (max-width: 23rem) {
-  .toolbar { column-gap: 0.25rem; padding-inline: 0.5rem; }
-  .layouts button { padding-inline: 0.4rem; }
-}
-
-/* The figures go under the caption if there's room, or if there's none beside it. */
-@container ((width <= 40rem) and (height >= 10rem)) or (width < 31.25rem) {
-  .stage header { inset: 0.75rem 1rem auto; flex-direction: column; }
-  .stage .caption { min-height: 3em; font-size: 0.875rem; }
-  .figures { justify-items: start; width: min(100%, 25rem); }
-  .figures dd { font-size: 1.05rem; }
-  .census { gap: 0; width: 100%; margin: 0; }
-  .census div { flex: auto; align-items: start; min-width: 0; }
-  .census div:last-child { flex: 0 0 2.9rem; }
-}
-
-/* Under a low sky, the words are smaller and closer. */
-@container (height < 7rem) or ((width < 50rem) and (height < 10rem)) {
-  .stage header { inset-block-start: 0.25rem; gap: 0.15rem 1rem; }
-  .stage h1 { font-size: 1.15rem; }
-  .stage .caption { min-height: 0; margin: 0; font-size: 0.8rem; line-height: 1.2; }
-  .figures dd { font-size: 1rem; line-height: 1.15; }
-  .figures dt { font-size: 0.75rem; line-height: 1.15; }
-  .census, .weights { margin: 0; }
-  .census div { min-width: 2.9rem; }
-}
-
-@container (width <= 46rem) and (height < 10rem) {
-  .stage header { inset-inline: 0.5rem; column-gap: 0.5rem; }
-  .census { gap: 0.35rem; }
-  .census [class] { min-width: 0; }
-}
-
-/* The title gives way, though a screen reader still gets it. */
-@container (width <= 40rem) and (height < 6rem) {
-  .stage h1 { position: absolute; width: 1px; height: 1px; overflow: hidden; clip-path: inset(50%); }
-}
-
-/* All seven figures share a line, which keeps a place for the two that come and go. */
-@container (width < 31.25rem) and (height < 10rem) {
-  .stage .caption { min-height: 2.4em; }
-  .figures { grid-template-columns: 1fr 4rem; }
-  .census { gap: 0; }
-  .census div:last-child { flex-basis: 2.6rem; min-width: 0; }
-  .census [class] dt::before { width: 0.5rem; height: 0.5rem; margin-inline-end: 0.15rem; }
-  .weights { gap: 0; width: 100%; }
-  .weights div { flex: 1; flex-direction: column-reverse; gap: 0; align-items: end; }
-}
+.about { max-width: min(34rem, 100vw - 2rem); }
+.about > * { margin-block: 0 0.8rem; }
+.about > :last-child { margin-block: 0.4rem 0; }
+.about h2:focus { outline: none; }

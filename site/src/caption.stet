@@ -22,11 +22,11 @@ pub view Caption() {
     </hgroup>
     <div class="figures">
       <dl class="census" aria-label="The {ant_count} ants">
-        <div class="holding"><dt>"holding"</dt><dd>{toy.census.holding}</dd></div>
-        <div class="straining"><dt>"straining"</dt><dd>{toy.census.straining}</dd></div>
-        <div class="free"><dt>"free"</dt><dd>{toy.census.free}</dd></div>
-        <div class="linking"><dt>"linking"</dt><dd>{toy.census.linking}</dd></div>
-        <div><dt>"grips"</dt><dd>{toy.census.grips.with_commas()}</dd></div>
+        <div class="coat holding"><dt>"holding"</dt><dd>{toy.census.holding}</dd></div>
+        <div class="coat straining"><dt>"straining"</dt><dd>{toy.census.straining}</dd></div>
+        <div class="coat free"><dt>"free"</dt><dd>{toy.census.free}</dd></div>
+        <div class="coat linking"><dt>"linking"</dt><dd>{toy.census.linking}</dd></div>
+        <div class="grips"><dt>"grips"</dt><dd>{toy.census.grips.with_commas()}</dd></div>
       </dl>
       if toy.shows_load {
         <dl class="weights" aria-label="What they carry, in ants' weights">
