@@ -37,7 +37,7 @@ async function find_faults() {
     for (const height of sides_from(width < 500 ? 500 : 400)) {
       Object.assign(frame.style, { width: `${width}px`, height: `${height}px` })
 
-      // world.tests shows that a fresh strand stays under y = 145. The twigs' leaves do too.
+      // layouts.tests shows that a fresh strand stays under y = 145. The twigs' leaves do too.
       const { bottom } = picture.getBoundingClientRect()
       const skyline = bottom - (670 - 145) * Math.min(bottom / 670, width / 600)
       const boxes = words.map(word => word.getBoundingClientRect())
