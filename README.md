@@ -165,6 +165,6 @@ It's all in site/src.
 | paint/, legs, ripples, camera, magnifier | The drawing |
 | trials, experiments | The trials of the behaviors, which the page doesn't load |
 
-A file's tests are beside it. Those that span several files are in harm, holding_tight, reshaping and recorded_runs, and those that open the page are in page_tests/, by subject. The scripts in test/ drive Chromium directly, for what a page test has no step for.
+A file's tests are beside it. Those that span several files are in harm, holding_tight, reshaping and recorded_runs, and those that open the page are in app.tests and page_tests/, by subject. The scripts in test/ drive Chromium directly, for what a page test has no step for.
 
 The page uses Stet's look, icons, dialog and tooltips. It leaves out extra/gestures, which merges fingers into one pan or zoom, where each finger here needs its own pinch. It also leaves out widgets/shortcuts, which runs a command for each press, where the arrows here can be held down.

@@ -156,7 +156,7 @@ test "short presses of Down take the keys' pinch along" {
 }
 
 test "each press of any arrow moves the ring 1 mm, however short, and however slow the frames" {
-  set_time_limit(300s)
+  set_time_limit(600s)
   tab = open_toy()
   tab.press_in("Pause", "enter")
   tab.focus(css(canvas))

@@ -1,8 +1,9 @@
-// Opening the page, Pause, starting over, the slider and About.
+// The page as a whole: opening it, Pause, starting over, the slider and About. Its other tests are
+// in page_tests/, by subject.
 import test_tabs { css, open_blank_tab, wait }
 
-import ../trials { Setting }
-import ./helpers { canvas, gap, has_ants, middle, open_toy, point_at }
+import ./page_tests/helpers { canvas, gap, has_ants, middle, open_toy, point_at }
+import ./trials { Setting }
 
 with test_tabs
 
